@@ -1,0 +1,54 @@
+// The welding procedure and the machine's limits. The ranges are far wider than any real head
+// needs, and are what keeps the fixed-point arithmetic within 64 bits.
+
+pub type Hertz = Int where 1 <= it <= 1_000_000
+pub type Milliseconds = Int where 0 <= it <= 600_000
+pub type Millivolts = Int where 0 <= it <= 1_000_000
+pub type GasFlow = Int where 1 <= it <= 1_000_000
+
+pub data Settings {
+  // How many times a second the driver is given a reading. It has no other clock.
+  sample_hz: Hertz = 5000,
+
+  // Gas is confirmed once this much has flowed through the open valve for the whole preflow.
+  min_gas_ml_per_min: GasFlow = 8000,
+  preflow_ms: Milliseconds = 1000,
+  postflow_ms: Milliseconds = 5000,
+  // How long the flow may take to follow the valve.
+  gas_timeout_ms: Milliseconds = 3000,
+
+  // The arc is shorted at or below short_mv, and out at or above open_mv.
+  short_mv: Millivolts = 5000,
+  open_mv: Millivolts = 30_000,
+  // How long the voltage is distrusted after a short circuit or a dropout.
+  recovery_ms: Milliseconds = 3,
+  // The longest stretch with no trusted sample that the weld carries on through.
+  ride_through_ms: Milliseconds = 25,
+
+  // How long the starter may run, and how long the new arc then stands still to form a pool.
+  strike_timeout_ms: Milliseconds = 1000,
+  settle_ms: Milliseconds = 500,
+}
+
+// Settings that are each in range, but that no weld could be finished with.
+pub table SettingsError | advice: Str {
+  voltages_out_of_order | "short_mv must be below open_mv"
+  strike_too_brief      | "strike_timeout_ms must be longer than recovery_ms"
+}
+
+SettingsError is Shown {
+  fn text(self) -> Text { @advice }
+}
+
+pub fn Settings.error(self) -> SettingsError? {
+  if @short_mv >= @open_mv { return :voltages_out_of_order }
+  if @strike_timeout_ms <= @recovery_ms { return :strike_too_brief }
+  none
+}
+
+// The number of sample periods in a time, rounded up so that no wait is cut short.
+pub fn Settings.periods(self, time: Milliseconds) -> Size {
+  claim result * 1000 >= time * @sample_hz > (result - 1) * 1000
+
+  (time * @sample_hz + 999) / 1000
+}

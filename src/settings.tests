@@ -1,0 +1,11 @@
+test "a time is rounded up to whole sample periods" {
+  expect Settings { sample_hz: 5000 }.periods(3) == 15
+  expect Settings { sample_hz: 2500 }.periods(1) == 3
+  expect Settings {}.periods(0) == 0
+}
+
+test "settings that contradict each other are named" {
+  expect Settings {}.error() is none
+  expect Settings { short_mv: 30_000 }.error() == :voltages_out_of_order
+  expect Settings { strike_timeout_ms: 3 }.error() == :strike_too_brief
+}
