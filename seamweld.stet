@@ -2,16 +2,26 @@
 
 pub module
 
+import ./src/outcome
+import ./src/phase
 import ./src/settings
+import ./src/signals
+import ./src/welder
 
-pub type SettingsError = settings.SettingsError
+pub type Welder = welder.Welder
+pub type Phase = phase.Phase
 
-pub type Millivolts = settings.Millivolts
+pub type Reading = signals.Reading
+pub type Command = signals.Command
+pub type Arc = signals.Arc
 
-pub type Milliseconds = settings.Milliseconds
-
-pub type GasFlow = settings.GasFlow
-
-pub type Hertz = settings.Hertz
+pub type Outcome = outcome.Outcome
+pub type Fault = outcome.Fault
+pub type Interruption = outcome.Interruption
 
 pub type Settings = settings.Settings
+pub type SettingsError = settings.SettingsError
+pub type GasFlow = settings.GasFlow
+pub type Hertz = settings.Hertz
+pub type Milliseconds = settings.Milliseconds
+pub type Millivolts = settings.Millivolts

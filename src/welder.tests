@@ -1,0 +1,107 @@
+// These feed the driver readings by hand, at one sample for each millisecond.
+
+const quick = Settings {
+  sample_hz: 1000,
+  preflow_ms: 10,
+  postflow_ms: 20,
+  gas_timeout_ms: 30,
+  recovery_ms: 2,
+  ride_through_ms: 6,
+  strike_timeout_ms: 15,
+  settle_ms: 8,
+}
+
+const dry = Reading { arc_mv: 0, gas_ml_per_min: 0 }
+const flowing = Reading { arc_mv: 0, gas_ml_per_min: 8000 }
+const burning = Reading { ..flowing, arc_mv: 12_000 }
+const blown_out = Reading { ..flowing, arc_mv: 70_000 }
+
+// Repeats a reading until the phase changes, and returns how many samples that took.
+fn Welder.hold(edit self, reading: Reading) -> Int {
+  before = @phase
+  for samples in 1..1000 {
+    _ = @step(reading)
+    if @phase != before { return samples }
+  }
+
+  panic("stuck in {before}")
+}
+
+fn welder_in(phase: Phase) -> Welder {
+  var welder = Welder.new(quick)
+  for reading in [dry, flowing, burning, burning] {
+    if welder.phase != phase { _ = welder.hold(reading) }
+  }
+
+  expect welder.phase == phase
+  welder
+}
+
+test "gas comes first, then the arc, and then the wire" {
+  var welder = Welder.new(quick)
+  expect welder.step(dry) == Command { gas_valve_open: true }
+  expect welder.hold(flowing) == 11
+  expect welder.step(blown_out) == Command { gas_valve_open: true, arc: :igniting }
+  expect welder.hold(burning) == 3
+  expect welder.step(burning) == Command { gas_valve_open: true, arc: :on }
+  expect welder.hold(burning) == 8
+  expect welder.step(burning).wire_feeding
+}
+
+test "a dip in the flow starts the preflow again" {
+  var welder = welder_in(:purging)
+  for _ in 0..10 { _ = welder.step(flowing) }
+  _ = welder.step(Reading { ..flowing, gas_ml_per_min: 7999 })
+  expect welder.hold(flowing) == 11 and welder.phase == :striking
+}
+
+test "with no gas, the driver gives up" {
+  var welder = welder_in(:purging)
+  expect welder.hold(dry) == 41 and welder.phase == :postflow
+  _ = welder.hold(dry)
+  expect welder.outcome() == :incomplete(:no_gas)
+}
+
+test "a flow sensor that's stuck on confirms nothing" {
+  var welder = Welder.new(quick)
+  expect welder.hold(flowing) == 31
+  expect welder.outcome() == :incomplete(:gas_sensor_stuck)
+}
+
+test "the arc stops on the first sample without gas" {
+  var welder = welder_in(each(:striking, :settling, :welding))
+  expect welder.step(Reading { ..burning, gas_ml_per_min: 7999 })
+    == Command { gas_valve_open: true }
+  expect welder.fault == :interrupted(:gas_lost)
+}
+
+test "a voltage that only passes through the arc's range isn't an arc" {
+  var welder = welder_in(:striking)
+  for reading in [flowing, burning, burning] { _ = welder.step(reading) }
+  expect welder.hold(blown_out) == 13
+  expect welder.fault == :interrupted(:no_ignition)
+}
+
+test "a brief short circuit is ridden through, and a long one isn't" {
+  var welder = welder_in(:welding)
+  for reading in [flowing, flowing, flowing, flowing, burning, burning, burning] {
+    expect welder.step(reading).wire_feeding
+  }
+
+  expect welder.hold(flowing) == 7
+  expect welder.fault == :interrupted(:short_circuit)
+}
+
+test "a stop puts the arc out at once, and the gas flows on" {
+  var welder = welder_in(each(:purging, :striking, :settling, :welding))
+  stop = Reading { ..burning, stop_requested: true }
+  expect welder.step(stop) == Command { gas_valve_open: true }
+  expect welder.outcome() is none
+  expect welder.hold(stop) == 21
+  expect welder.step(burning) == Command {}
+  expect welder.outcome() == :incomplete(:stop_requested)
+}
+
+test "settings that contradict each other are refused" {
+  expect Welder.new(Settings { ..quick, open_mv: 0 }) fails :voltages_out_of_order
+}
