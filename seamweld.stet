@@ -2,6 +2,7 @@
 
 pub module
 
+import ./src/encoder
 import ./src/outcome
 import ./src/phase
 import ./src/settings
@@ -14,6 +15,8 @@ pub type Phase = phase.Phase
 pub type Reading = signals.Reading
 pub type Command = signals.Command
 pub type Arc = signals.Arc
+pub type Turn = signals.Turn
+pub type Position = encoder.Position
 
 pub type Outcome = outcome.Outcome
 pub type Fault = outcome.Fault
@@ -25,3 +28,4 @@ pub type GasFlow = settings.GasFlow
 pub type Hertz = settings.Hertz
 pub type Milliseconds = settings.Milliseconds
 pub type Millivolts = settings.Millivolts
+pub type Steps = settings.Steps

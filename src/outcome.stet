@@ -2,7 +2,15 @@
 
 pub type Outcome = complete | incomplete(Fault)
 
-pub type Fault = stop_requested | gas_sensor_stuck | no_gas | interrupted(Interruption)
+pub type Fault =
+  | stop_requested
+  | gas_sensor_stuck
+  | no_gas
+  | encoder_out_of_range
+  | encoder_jumped
+  | tank_stalled
+  | tank_ran_away
+  | interrupted(Interruption)
 
 // Why the arc was put out before the seam was done.
 pub table Interruption | description: Str {
@@ -18,6 +26,10 @@ Fault is Shown {
       :stop_requested => "a stop was requested"
       :gas_sensor_stuck => "the flow sensor shows gas while the valve is shut"
       :no_gas => "too little gas is flowing"
+      :encoder_out_of_range => "the encoder read a step that the tank doesn't have"
+      :encoder_jumped => "the encoder skipped too many steps"
+      :tank_stalled => "the tank isn't turning as it was told to"
+      :tank_ran_away => "the tank has turned much too far"
       :interrupted(interruption) => interruption.description
     }
   }

@@ -1,6 +1,9 @@
 // The welding procedure and the machine's limits. The ranges are far wider than any real head
 // needs, and are what keeps the fixed-point arithmetic within 64 bits.
 
+pub const max_steps_per_turn = 1 << 30
+
+pub type Steps = Int where 1 <= it <= max_steps_per_turn
 pub type Hertz = Int where 1 <= it <= 1_000_000
 pub type Milliseconds = Int where 0 <= it <= 600_000
 pub type Millivolts = Int where 0 <= it <= 1_000_000
@@ -9,6 +12,12 @@ pub type GasFlow = Int where 1 <= it <= 1_000_000
 pub data Settings {
   // How many times a second the driver is given a reading. It has no other clock.
   sample_hz: Hertz = 5000,
+
+  // The encoder reads from 0 to steps_per_turn - 1, and counts up as the tank turns forward.
+  steps_per_turn: Steps = 36_000,
+  max_steps_per_sample: Steps = 1,
+  // How long a tank that's being driven may take to reach its next step.
+  stall_ms: Milliseconds = 1000,
 
   // Gas is confirmed once this much has flowed through the open valve for the whole preflow.
   min_gas_ml_per_min: GasFlow = 8000,
@@ -34,6 +43,7 @@ pub data Settings {
 pub table SettingsError | advice: Str {
   voltages_out_of_order | "short_mv must be below open_mv"
   strike_too_brief      | "strike_timeout_ms must be longer than recovery_ms"
+  encoder_too_coarse    | "max_steps_per_sample must be less than half of steps_per_turn"
 }
 
 SettingsError is Shown {
@@ -43,6 +53,7 @@ SettingsError is Shown {
 pub fn Settings.error(self) -> SettingsError? {
   if @short_mv >= @open_mv { return :voltages_out_of_order }
   if @strike_timeout_ms <= @recovery_ms { return :strike_too_brief }
+  if 2 * @max_steps_per_sample >= @steps_per_turn { return :encoder_too_coarse }
   none
 }
 

@@ -8,4 +8,5 @@ test "settings that contradict each other are named" {
   expect Settings {}.error() is none
   expect Settings { short_mv: 30_000 }.error() == :voltages_out_of_order
   expect Settings { strike_timeout_ms: 3 }.error() == :strike_too_brief
+  expect Settings { max_steps_per_sample: 18_000 }.error() == :encoder_too_coarse
 }

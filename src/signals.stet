@@ -1,10 +1,23 @@
 // What the driver reads from the welding head on each sample, and what it tells the head to do.
 
 // The sensors at one instant. The driver accepts any values.
-pub data Reading { arc_mv: i32, gas_ml_per_min: i32, stop_requested: Bool = false }
+pub data Reading {
+  arc_mv: i32,
+  gas_ml_per_min: i32,
+  encoder_step: i32,
+  stop_requested: Bool = false,
+}
 
 // While the arc is igniting, both the power source and its high-frequency starter are on.
 pub type Arc = off | igniting | on
 
+// The tank's speed is set on its rollers, as the current is on the power source.
+pub type Turn = stop | forward
+
 // The state that each output should have until the next sample.
-pub data Command { gas_valve_open: Bool = false, arc: Arc = :off, wire_feeding: Bool = false }
+pub data Command {
+  gas_valve_open: Bool = false,
+  arc: Arc = :off,
+  wire_feeding: Bool = false,
+  turn: Turn = :stop,
+}

@@ -1,6 +1,7 @@
 // The sequencer, which turns each reading into a command.
 
 import ./arc_monitor { ArcMonitor, ArcState }
+import ./encoder { Position }
 import ./on_delay { OnDelay }
 import ./outcome { Fault, Interruption, Outcome }
 import ./phase { Phase }
@@ -11,9 +12,12 @@ import ./signals { Command, Reading }
 pub type Welder {
   pub readonly settings: Settings,
   pub readonly phase: Phase,
-  phase_timer: OnDelay?,
+  phase_timer: OnDelay,
   preflow: OnDelay,
   arc: ArcMonitor,
+  // Where the tank is, and the furthest that it has got since it was last set turning.
+  pub readonly position: Position? = none,
+  furthest: Position = 0,
   fault: Fault? = none,
 }
 
@@ -23,7 +27,7 @@ pub fn Welder.new(settings: Settings) -> Welder fails SettingsError {
   Welder {
     settings,
     phase: :checking_sensor,
-    phase_timer: timer_for(:checking_sensor, settings),
+    phase_timer: OnDelay.new(Phase.checking_sensor.time_limit(settings)),
     preflow: OnDelay.new(settings.periods(settings.preflow_ms)),
     arc: ArcMonitor.new(settings),
   }
@@ -38,36 +42,53 @@ pub fn Welder.outcome(self) -> Outcome? {
 // Takes one sample's reading, and returns what the head should do until the next. Call it
 // settings.sample_hz times a second, until there's an outcome.
 pub fn Welder.step(edit self, reading: Reading) -> Command {
-  has_flow = reading.gas_ml_per_min >= @settings.min_gas_ml_per_min
-  is_gas_confirmed = @preflow.has_held(has_flow and @phase.gas_valve_open)
-  is_time_up = if edit @phase_timer is some(timer) { timer.has_held(true) } else { false }
-
   if @phase is :postflow | :finished {
-    if is_time_up { @enter(:finished) }
-  } else if reading.stop_requested {
-    @give_up(:stop_requested)
-  } else if @phase.arc is :off {
-    @prepare(has_flow, is_gas_confirmed, is_time_up)
-  } else if not has_flow {
-    @interrupt(:gas_lost)
+    if @is_time_up() { @enter(:finished) }
   } else {
-    @burn(@arc.observe(reading.arc_mv, @settings), is_time_up)
+    @work(reading) catch fault { @give_up(fault) }
   }
 
   Command {
     gas_valve_open: @phase.gas_valve_open,
     arc: @phase.arc,
     wire_feeding: @phase.wire_feeding,
+    turn: @phase.turn,
   }
 }
 
+fn Welder.work(edit self, reading: Reading) fails Fault {
+  if reading.stop_requested { fail :stop_requested }
+
+  position = encoder.locate(reading.encoder_step, @position, @settings)
+  @position = position
+  if @phase.turn is not :stop { @watch_for_stall(position) }
+
+  has_flow = reading.gas_ml_per_min >= @settings.min_gas_ml_per_min
+  is_gas_confirmed = @preflow.has_held(has_flow and @phase.gas_valve_open)
+  if @phase.arc is :off {
+    @prepare(has_flow, is_gas_confirmed)
+  } else if not has_flow {
+    @interrupt(:gas_lost)
+  } else {
+    @burn(@arc.observe(reading.arc_mv, @settings), position)
+  }
+}
+
+// Only a new step counts as movement, so a tank that rocks or runs the wrong way has stalled too.
+fn Welder.watch_for_stall(edit self, position: Position) fails Fault {
+  has_moved = position > @furthest
+  if has_moved { @furthest = position }
+  if @phase_timer.has_held(not has_moved) { fail :tank_stalled }
+}
+
 // Runs the phases that lead up to a strike.
-fn Welder.prepare(edit self, has_flow: Bool, is_gas_confirmed: Bool, is_time_up: Bool) {
+fn Welder.prepare(edit self, has_flow: Bool, is_gas_confirmed: Bool) fails Fault {
+  is_time_up = @is_time_up()
   match @phase {
     :checking_sensor if not has_flow => @enter(:purging)
-    :checking_sensor if is_time_up => @give_up(:gas_sensor_stuck)
+    :checking_sensor if is_time_up => fail :gas_sensor_stuck
     :purging if is_gas_confirmed => @strike()
-    :purging if is_time_up => @give_up(:no_gas)
+    :purging if is_time_up => fail :no_gas
     else => {}
   }
 }
@@ -78,13 +99,14 @@ fn Welder.strike(edit self) {
 }
 
 // Runs the phases in which the power source is on.
-fn Welder.burn(edit self, arc: ArcState, is_time_up: Bool) {
+fn Welder.burn(edit self, arc: ArcState, position: Position) {
+  is_time_up = @phase.turn is :stop and @is_time_up()
   match (@phase, arc) {
     (:striking, :steady(_)) => @enter(:settling)
     (:striking, _) => if is_time_up { @interrupt(:no_ignition) }
     (_, :lost(:open_circuit)) => @interrupt(:arc_out)
     (_, :lost(:short_circuit)) => @interrupt(:short_circuit)
-    (:settling, :steady(_)) if is_time_up => @enter(:welding)
+    (:settling, :steady(_)) if is_time_up => @set_turning(:welding, position)
     else => {}
   }
 }
@@ -96,11 +118,15 @@ fn Welder.give_up(edit self, fault: Fault) {
   @enter(if @phase.gas_valve_open { :postflow } else { :finished })
 }
 
-fn Welder.enter(edit self, phase: Phase) {
-  @phase = phase
-  @phase_timer = timer_for(phase, @settings)
+fn Welder.set_turning(edit self, phase: Phase, position: Position) {
+  @furthest = position
+  @enter(phase)
 }
 
-fn timer_for(phase: Phase, settings: Settings) -> OnDelay? {
-  OnDelay.new(try phase.time_limit(settings))
+fn Welder.enter(edit self, phase: Phase) {
+  @phase = phase
+  @phase_timer = OnDelay.new(phase.time_limit(@settings))
 }
+
+// Counts this sample against the phase's time.
+fn Welder.is_time_up(edit self) -> Bool { @phase_timer.has_held(true) }

@@ -2,6 +2,7 @@
 
 const quick = Settings {
   sample_hz: 1000,
+  stall_ms: 200,
   preflow_ms: 10,
   postflow_ms: 20,
   gas_timeout_ms: 30,
@@ -11,8 +12,8 @@ const quick = Settings {
   settle_ms: 8,
 }
 
-const dry = Reading { arc_mv: 0, gas_ml_per_min: 0 }
-const flowing = Reading { arc_mv: 0, gas_ml_per_min: 8000 }
+const dry = Reading { arc_mv: 0, gas_ml_per_min: 0, encoder_step: 0 }
+const flowing = Reading { ..dry, gas_ml_per_min: 8000 }
 const burning = Reading { ..flowing, arc_mv: 12_000 }
 const blown_out = Reading { ..flowing, arc_mv: 70_000 }
 
@@ -45,7 +46,8 @@ test "gas comes first, then the arc, and then the wire" {
   expect welder.hold(burning) == 3
   expect welder.step(burning) == Command { gas_valve_open: true, arc: :on }
   expect welder.hold(burning) == 8
-  expect welder.step(burning).wire_feeding
+  command = welder.step(burning)
+  expect command.wire_feeding and command.turn == :forward
 }
 
 test "a dip in the flow starts the preflow again" {
@@ -104,4 +106,20 @@ test "a stop puts the arc out at once, and the gas flows on" {
 
 test "settings that contradict each other are refused" {
   expect Welder.new(Settings { ..quick, open_mv: 0 }) fails :voltages_out_of_order
+}
+
+test "a tank that only rocks has stalled, and the arc stops" {
+  var welder = welder_in(:welding)
+  for sample in 0..201 {
+    expect welder.step(Reading { ..burning, encoder_step: i32(1 - sample % 2) }).arc == :on
+  }
+
+  expect welder.step(burning) == Command { gas_valve_open: true }
+  expect welder.fault == :tank_stalled
+}
+
+test "an encoder that jumps stops the weld" {
+  var welder = welder_in(:welding)
+  expect welder.step(Reading { ..burning, encoder_step: 2 }) == Command { gas_valve_open: true }
+  expect welder.fault == :encoder_jumped
 }
