@@ -2,12 +2,19 @@
 // needs, and are what keeps the fixed-point arithmetic within 64 bits.
 
 pub const max_steps_per_turn = 1 << 30
+pub const max_mv = 1_000_000
+pub const max_um = 1_000_000
+pub const max_swing_samples = 1 << 30
 
 pub type Steps = Int where 1 <= it <= max_steps_per_turn
 pub type Hertz = Int where 1 <= it <= 1_000_000
 pub type Milliseconds = Int where 0 <= it <= 600_000
-pub type Millivolts = Int where 0 <= it <= 1_000_000
+pub type Millivolts = Int where 0 <= it <= max_mv
+pub type Micrometers = Int where 0 <= it <= max_um
 pub type GasFlow = Int where 1 <= it <= 1_000_000
+
+// With fewer than 16 samples, a swing has too few at each end to filter.
+pub type SwingSamples = Int where 16 <= it <= max_swing_samples
 
 pub data Settings {
   // How many times a second the driver is given a reading. It has no other clock.

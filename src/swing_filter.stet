@@ -1,0 +1,92 @@
+// Reduces the thousands of samples in a swing to one voltage for each zone. A median of three drops
+// lone spikes, and the mean over the zone then takes out the noise and the ripple.
+
+import ./settings { Millivolts, SwingSamples, max_mv, max_swing_samples }
+import ./weave { Zone }
+
+// A fixed-point voltage, in 256ths of a millivolt.
+pub const fine_per_mv = 256
+pub type FineVoltage = Int where 0 <= it <= max_mv * fine_per_mv
+
+pub data Profile { left: FineVoltage, middle: FineVoltage, right: FineVoltage }
+
+// A swing is unreadable if too many of its samples were disturbed.
+pub type Swing = measured(Profile) | unreadable
+
+type Count = Int where 0 <= it <= max_swing_samples
+
+type Total { sum: Int = 0, count: Count = 0 } where 0 <= sum <= count * max_mv
+
+// All that's kept of a swing's voltages.
+pub type Voltages {
+  left: Total = Total {},
+  middle: Total = Total {},
+  right: Total = Total {},
+  last_two: (Millivolts, Millivolts)? = none,
+}
+
+pub type SwingFilter { samples: SwingSamples, elapsed: Count, pub readonly voltages: Voltages }
+
+pub fn SwingFilter.new(samples: SwingSamples) -> SwingFilter {
+  SwingFilter { samples, elapsed: 0, voltages: Voltages {} }
+}
+
+// Lets a disturbed sample go by. A swing only ends on a trusted sample, so if this was its last, it
+// runs a little long.
+pub fn SwingFilter.skip(edit self) {
+  if @elapsed + 1 < @samples { @elapsed += 1 }
+}
+
+// Adds a trusted sample, and returns the swing if that ends it.
+pub fn SwingFilter.add(edit self, zone: Zone, arc_mv: Millivolts) -> Swing? {
+  @voltages.add(zone, arc_mv)
+  if @elapsed + 1 < @samples {
+    @elapsed += 1
+    return none
+  }
+
+  swing = @voltages.swing(@samples)
+  self = SwingFilter.new(@samples)
+  swing
+}
+
+fn Voltages.add(edit self, zone: Zone, arc_mv: Millivolts) {
+  (older, newer) = @last_two else (arc_mv, arc_mv)
+  @last_two = (newer, arc_mv)
+  median = max(min(older, newer), min(max(older, newer), arc_mv))
+
+  match zone {
+    :left => @left = @left.plus(median)
+    :middle => @middle = @middle.plus(median)
+    :right => @right = @right.plus(median)
+  }
+}
+
+fn Voltages.count(self) -> Int { @left.count + @middle.count + @right.count }
+
+// It takes three quarters of the swing's samples, with an eighth in each zone. That's half of what
+// an end should get.
+fn Voltages.swing(self, samples: SwingSamples) -> Swing {
+  if 4 * @count() < 3 * samples { return :unreadable }
+  if 8 * min(@left.count, min(@middle.count, @right.count)) < samples { return :unreadable }
+  :measured(Profile { left: @left.mean(), middle: @middle.mean(), right: @right.mean() })
+}
+
+fn Total.plus(self, arc_mv: Millivolts) -> Total { Total { sum: @sum + arc_mv, count: @count + 1 } }
+
+fn Total.mean(self) -> FineVoltage {
+  require @count > 0
+
+  @sum * fine_per_mv / @count
+}
+
+// The mean over a swing. Each zone has a fixed weight, so samples that are missing from one of them
+// don't tilt it.
+pub fn Profile.mean(self) -> FineVoltage { (@left + 2 * @middle + @right) / 4 }
+
+// The arc is longer on the side that's nearer to the bottom of the groove, so this is positive when
+// the seam lies to the right.
+pub fn Profile.imbalance(self) -> Int { @right - @left }
+
+// How much longer the arc is in the middle than at the ends. It's zero on flat plate.
+pub fn Profile.depth(self) -> Int { @middle - (@left + @right) / 2 }

@@ -1,0 +1,78 @@
+import random
+import ./weave { Weave }
+
+// Filters one swing. A sample that's none is disturbed, and the last one has to be trusted.
+fn filtered(samples: [Millivolts?]) -> Swing? {
+  var filter = SwingFilter.new(samples.size), weave = Weave.new(samples.size), swing: Swing? = none
+  for sample in samples {
+    expect swing is none
+    if sample is some(arc_mv) { swing = filter.add(weave.zone(), arc_mv) } else { filter.skip() }
+    weave.advance()
+  }
+
+  swing
+}
+
+fn level(arc_mv: Millivolts) -> Swing {
+  :measured(Profile { left: arc_mv * 256, middle: arc_mv * 256, right: arc_mv * 256 })
+}
+
+// The plain version keeps every sample, sorts for its medians, and works in floats.
+fn plain_mean(samples: [Millivolts?], eighths: [Int]) -> F64 {
+  var trusted = List<Int>(), medians = List<F64>()
+  for at, sample in samples {
+    arc_mv = sample else continue
+    if trusted.is_empty() { trusted = [arc_mv, arc_mv] }
+    trusted.push(arc_mv)
+    if eighths.has(8 * at / samples.size) { medians.push(F64(trusted.last_items(3).sorted()[1])) }
+  }
+
+  medians.sum() / F64(medians.size)
+}
+
+test "the fixed-point filter is within one unit of the plain one" (seed: u32, top: Millivolts) {
+  var rng = random.new(seed), samples = List<Millivolts?>()
+  for at in 0..200 + rng.below(200) {
+    samples.push(if at % 7 == rng.below(7) { none } else { rng.below(top + 1) })
+  }
+
+  samples.push(top)
+  some(:measured(profile)) = filtered(samples) else panic("the swing should be readable")
+  zones: [(Int, List<Int>)] = [
+    (profile.right, [1, 2]),
+    (profile.left, [5, 6]),
+    (profile.middle, [0, 3, 4, 7]),
+  ]
+  for (fine, eighths) in zones {
+    expect (F64(fine) - 256.0 * plain_mean(samples, eighths)).abs() < 1.0
+  }
+}
+
+test "a lone spike leaves no trace" {
+  var samples = List<Millivolts?>.filled(32, 12_000)
+  samples[each(1..32)] = each(5001, 29_999)
+  expect filtered(samples) == level(12_000)
+}
+
+test "a swing needs half of each end" {
+  var samples = List<Millivolts?>.filled(32, 12_000)
+  end = each(4, 20)
+  samples[end..end + 4].fill(none)
+  expect filtered(samples) == level(12_000)
+  samples[end + 4] = none
+  expect filtered(samples) == :unreadable
+}
+
+test "a swing needs three quarters of its samples" {
+  var samples = List<Millivolts?>.filled(32, 12_000)
+  samples[12..20].fill(none)
+  expect filtered(samples) == level(12_000)
+  samples[0] = none
+  expect filtered(samples) == :unreadable
+}
+
+test "a swing waits for a trusted sample to end it" {
+  var filter = SwingFilter.new(16)
+  for _ in 0..40 { filter.skip() }
+  expect filter.add(:middle, 12_000) == :unreadable
+}
