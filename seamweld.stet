@@ -7,6 +7,7 @@ import ./src/outcome
 import ./src/phase
 import ./src/settings
 import ./src/signals
+import ./src/steering
 import ./src/welder
 
 pub type Welder = welder.Welder
@@ -16,6 +17,8 @@ pub type Reading = signals.Reading
 pub type Command = signals.Command
 pub type Arc = signals.Arc
 pub type Turn = signals.Turn
+pub type Slides = steering.Slides
+pub type Offset = steering.Offset
 pub type Position = encoder.Position
 
 pub type Outcome = outcome.Outcome
@@ -26,6 +29,7 @@ pub type Settings = settings.Settings
 pub type SettingsError = settings.SettingsError
 pub type GasFlow = settings.GasFlow
 pub type Hertz = settings.Hertz
+pub type Micrometers = settings.Micrometers
 pub type Milliseconds = settings.Milliseconds
 pub type Millivolts = settings.Millivolts
 pub type Steps = settings.Steps

@@ -10,6 +10,7 @@ pub type Fault =
   | encoder_jumped
   | tank_stalled
   | tank_ran_away
+  | out_of_travel
   | interrupted(Interruption)
 
 // Why the arc was put out before the seam was done.
@@ -18,6 +19,10 @@ pub table Interruption | description: Str {
   arc_out              | "the arc went out"
   short_circuit        | "the arc stayed shorted"
   gas_lost             | "the gas flow fell"
+  unsteady_arc         | "too much of a swing was disturbed"
+  off_center           | "the torch was off the seam's center"
+  no_groove            | "no groove was felt"
+  wrong_height         | "the torch was at the wrong height"
 }
 
 Fault is Shown {
@@ -30,6 +35,7 @@ Fault is Shown {
       :encoder_jumped => "the encoder skipped too many steps"
       :tank_stalled => "the tank isn't turning as it was told to"
       :tank_ran_away => "the tank has turned much too far"
+      :out_of_travel => "the seam has wandered beyond a slide's travel"
       :interrupted(interruption) => interruption.description
     }
   }

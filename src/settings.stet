@@ -44,13 +44,35 @@ pub data Settings {
   // How long the starter may run, and how long the new arc then stands still to form a pool.
   strike_timeout_ms: Milliseconds = 1000,
   settle_ms: Milliseconds = 500,
+
+  // A swing goes to the right, to the left and back, weave_um to each side of its center.
+  swing_ms: Milliseconds = 500,
+  weave_um: Micrometers = 2000,
+  // How far each slide can go, in either direction, from where it starts.
+  cross_travel_um: Micrometers = 25_000,
+  height_travel_um: Micrometers = 25_000,
+
+  // The mean voltage over a swing that's at the right height.
+  target_mv: Millivolts = 12_000,
+  // How far the slides move after a swing, for each volt of error and at the most.
+  cross_um_per_volt: Micrometers = 500,
+  height_um_per_volt: Micrometers = 500,
+  max_correction_um: Micrometers = 400,
+
+  // In a good swing, the mean is this near the target, the ends are this near each other, and the
+  // middle is at least this far above the ends.
+  max_mean_error_mv: Millivolts = 800,
+  max_imbalance_mv: Millivolts = 800,
+  min_groove_mv: Millivolts = 150,
 }
 
 // Settings that are each in range, but that no weld could be finished with.
 pub table SettingsError | advice: Str {
-  voltages_out_of_order | "short_mv must be below open_mv"
+  voltages_out_of_order | "target_mv must be between short_mv and open_mv"
   strike_too_brief      | "strike_timeout_ms must be longer than recovery_ms"
   encoder_too_coarse    | "max_steps_per_sample must be less than half of steps_per_turn"
+  swing_too_brief       | "swing_ms must span at least 16 samples"
+  weave_too_wide        | "weave_um must be within cross_travel_um"
 }
 
 SettingsError is Shown {
@@ -58,9 +80,11 @@ SettingsError is Shown {
 }
 
 pub fn Settings.error(self) -> SettingsError? {
-  if @short_mv >= @open_mv { return :voltages_out_of_order }
+  if not (@short_mv < @target_mv < @open_mv) { return :voltages_out_of_order }
   if @strike_timeout_ms <= @recovery_ms { return :strike_too_brief }
   if 2 * @max_steps_per_sample >= @steps_per_turn { return :encoder_too_coarse }
+  if @periods(@swing_ms) < 16 { return :swing_too_brief }
+  if @weave_um > @cross_travel_um { return :weave_too_wide }
   none
 }
 

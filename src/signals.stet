@@ -1,5 +1,7 @@
 // What the driver reads from the welding head on each sample, and what it tells the head to do.
 
+import ./steering { Slides }
+
 // The sensors at one instant. The driver accepts any values.
 pub data Reading {
   arc_mv: i32,
@@ -20,4 +22,5 @@ pub data Command {
   arc: Arc = :off,
   wire_feeding: Bool = false,
   turn: Turn = :stop,
+  slides: Slides = Slides {},
 }

@@ -31,6 +31,8 @@ pub fn SwingFilter.new(samples: SwingSamples) -> SwingFilter {
   SwingFilter { samples, elapsed: 0, voltages: Voltages {} }
 }
 
+pub fn SwingFilter.restart(edit self) { self = SwingFilter.new(@samples) }
+
 // Lets a disturbed sample go by. A swing only ends on a trusted sample, so if this was its last, it
 // runs a little long.
 pub fn SwingFilter.skip(edit self) {
@@ -46,7 +48,7 @@ pub fn SwingFilter.add(edit self, zone: Zone, arc_mv: Millivolts) -> Swing? {
   }
 
   swing = @voltages.swing(@samples)
-  self = SwingFilter.new(@samples)
+  @restart()
   swing
 }
 
@@ -61,6 +63,8 @@ fn Voltages.add(edit self, zone: Zone, arc_mv: Millivolts) {
     :right => @right = @right.plus(median)
   }
 }
+
+pub fn Voltages.is_empty(self) -> Bool { self == Voltages {} }
 
 fn Voltages.count(self) -> Int { @left.count + @middle.count + @right.count }
 

@@ -15,6 +15,8 @@ pub fn Weave.new(samples: SwingSamples) -> Weave {
   Weave { angle: 0, angle_per_sample: u64.max_value() / u64(samples) + 1 }
 }
 
+pub fn Weave.restart(edit self) { @angle = 0 }
+
 pub fn Weave.advance(edit self) { @angle = @angle +% @angle_per_sample }
 
 pub fn Weave.zone(self) -> Zone {

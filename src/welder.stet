@@ -5,8 +5,11 @@ import ./encoder { Position }
 import ./on_delay { OnDelay }
 import ./outcome { Fault, Interruption, Outcome }
 import ./phase { Phase }
-import ./settings { Settings, SettingsError }
+import ./settings { Settings, SettingsError, SwingSamples }
 import ./signals { Command, Reading }
+import ./steering { Slides }
+import ./swing_filter { Swing, SwingFilter }
+import ./weave { Weave }
 
 // The driver for one seam.
 pub type Welder {
@@ -18,18 +21,25 @@ pub type Welder {
   // Where the tank is, and the furthest that it has got since it was last set turning.
   pub readonly position: Position? = none,
   furthest: Position = 0,
+  // The point that the torch weaves about. Steering is what moves it.
+  pub readonly center: Slides = Slides {},
+  weave: Weave,
+  filter: SwingFilter,
   fault: Fault? = none,
 }
 
 pub fn Welder.new(settings: Settings) -> Welder fails SettingsError {
   if settings.error() is some(error) { fail error }
 
+  swing_samples = SwingSamples(settings.periods(settings.swing_ms))
   Welder {
     settings,
     phase: :checking_sensor,
     phase_timer: OnDelay.new(Phase.checking_sensor.time_limit(settings)),
     preflow: OnDelay.new(settings.periods(settings.preflow_ms)),
     arc: ArcMonitor.new(settings),
+    weave: Weave.new(swing_samples),
+    filter: SwingFilter.new(swing_samples),
   }
 }
 
@@ -48,11 +58,13 @@ pub fn Welder.step(edit self, reading: Reading) -> Command {
     @work(reading) catch fault { @give_up(fault) }
   }
 
+  sideways = if @phase is :welding { @weave.offset(@settings.weave_um) } else { 0 }
   Command {
     gas_valve_open: @phase.gas_valve_open,
     arc: @phase.arc,
     wire_feeding: @phase.wire_feeding,
     turn: @phase.turn,
+    slides: Slides { ..@center, cross_um: @center.cross_um + sideways },
   }
 }
 
@@ -95,11 +107,13 @@ fn Welder.prepare(edit self, has_flow: Bool, is_gas_confirmed: Bool) fails Fault
 
 fn Welder.strike(edit self) {
   @arc = ArcMonitor.new(@settings)
+  @weave.restart()
+  @filter.restart()
   @enter(:striking)
 }
 
 // Runs the phases in which the power source is on.
-fn Welder.burn(edit self, arc: ArcState, position: Position) {
+fn Welder.burn(edit self, arc: ArcState, position: Position) fails Fault {
   is_time_up = @phase.turn is :stop and @is_time_up()
   match (@phase, arc) {
     (:striking, :steady(_)) => @enter(:settling)
@@ -107,8 +121,18 @@ fn Welder.burn(edit self, arc: ArcState, position: Position) {
     (_, :lost(:open_circuit)) => @interrupt(:arc_out)
     (_, :lost(:short_circuit)) => @interrupt(:short_circuit)
     (:settling, :steady(_)) if is_time_up => @set_turning(:welding, position)
+    (:welding, :steady(arc_mv)) => if @filter.add(@weave.zone(), arc_mv) is some(swing) {
+      @end_swing(swing)
+    }
+    (:welding, :disturbed) => @filter.skip()
     else => {}
   }
+
+  if @phase is :welding { @weave.advance() }
+}
+
+fn Welder.end_swing(edit self, swing: Swing) fails Fault {
+  if swing is :measured(profile) { @center = steering.steer(@center, profile, @settings) }
 }
 
 fn Welder.interrupt(edit self, interruption: Interruption) { @give_up(:interrupted(interruption)) }

@@ -10,6 +10,7 @@ const quick = Settings {
   ride_through_ms: 6,
   strike_timeout_ms: 15,
   settle_ms: 8,
+  swing_ms: 64,
 }
 
 const dry = Reading { arc_mv: 0, gas_ml_per_min: 0, encoder_step: 0 }
@@ -122,4 +123,47 @@ test "an encoder that jumps stops the weld" {
   var welder = welder_in(:welding)
   expect welder.step(Reading { ..burning, encoder_step: 2 }) == Command { gas_valve_open: true }
   expect welder.fault == :encoder_jumped
+}
+
+// The voltage with the torch where the last command put it, over a V whose bottom is at seam_um.
+fn in_groove(command: Command, seam_um: Int) -> i32 {
+  i32(12_750 + command.slides.height_um - (command.slides.cross_um - seam_um).abs() / 2)
+}
+
+test "the torch settles over a seam that's off to one side" {
+  var welder = welder_in(:welding), command = Command {}
+  seam_um = each(-700, 700)
+  for sample in 0..1000 {
+    arc_mv = in_groove(command, seam_um)
+    command = welder.step(Reading { ..burning, arc_mv, encoder_step: i32(sample / 10) })
+  }
+
+  expect (welder.center.cross_um - seam_um).abs() <= 5
+  expect welder.center.height_um.abs() <= 20
+}
+
+test "the voltages of ignition don't move the torch" {
+  var welder = welder_in(:striking)
+  while welder.phase != :welding {
+    expect welder.center == Slides {}
+    _ = welder.step(Reading { ..burning, arc_mv: 25_000 })
+  }
+
+  for _ in 0..64 { _ = welder.step(burning) }
+  expect welder.filter.voltages.is_empty() and welder.center == Slides {}
+}
+
+test "a short circuit and its recovery don't move the torch" {
+  var welder = welder_in(:welding)
+  start = each(0..64)
+  for sample in 0..128 {
+    arc_mv: i32 = match sample - start {
+      0..=2 => 4000
+      3..=4 => 25_000
+      else => 12_000
+    }
+
+    _ = welder.step(Reading { ..burning, arc_mv, encoder_step: i32(sample / 10) })
+    expect welder.center == Slides {} and welder.phase == :welding
+  }
 }

@@ -1,0 +1,55 @@
+// What one swing's voltages say about where the torch should go, and whether it was in place.
+
+import ./outcome { Fault, Interruption }
+import ./settings { Micrometers, Settings, max_um }
+import ./swing_filter { Profile, fine_per_mv }
+
+pub type Offset = Int where -max_um <= it <= max_um
+
+// A place for the torch, measured from where it stood when the weld began. Positive is to the
+// right, and away from the tank.
+pub data Slides { cross_um: Offset = 0, height_um: Offset = 0 }
+
+// Whether the torch can weave about this center without reaching past a slide's end.
+pub fn Slides.leaves_room(self, settings: Settings) -> Bool {
+  @cross_um.abs() + settings.weave_um <= settings.cross_travel_um
+    and @height_um.abs() <= settings.height_travel_um
+}
+
+// The center for the next swing. A longer arc has a higher voltage, so the torch moves down when
+// the mean is high, and toward the end whose voltage is higher.
+pub fn steer(center: Slides, profile: Profile, settings: Settings) -> Slides fails Fault {
+  limit = settings.max_correction_um
+  cross = correction(profile.imbalance(), settings.cross_um_per_volt, limit)
+  height = correction(-height_error(profile, settings), settings.height_um_per_volt, limit)
+  next = Slides {
+    cross_um: Offset.of(center.cross_um + cross) else fail :out_of_travel,
+    height_um: Offset.of(center.height_um + height) else fail :out_of_travel,
+  }
+
+  if not next.leaves_room(settings) { fail :out_of_travel }
+  next
+}
+
+// Why a swing doesn't count as good weld. The height comes last, since a torch that's off the seam
+// is at the wrong height too.
+pub fn flaw(profile: Profile, settings: Settings) -> Interruption? {
+  if profile.imbalance().abs() > settings.max_imbalance_mv * fine_per_mv { return :off_center }
+
+  // The two ends also agree on flat plate, so a balanced swing needn't be on the seam.
+  if profile.depth() < settings.min_groove_mv * fine_per_mv { return :no_groove }
+  if height_error(profile, settings).abs() > settings.max_mean_error_mv * fine_per_mv {
+    return :wrong_height
+  }
+
+  none
+}
+
+fn height_error(profile: Profile, settings: Settings) -> Int {
+  profile.mean() - settings.target_mv * fine_per_mv
+}
+
+// The division rounds toward zero, so that rounding favors neither direction.
+inline fn correction(error: Int, um_per_volt: Micrometers, limit: Micrometers) -> Int {
+  (error * um_per_volt / (1000 * fine_per_mv)).clamp(-limit, limit)
+}

@@ -1,0 +1,39 @@
+fn millivolts(left: Int, middle: Int, right: Int) -> Profile {
+  Profile { left: left * 256, middle: middle * 256, right: right * 256 }
+}
+
+fn move_after(profile: Profile) -> (Int, Int) {
+  next = steer(Slides {}, profile, Settings {})
+  (next.cross_um, next.height_um)
+}
+
+test "the torch moves toward the higher end, and down when the mean is high" {
+  expect move_after(millivolts(11_750, 12_250, 11_750)) == (0, 0)
+  expect move_after(millivolts(11_650, 12_250, 11_850)) == (100, 0)
+  expect move_after(millivolts(11_850, 12_250, 11_650)) == (-100, 0)
+  expect move_after(millivolts(12_050, 12_550, 12_050)) == (0, -150)
+  expect move_after(millivolts(11_450, 11_950, 11_450)) == (0, 150)
+}
+
+test "one wild swing moves the torch only a little" {
+  expect move_after(millivolts(6000, 29_000, 29_000)) == (400, -400)
+}
+
+test "the weave has to fit within the slides' travel" {
+  rightward = millivolts(11_650, 12_250, 11_850)
+  expect steer(Slides { cross_um: 22_900 }, rightward, Settings {}).cross_um == 23_000
+  expect steer(Slides { cross_um: 22_901 }, rightward, Settings {}) fails :out_of_travel
+
+  downward = millivolts(12_050, 12_550, 12_050)
+  expect steer(Slides { height_um: -24_851 }, downward, Settings {}) fails :out_of_travel
+}
+
+test "a swing is good only if it's centered in a groove, at the right height" {
+  expect flaw(millivolts(11_350, 12_250, 12_150), Settings {}) is none
+  expect flaw(millivolts(11_349, 12_250, 12_150), Settings {}) == :off_center
+  expect flaw(millivolts(12_150, 12_250, 11_349), Settings {}) == :off_center
+  expect flaw(millivolts(12_000, 12_000, 12_000), Settings {}) == :no_groove
+  expect flaw(millivolts(12_550, 13_050, 12_550), Settings {}) is none
+  expect flaw(millivolts(12_551, 13_051, 12_551), Settings {}) == :wrong_height
+  expect flaw(millivolts(10_949, 11_449, 10_949), Settings {}) == :wrong_height
+}
