@@ -1,0 +1,79 @@
+// What was welded, by where it is on the tank.
+
+import ./encoder { Position }
+import ./outcome { Interruption }
+import ./settings { Steps }
+
+// The steps from `from` up to `to`, but not including it. Those past a whole turn lie over the ones
+// at the start.
+pub data Interval { from: Position, to: Position } where from <= to
+
+// One try at burning the arc, from its strike until it was put out.
+pub data Pass { struck_at: Position, good: Interval? = none, interruption: Interruption? = none }
+
+// The slots for all the passes are made at the start, so that nothing is allocated during a weld.
+pub type Record {
+  pub readonly steps_per_turn: Steps,
+  slots: List<Pass>,
+  pass_count: Size,
+  // The unbroken stretch that the good intervals make together.
+  pub readonly covered: Interval? = none,
+} where pass_count <= slots.size
+
+internal fn Record.new(steps_per_turn: Steps, max_passes: Size) -> Record {
+  Record { steps_per_turn, slots: List.filled(max_passes, Pass { struck_at: 0 }), pass_count: 0 }
+}
+
+pub fn Record.passes(self) -> [Pass] { @slots[..@pass_count] }
+
+// Whether an encoder step lies in one of the good intervals.
+pub fn Record.is_good(self, step: Int) -> Bool {
+  0 <= step < @steps_per_turn and @passes().any(pass => pass.covers(step, @steps_per_turn))
+}
+
+fn Pass.covers(self, step: Int, steps_per_turn: Steps) -> Bool {
+  require 0 <= step < steps_per_turn
+
+  @good is some(good) and (step - good.from).floor_mod(steps_per_turn) < good.to - good.from
+}
+
+// Whether the good weld goes all the way around, and this far over its own start.
+internal fn Record.is_closed(self, overlap: Steps) -> Bool {
+  @covered is some(covered) and covered.to - covered.from >= @steps_per_turn + overlap
+}
+
+internal fn Record.has_room(self) -> Bool { @pass_count < @slots.size }
+
+internal fn Record.begin_pass(edit self, position: Position) {
+  require @has_room()
+
+  @slots[@pass_count] = Pass { struck_at: position }
+  @pass_count += 1
+}
+
+internal fn Record.interrupt_pass(edit self, interruption: Interruption) {
+  require @pass_count > 0
+
+  @slots[@pass_count - 1].interruption = interruption
+}
+
+// Adds a good swing, which began in the step `start` and ended in `end`, to the latest pass. If
+// that would leave a gap behind it, this adds nothing and returns false.
+internal fn Record.add_good_swing(edit self, start: Position, end: Position) -> Bool {
+  require @pass_count > 0
+
+  if end <= start { return true }
+
+  // Only part of the step that a pass's first good swing began in was welded by it.
+  so_far = @slots[@pass_count - 1].good
+  if so_far is some(earlier) and start > earlier.to { return false }
+  good = (so_far else Interval { from: start + 1, to: end }).extended_to(end)
+
+  covered = @covered else good
+  if good.from > covered.to { return false }
+  @slots[@pass_count - 1].good = good
+  @covered = covered.extended_to(good.to)
+  true
+}
+
+fn Interval.extended_to(self, end: Position) -> Interval { Interval { ..self, to: max(@to, end) } }

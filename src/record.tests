@@ -1,0 +1,62 @@
+fn Record.good_steps(self) -> List<Int> {
+  List.filled_by(40, i => i - 20).filter(step => @is_good(step))
+}
+
+fn begun() -> Record {
+  var record = Record.new(10, 3)
+  record.begin_pass(7)
+  record
+}
+
+test "only whole steps are good, and they wrap past the encoder's zero" {
+  var record = begun()
+  expect record.add_good_swing(7, 7) and record.covered is none
+  expect record.add_good_swing(7, 9) and record.good_steps() == [8]
+  expect record.add_good_swing(9, 12) and record.good_steps() == [0, 1, 8, 9]
+}
+
+test "a swing that would leave a gap isn't added" {
+  var record = begun()
+  _ = record.add_good_swing(7, 12)
+  expect not record.add_good_swing(13, 15)
+
+  record.begin_pass(10)
+  expect not record.add_good_swing(12, 15) and record.good_steps() == [0, 1, 8, 9]
+  expect record.add_good_swing(11, 15) and record.covered == Interval { from: 8, to: 15 }
+}
+
+test "the seam closes after a whole turn and the overlap" {
+  var record = begun()
+  _ = record.add_good_swing(7, 19)
+  expect not record.is_closed(2)
+  _ = record.add_good_swing(19, 20)
+  expect record.is_closed(2)
+}
+
+type Move = Int where -6 <= it <= 6
+type Event = swing(Move) | restart(Move)
+type Events = List<Event> where it.size <= 60
+
+test "the record agrees with a mark for each step" (events: Events) {
+  var record = Record.new(10, 61), marks = [false; 10], at = 0, is_joined = false
+  record.begin_pass(at)
+  for event in events {
+    match event {
+      :restart(move) => {
+        at += move
+        record.begin_pass(at)
+        is_joined = false
+      }
+      :swing(move) => {
+        end = at + move.abs()
+        if not record.add_good_swing(at, end) { break }
+        for position in at + Int(not is_joined)..end { marks[position.floor_mod(10)] = true }
+        is_joined = is_joined or end > at
+        at = end
+      }
+    }
+
+    expect record.good_steps() == List.filled_by(10, step => step).filter(step => marks[step])
+    if record.is_closed(1) { expect marks.all(mark => mark) }
+  }
+}
