@@ -5,6 +5,7 @@ pub module
 import ./src/encoder
 import ./src/outcome
 import ./src/phase
+import ./src/record
 import ./src/settings
 import ./src/signals
 import ./src/steering
@@ -21,6 +22,9 @@ pub type Slides = steering.Slides
 pub type Offset = steering.Offset
 pub type Position = encoder.Position
 
+pub type Record = record.Record
+pub type Pass = record.Pass
+pub type Interval = record.Interval
 pub type Outcome = outcome.Outcome
 pub type Fault = outcome.Fault
 pub type Interruption = outcome.Interruption

@@ -6,6 +6,7 @@ pub type Fault =
   | stop_requested
   | gas_sensor_stuck
   | no_gas
+  | postflow_lost
   | encoder_out_of_range
   | encoder_jumped
   | tank_stalled
@@ -23,6 +24,8 @@ pub table Interruption | description: Str {
   off_center           | "the torch was off the seam's center"
   no_groove            | "no groove was felt"
   wrong_height         | "the torch was at the wrong height"
+  tank_too_fast        | "the tank turned too fast"
+  missed_overlap       | "the good weld didn't join the bead before it"
 }
 
 Fault is Shown {
@@ -31,6 +34,7 @@ Fault is Shown {
       :stop_requested => "a stop was requested"
       :gas_sensor_stuck => "the flow sensor shows gas while the valve is shut"
       :no_gas => "too little gas is flowing"
+      :postflow_lost => "the gas failed while the end of the bead was cooling"
       :encoder_out_of_range => "the encoder read a step that the tank doesn't have"
       :encoder_jumped => "the encoder skipped too many steps"
       :tank_stalled => "the tank isn't turning as it was told to"

@@ -10,6 +10,8 @@ pub table Phase   | gas_valve_open: Bool | arc: Arc  | wire_feeding: Bool | turn
   striking        | true                 | :igniting | false              | :stop
   settling        | true                 | :on       | false              | :stop
   welding         | true                 | :on       | true               | :forward
+  // The wire stops before the arc does, so that it doesn't freeze into the pool.
+  burning_back    | true                 | :on       | false              | :stop
   postflow        | true                 | :off      | false              | :stop
   finished        | false                | :off      | false              | :stop
 }
@@ -22,6 +24,7 @@ pub fn Phase.time_limit(self, settings: Settings) -> Size {
     :striking => settings.periods(settings.strike_timeout_ms)
     :settling => settings.periods(settings.settle_ms)
     :welding => settings.periods(settings.stall_ms)
+    :burning_back => settings.periods(settings.burnback_ms)
     :postflow => settings.periods(settings.postflow_ms)
     :finished => 0
   }

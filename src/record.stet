@@ -44,6 +44,12 @@ internal fn Record.is_closed(self, overlap: Steps) -> Bool {
 
 internal fn Record.has_room(self) -> Bool { @pass_count < @slots.size }
 
+internal fn Record.latest_pass(self) -> Pass {
+  require @pass_count > 0
+
+  @slots[@pass_count - 1]
+}
+
 internal fn Record.begin_pass(edit self, position: Position) {
   require @has_room()
 
@@ -65,7 +71,7 @@ internal fn Record.add_good_swing(edit self, start: Position, end: Position) -> 
   if end <= start { return true }
 
   // Only part of the step that a pass's first good swing began in was welded by it.
-  so_far = @slots[@pass_count - 1].good
+  so_far = @latest_pass().good
   if so_far is some(earlier) and start > earlier.to { return false }
   good = (so_far else Interval { from: start + 1, to: end }).extended_to(end)
 

@@ -25,6 +25,11 @@ pub data Settings {
   max_steps_per_sample: Steps = 1,
   // How long a tank that's being driven may take to reach its next step.
   stall_ms: Milliseconds = 1000,
+  // A swing in which the tank turns further than this isn't good weld.
+  max_steps_per_swing: Steps = 30,
+  // How far the end of the bead runs over its start. It's also how far the torch has to find the
+  // seam in, after a strike.
+  overlap_steps: Steps = 120,
 
   // Gas is confirmed once this much has flowed through the open valve for the whole preflow.
   min_gas_ml_per_min: GasFlow = 8000,
@@ -44,6 +49,8 @@ pub data Settings {
   // How long the starter may run, and how long the new arc then stands still to form a pool.
   strike_timeout_ms: Milliseconds = 1000,
   settle_ms: Milliseconds = 500,
+  // How long the arc burns on at the end, once the wire and the tank have stopped.
+  burnback_ms: Milliseconds = 300,
 
   // A swing goes to the right, to the left and back, weave_um to each side of its center.
   swing_ms: Milliseconds = 500,
@@ -71,6 +78,7 @@ pub table SettingsError | advice: Str {
   voltages_out_of_order | "target_mv must be between short_mv and open_mv"
   strike_too_brief      | "strike_timeout_ms must be longer than recovery_ms"
   encoder_too_coarse    | "max_steps_per_sample must be less than half of steps_per_turn"
+  overlap_too_long      | "overlap_steps must be at most half of steps_per_turn"
   swing_too_brief       | "swing_ms must span at least 16 samples"
   weave_too_wide        | "weave_um must be within cross_travel_um"
 }
@@ -83,6 +91,7 @@ pub fn Settings.error(self) -> SettingsError? {
   if not (@short_mv < @target_mv < @open_mv) { return :voltages_out_of_order }
   if @strike_timeout_ms <= @recovery_ms { return :strike_too_brief }
   if 2 * @max_steps_per_sample >= @steps_per_turn { return :encoder_too_coarse }
+  if 2 * @overlap_steps > @steps_per_turn { return :overlap_too_long }
   if @periods(@swing_ms) < 16 { return :swing_too_brief }
   if @weave_um > @cross_travel_um { return :weave_too_wide }
   none

@@ -8,6 +8,7 @@ test "settings that contradict each other are named" {
   expect Settings {}.error() is none
   expect Settings { short_mv: 30_000 }.error() == :voltages_out_of_order
   expect Settings { target_mv: each(5000, 30_000) }.error() == :voltages_out_of_order
+  expect Settings { overlap_steps: 18_001 }.error() == :overlap_too_long
   expect Settings { swing_ms: 3 }.error() == :swing_too_brief
   expect Settings { weave_um: 25_001 }.error() == :weave_too_wide
   expect Settings { strike_timeout_ms: 3 }.error() == :strike_too_brief

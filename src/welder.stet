@@ -5,6 +5,7 @@ import ./encoder { Position }
 import ./on_delay { OnDelay }
 import ./outcome { Fault, Interruption, Outcome }
 import ./phase { Phase }
+import ./record { Record }
 import ./settings { Settings, SettingsError, SwingSamples }
 import ./signals { Command, Reading }
 import ./steering { Slides }
@@ -25,6 +26,8 @@ pub type Welder {
   pub readonly center: Slides = Slides {},
   weave: Weave,
   filter: SwingFilter,
+  swing_start: Position = 0,
+  pub readonly record: Record,
   fault: Fault? = none,
 }
 
@@ -40,6 +43,7 @@ pub fn Welder.new(settings: Settings) -> Welder fails SettingsError {
     arc: ArcMonitor.new(settings),
     weave: Weave.new(swing_samples),
     filter: SwingFilter.new(swing_samples),
+    record: Record.new(settings.steps_per_turn, 1),
   }
 }
 
@@ -52,10 +56,14 @@ pub fn Welder.outcome(self) -> Outcome? {
 // Takes one sample's reading, and returns what the head should do until the next. Call it
 // settings.sample_hz times a second, until there's an outcome.
 pub fn Welder.step(edit self, reading: Reading) -> Command {
-  if @phase is :postflow | :finished {
-    if @is_time_up() { @enter(:finished) }
-  } else {
-    @work(reading) catch fault { @give_up(fault) }
+  has_flow = reading.gas_ml_per_min >= @settings.min_gas_ml_per_min
+  match @phase {
+    :finished => {}
+    :postflow => {
+      if not has_flow and @fault is none { @fault = :postflow_lost }
+      if @is_time_up() { @enter(:finished) }
+    }
+    else => @work(reading, has_flow) catch fault { @give_up(fault) }
   }
 
   sideways = if @phase is :welding { @weave.offset(@settings.weave_um) } else { 0 }
@@ -68,17 +76,16 @@ pub fn Welder.step(edit self, reading: Reading) -> Command {
   }
 }
 
-fn Welder.work(edit self, reading: Reading) fails Fault {
+fn Welder.work(edit self, reading: Reading, has_flow: Bool) fails Fault {
   if reading.stop_requested { fail :stop_requested }
 
   position = encoder.locate(reading.encoder_step, @position, @settings)
   @position = position
   if @phase.turn is not :stop { @watch_for_stall(position) }
 
-  has_flow = reading.gas_ml_per_min >= @settings.min_gas_ml_per_min
   is_gas_confirmed = @preflow.has_held(has_flow and @phase.gas_valve_open)
   if @phase.arc is :off {
-    @prepare(has_flow, is_gas_confirmed)
+    @prepare(has_flow, is_gas_confirmed, position)
   } else if not has_flow {
     @interrupt(:gas_lost)
   } else {
@@ -94,18 +101,20 @@ fn Welder.watch_for_stall(edit self, position: Position) fails Fault {
 }
 
 // Runs the phases that lead up to a strike.
-fn Welder.prepare(edit self, has_flow: Bool, is_gas_confirmed: Bool) fails Fault {
+fn Welder.prepare(edit self, has_flow: Bool, is_gas_confirmed: Bool, position: Position)
+    fails Fault {
   is_time_up = @is_time_up()
   match @phase {
     :checking_sensor if not has_flow => @enter(:purging)
     :checking_sensor if is_time_up => fail :gas_sensor_stuck
-    :purging if is_gas_confirmed => @strike()
+    :purging if is_gas_confirmed => @strike(position)
     :purging if is_time_up => fail :no_gas
     else => {}
   }
 }
 
-fn Welder.strike(edit self) {
+fn Welder.strike(edit self, position: Position) {
+  @record.begin_pass(position)
   @arc = ArcMonitor.new(@settings)
   @weave.restart()
   @filter.restart()
@@ -120,22 +129,53 @@ fn Welder.burn(edit self, arc: ArcState, position: Position) fails Fault {
     (:striking, _) => if is_time_up { @interrupt(:no_ignition) }
     (_, :lost(:open_circuit)) => @interrupt(:arc_out)
     (_, :lost(:short_circuit)) => @interrupt(:short_circuit)
-    (:settling, :steady(_)) if is_time_up => @set_turning(:welding, position)
+    (:settling, :steady(_)) if is_time_up => {
+      @swing_start = position
+      @set_turning(:welding, position)
+    }
     (:welding, :steady(arc_mv)) => if @filter.add(@weave.zone(), arc_mv) is some(swing) {
-      @end_swing(swing)
+      @end_swing(swing, position)
     }
     (:welding, :disturbed) => @filter.skip()
+    (:burning_back, _) if is_time_up => @enter(:postflow)
     else => {}
   }
 
   if @phase is :welding { @weave.advance() }
 }
 
-fn Welder.end_swing(edit self, swing: Swing) fails Fault {
-  if swing is :measured(profile) { @center = steering.steer(@center, profile, @settings) }
+fn Welder.end_swing(edit self, swing: Swing, position: Position) fails Fault {
+  start = replace(edit @swing_start, position)
+  :measured(profile) = swing else return @reject_swing(:unsteady_arc, position)
+  @center = steering.steer(@center, profile, @settings)
+
+  if position - start > @settings.max_steps_per_swing {
+    @reject_swing(:tank_too_fast, position)
+  } else if steering.flaw(profile, @settings) is some(flaw) {
+    @reject_swing(flaw, position)
+  } else if not @record.add_good_swing(start, position) {
+    @interrupt(:missed_overlap)
+  } else if @record.is_closed(@settings.overlap_steps) and position >= @good_from() {
+    @enter(:burning_back)
+  }
 }
 
-fn Welder.interrupt(edit self, interruption: Interruption) { @give_up(:interrupted(interruption)) }
+// A pass may begin with some bad swings, while the torch finds the seam.
+fn Welder.reject_swing(edit self, flaw: Interruption, position: Position) {
+  if @record.latest_pass().good is not none or position >= @good_from() { @interrupt(flaw) }
+}
+
+// Where the weld has to be good from: the end of what's good so far, or at first one overlap past
+// the first strike.
+fn Welder.good_from(self) -> Int {
+  if @record.covered is some(covered) { return covered.to }
+  @record.passes()[0].struck_at + @settings.overlap_steps
+}
+
+fn Welder.interrupt(edit self, interruption: Interruption) {
+  @record.interrupt_pass(interruption)
+  @give_up(:interrupted(interruption))
+}
 
 fn Welder.give_up(edit self, fault: Fault) {
   @fault = fault

@@ -1,7 +1,13 @@
 // These feed the driver readings by hand, at one sample for each millisecond.
 
+import ./record { Interval }
+
 const quick = Settings {
   sample_hz: 1000,
+  steps_per_turn: 100,
+  max_steps_per_swing: 10,
+  overlap_steps: 20,
+  burnback_ms: 5,
   stall_ms: 200,
   preflow_ms: 10,
   postflow_ms: 20,
@@ -166,4 +172,65 @@ test "a short circuit and its recovery don't move the torch" {
     _ = welder.step(Reading { ..burning, arc_mv, encoder_step: i32(sample / 10) })
     expect welder.center == Slides {} and welder.phase == :welding
   }
+}
+
+// Turns the tank a step for every eight samples, until the phase changes or it reaches `end`.
+fn Welder.weld_to(edit self, end: Int, has_groove: Bool = true) {
+  var command = Command { slides: @center }, eighths = 8 * (@position else 0)
+  while @phase == :welding and eighths < 8 * end {
+    eighths += 1
+    arc_mv = if has_groove { in_groove(command, 0) } else { 12_000 }
+    command =
+      @step(Reading { ..burning, arc_mv, encoder_step: i32(eighths.floor_div(8).floor_mod(100)) })
+  }
+}
+
+// A reading with the tank where it last was.
+fn Welder.in_place(self, reading: Reading) -> Reading {
+  Reading { ..reading, encoder_step: i32((@position else 0).floor_mod(100)) }
+}
+
+test "after a turn and the overlap, the wire stops, then the arc, and then the gas" {
+  var welder = welder_in(:welding)
+  welder.weld_to(200)
+  expect welder.record.covered == Interval { from: 1, to: 128 }
+
+  command = welder.step(welder.in_place(burning))
+  expect command.arc == :on and not command.wire_feeding and command.turn == :stop
+  expect welder.hold(welder.in_place(burning)) == 5 and welder.outcome() is none
+  expect welder.hold(flowing) == 21 and welder.outcome() == :complete
+}
+
+test "a seam whose end cooled without gas isn't complete" {
+  var welder = welder_in(:welding)
+  welder.weld_to(200)
+  _ = welder.hold(welder.in_place(burning))
+  _ = welder.hold(dry)
+  expect welder.outcome() == :incomplete(:postflow_lost)
+}
+
+test "the torch has one overlap to find the seam in" {
+  var welder = welder_in(:welding)
+  welder.weld_to(200, has_groove: false)
+  expect welder.position == 24 and welder.record.covered is none
+  expect welder.record.latest_pass().interruption == :no_groove
+}
+
+test "once the weld is good, one bad swing interrupts it" {
+  var welder = welder_in(:welding)
+  welder.weld_to(8)
+  welder.weld_to(200, has_groove: false)
+  expect welder.position == 16 and welder.record.covered == Interval { from: 1, to: 8 }
+  expect welder.record.latest_pass().interruption == :no_groove
+}
+
+test "a tank that turns too fast leaves no good weld" {
+  var welder = welder_in(:welding), command = Command {}
+  for sample in 1..=64 {
+    arc_mv = in_groove(command, 0)
+    command = welder.step(Reading { ..burning, arc_mv, encoder_step: i32(sample) })
+  }
+
+  expect welder.record.covered is none
+  expect welder.record.latest_pass().interruption == :tank_too_fast
 }
