@@ -37,3 +37,4 @@ pub type Micrometers = settings.Micrometers
 pub type Milliseconds = settings.Milliseconds
 pub type Millivolts = settings.Millivolts
 pub type Steps = settings.Steps
+pub type Restarts = settings.Restarts

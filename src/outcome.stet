@@ -12,7 +12,7 @@ pub type Fault =
   | tank_stalled
   | tank_ran_away
   | out_of_travel
-  | interrupted(Interruption)
+  | out_of_restarts(Interruption)
 
 // Why the arc was put out before the seam was done.
 pub table Interruption | description: Str {
@@ -40,7 +40,7 @@ Fault is Shown {
       :tank_stalled => "the tank isn't turning as it was told to"
       :tank_ran_away => "the tank has turned much too far"
       :out_of_travel => "the seam has wandered beyond a slide's travel"
-      :interrupted(interruption) => interruption.description
+      :out_of_restarts(last) => "{last.description}, and no restarts were left"
     }
   }
 }

@@ -10,6 +10,9 @@ pub table Phase   | gas_valve_open: Bool | arc: Arc  | wire_feeding: Bool | turn
   striking        | true                 | :igniting | false              | :stop
   settling        | true                 | :on       | false              | :stop
   welding         | true                 | :on       | true               | :forward
+  // These two follow an interruption, and lead to purging again.
+  cooling         | true                 | :off      | false              | :stop
+  backing_up      | true                 | :off      | false              | :back
   // The wire stops before the arc does, so that it doesn't freeze into the pool.
   burning_back    | true                 | :on       | false              | :stop
   postflow        | true                 | :off      | false              | :stop
@@ -23,7 +26,8 @@ pub fn Phase.time_limit(self, settings: Settings) -> Size {
     :purging => settings.periods(settings.gas_timeout_ms) + settings.periods(settings.preflow_ms)
     :striking => settings.periods(settings.strike_timeout_ms)
     :settling => settings.periods(settings.settle_ms)
-    :welding => settings.periods(settings.stall_ms)
+    :welding | :backing_up => settings.periods(settings.stall_ms)
+    :cooling => settings.periods(settings.cooling_ms)
     :burning_back => settings.periods(settings.burnback_ms)
     :postflow => settings.periods(settings.postflow_ms)
     :finished => 0

@@ -11,6 +11,7 @@ pub type Hertz = Int where 1 <= it <= 1_000_000
 pub type Milliseconds = Int where 0 <= it <= 600_000
 pub type Millivolts = Int where 0 <= it <= max_mv
 pub type Micrometers = Int where 0 <= it <= max_um
+pub type Restarts = Int where 0 <= it <= 10_000
 pub type GasFlow = Int where 1 <= it <= 1_000_000
 
 // With fewer than 16 samples, a swing has too few at each end to filter.
@@ -27,8 +28,8 @@ pub data Settings {
   stall_ms: Milliseconds = 1000,
   // A swing in which the tank turns further than this isn't good weld.
   max_steps_per_swing: Steps = 30,
-  // How far the end of the bead runs over its start. It's also how far the torch has to find the
-  // seam in, after a strike.
+  // How far the end of the bead runs over its start, and a restart over the good weld before it.
+  // It's also how far the torch has to find the seam in, after a strike.
   overlap_steps: Steps = 120,
 
   // Gas is confirmed once this much has flowed through the open valve for the whole preflow.
@@ -51,6 +52,10 @@ pub data Settings {
   settle_ms: Milliseconds = 500,
   // How long the arc burns on at the end, once the wire and the tank have stopped.
   burnback_ms: Milliseconds = 300,
+  // After an interruption, the tank stands still for this long so that the pool freezes under gas.
+  cooling_ms: Milliseconds = 1000,
+  // How many interruptions one seam may have, counting strikes that fail.
+  max_restarts: Restarts = 8,
 
   // A swing goes to the right, to the left and back, weave_um to each side of its center.
   swing_ms: Milliseconds = 500,

@@ -14,7 +14,7 @@ pub data Reading {
 pub type Arc = off | igniting | on
 
 // The tank's speed is set on its rollers, as the current is on the power source.
-pub type Turn = stop | forward
+pub type Turn = stop | forward | back
 
 // The state that each output should have until the next sample.
 pub data Command {

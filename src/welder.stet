@@ -43,7 +43,7 @@ pub fn Welder.new(settings: Settings) -> Welder fails SettingsError {
     arc: ArcMonitor.new(settings),
     weave: Weave.new(swing_samples),
     filter: SwingFilter.new(swing_samples),
-    record: Record.new(settings.steps_per_turn, 1),
+    record: Record.new(settings.steps_per_turn, settings.max_restarts + 1),
   }
 }
 
@@ -95,7 +95,7 @@ fn Welder.work(edit self, reading: Reading, has_flow: Bool) fails Fault {
 
 // Only a new step counts as movement, so a tank that rocks or runs the wrong way has stalled too.
 fn Welder.watch_for_stall(edit self, position: Position) fails Fault {
-  has_moved = position > @furthest
+  has_moved = if @phase.turn is :back { position < @furthest } else { position > @furthest }
   if has_moved { @furthest = position }
   if @phase_timer.has_held(not has_moved) { fail :tank_stalled }
 }
@@ -103,12 +103,15 @@ fn Welder.watch_for_stall(edit self, position: Position) fails Fault {
 // Runs the phases that lead up to a strike.
 fn Welder.prepare(edit self, has_flow: Bool, is_gas_confirmed: Bool, position: Position)
     fails Fault {
-  is_time_up = @is_time_up()
+  is_time_up = @phase.turn is :stop and @is_time_up()
   match @phase {
     :checking_sensor if not has_flow => @enter(:purging)
     :checking_sensor if is_time_up => fail :gas_sensor_stuck
     :purging if is_gas_confirmed => @strike(position)
     :purging if is_time_up => fail :no_gas
+    :cooling if is_time_up and position > @restart_at() => @set_turning(:backing_up, position)
+    :cooling if is_time_up => @enter(:purging)
+    :backing_up if position <= @restart_at() => @enter(:purging)
     else => {}
   }
 }
@@ -172,9 +175,11 @@ fn Welder.good_from(self) -> Int {
   @record.passes()[0].struck_at + @settings.overlap_steps
 }
 
+fn Welder.restart_at(self) -> Int { @good_from() - @settings.overlap_steps }
+
 fn Welder.interrupt(edit self, interruption: Interruption) {
   @record.interrupt_pass(interruption)
-  @give_up(:interrupted(interruption))
+  if @record.has_room() { @enter(:cooling) } else { @give_up(:out_of_restarts(interruption)) }
 }
 
 fn Welder.give_up(edit self, fault: Fault) {

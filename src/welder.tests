@@ -1,6 +1,6 @@
 // These feed the driver readings by hand, at one sample for each millisecond.
 
-import ./record { Interval }
+import ./record { Interval, Pass }
 
 const quick = Settings {
   sample_hz: 1000,
@@ -8,6 +8,8 @@ const quick = Settings {
   max_steps_per_swing: 10,
   overlap_steps: 20,
   burnback_ms: 5,
+  cooling_ms: 12,
+  max_restarts: 2,
   stall_ms: 200,
   preflow_ms: 10,
   postflow_ms: 20,
@@ -81,14 +83,14 @@ test "the arc stops on the first sample without gas" {
   var welder = welder_in(each(:striking, :settling, :welding))
   expect welder.step(Reading { ..burning, gas_ml_per_min: 7999 })
     == Command { gas_valve_open: true }
-  expect welder.fault == :interrupted(:gas_lost)
+  expect welder.record.latest_pass().interruption == :gas_lost
 }
 
 test "a voltage that only passes through the arc's range isn't an arc" {
   var welder = welder_in(:striking)
   for reading in [flowing, burning, burning] { _ = welder.step(reading) }
   expect welder.hold(blown_out) == 13
-  expect welder.fault == :interrupted(:no_ignition)
+  expect welder.record.latest_pass().interruption == :no_ignition
 }
 
 test "a brief short circuit is ridden through, and a long one isn't" {
@@ -98,7 +100,7 @@ test "a brief short circuit is ridden through, and a long one isn't" {
   }
 
   expect welder.hold(flowing) == 7
-  expect welder.fault == :interrupted(:short_circuit)
+  expect welder.record.latest_pass().interruption == :short_circuit
 }
 
 test "a stop puts the arc out at once, and the gas flows on" {
@@ -233,4 +235,86 @@ test "a tank that turns too fast leaves no good weld" {
 
   expect welder.record.covered is none
   expect welder.record.latest_pass().interruption == :tank_too_fast
+}
+
+// Lets the pool cool, and then turns the tank back a step at a time for as long as it's told to.
+fn Welder.back_up(edit self) {
+  expect @phase == :cooling and @hold(@in_place(flowing)) == 13
+  while @phase == :backing_up {
+    _ = @step(Reading { ..flowing, encoder_step: i32(((@position else 0) - 1).floor_mod(100)) })
+  }
+}
+
+fn Welder.relight(edit self) {
+  while @phase != :welding { _ = @hold(@in_place(burning)) }
+}
+
+test "after the arc goes out, the tank backs up to overlap the good weld" {
+  var welder = welder_in(:welding)
+  welder.weld_to(45)
+  _ = welder.hold(welder.in_place(blown_out))
+  welder.back_up()
+  welder.relight()
+  welder.weld_to(200)
+  expect welder.phase == :burning_back
+  expect welder.record.passes() == [
+    Pass { struck_at: 0, good: Interval { from: 1, to: 40 }, interruption: :arc_out },
+    Pass { struck_at: 20, good: Interval { from: 21, to: 124 } },
+  ]
+}
+
+test "the tank backs up past the encoder's zero" {
+  var welder = welder_in(:welding)
+  welder.weld_to(10)
+  _ = welder.hold(welder.in_place(blown_out))
+  welder.back_up()
+  welder.relight()
+  expect welder.record.latest_pass().struck_at == -12
+}
+
+test "after the gas fails, the next strike waits for a whole preflow" {
+  var welder = welder_in(:welding)
+  _ = welder.step(dry)
+  expect welder.hold(dry) == 13 and welder.phase == :purging
+  expect welder.hold(flowing) == 11 and welder.phase == :striking
+}
+
+test "a tank that won't back up has stalled" {
+  var welder = welder_in(:welding)
+  welder.weld_to(45)
+  while welder.phase != :postflow { _ = welder.hold(welder.in_place(blown_out)) }
+  expect welder.fault == :tank_stalled and welder.record.passes().size == 1
+}
+
+test "a tank that creeps forward before the strike leaves no gap" {
+  var welder = welder_in(:welding)
+  welder.weld_to(45)
+  _ = welder.hold(welder.in_place(blown_out))
+  welder.back_up()
+  for step in 21..=40 {
+    reading = if step < 34 { blown_out } else { burning }
+    _ = welder.step(Reading { ..reading, encoder_step: i32(step) })
+  }
+
+  welder.relight()
+  welder.weld_to(200)
+  expect welder.record.latest_pass() == Pass { struck_at: 21, interruption: :missed_overlap }
+  expect welder.record.covered == Interval { from: 1, to: 40 }
+}
+
+test "the driver gives up when it has no restarts left" {
+  var welder = welder_in(:striking)
+  while welder.outcome() is none { _ = welder.hold(blown_out) }
+  expect welder.outcome() == :incomplete(:out_of_restarts(:no_ignition))
+  expect welder.record.passes().size == 3
+}
+
+test "an arc that's lost during the burnback is restarted, and finishes the seam" {
+  var welder = welder_in(:welding)
+  welder.weld_to(200)
+  _ = welder.step(welder.in_place(dry))
+  welder.back_up()
+  welder.relight()
+  welder.weld_to(200)
+  expect welder.phase == :burning_back and welder.position == 132
 }
