@@ -38,3 +38,22 @@ pub type Milliseconds = settings.Milliseconds
 pub type Millivolts = settings.Millivolts
 pub type Steps = settings.Steps
 pub type Restarts = settings.Restarts
+
+// A welding head with its tank. simulator.stet has one.
+pub port Head {
+  // Returns the next sample's reading. This sets the driver's pace.
+  sense() -> Reading
+  apply(command: Command)
+}
+
+pub data Report { outcome: Outcome, record: Record }
+
+// Welds one seam, from opening the gas until the end of the postflow. To run the loop yourself, use
+// a Welder.
+pub fn weld(settings: Settings) -> Report fails SettingsError uses Head {
+  var driver = Welder.new(settings)
+  loop {
+    Head.apply(driver.step(Head.sense()))
+    if driver.outcome() is some(ending) { return Report { outcome: ending, record: driver.record } }
+  }
+}

@@ -1,0 +1,124 @@
+// Whole welds on the simulated head. The tank is small and fast, to keep them short.
+
+import sim
+import tasks
+import ./seamweld { Report, Settings }
+
+const small_tank = Tank {
+  steps_per_turn: 1200,
+  steps_per_second: 80.0,
+  wander_mm: 1.5,
+  ovality_mm: 0.8,
+}
+
+const quick = Settings {
+  sample_hz: 2000,
+  steps_per_turn: 1200,
+  overlap_steps: 60,
+  swing_ms: 250,
+  preflow_ms: 100,
+  postflow_ms: 100,
+  gas_timeout_ms: 1000,
+  settle_ms: 150,
+  burnback_ms: 50,
+  cooling_ms: 100,
+  max_restarts: 3,
+}
+
+// Welds a tank, and checks the record against what the simulator saw.
+fn checked_weld(
+  tank: Tank,
+  mishaps: [Mishap] = [],
+  settings: Settings = quick,
+  seed: u64 = 0,
+) -> Report {
+  var head = SimulatedHead.new(tank, settings.sample_hz, mishaps, seed)
+  report = with Head = edit head { seamweld.weld(settings) }
+
+  for step in 0..tank.steps_per_turn {
+    if report.outcome == :complete { expect report.record.is_good(step) }
+    if report.record.is_good(step) { expect head.is_welded(step) }
+  }
+
+  expect head.command == Command { slides: head.command.slides }
+  report
+}
+
+fn at_150(trouble: Trouble) -> List<Mishap> { [Mishap { after_steps: 150, trouble }] }
+
+test "a wandering seam is welded in one pass, from any angle" {
+  report = checked_weld(Tank { ..small_tank, start_step: each(0, 123, 1199) })
+  expect report.outcome == :complete and report.record.passes().size == 1
+}
+
+test "a torch that doesn't steer loses the same seam" {
+  report = checked_weld(small_tank, settings: Settings { ..quick, max_correction_um: 0 })
+  expect report.outcome is :incomplete(:out_of_restarts(_))
+}
+
+test "a torch that starts off center finds the seam before anything is recorded" {
+  report = checked_weld(Tank { ..small_tank, wander_mm: 0.0, misalignment_mm: each(-1.5, 1.5) })
+  expect report.outcome == :complete
+  expect report.record.covered is some(covered) and covered.from > 20
+}
+
+test "a brief short circuit doesn't interrupt the weld" {
+  report = checked_weld(small_tank, at_150(:short_circuit(10ms)))
+  expect report.outcome == :complete and report.record.passes().size == 1
+}
+
+test "an interrupted weld is overlapped and finished" {
+  cases: [(Trouble, seamweld.Interruption)] = [
+    (:arc_out, :arc_out),
+    (:short_circuit(200ms), :short_circuit),
+    (:gas_cut(500ms), :gas_lost),
+  ]
+  (trouble, interruption) = cases[each(0..3)]
+  report = checked_weld(small_tank, at_150(trouble))
+  expect report.outcome == :complete
+
+  [first, second] = report.record.passes() else panic("there should be one restart")
+  expect first.interruption == interruption
+  expect first.good is some(good) and second.struck_at <= good.to - quick.overlap_steps
+}
+
+test "a weld that can't go on says why" {
+  expect checked_weld(small_tank, at_150(:jam)).outcome == :incomplete(:tank_stalled)
+  expect checked_weld(small_tank, at_150(:gas_cut(1h))).outcome == :incomplete(:no_gas)
+  expect checked_weld(small_tank, at_150(:stop_button)).outcome == :incomplete(:stop_requested)
+
+  cramped = Settings { ..quick, cross_travel_um: 3000 }
+  expect checked_weld(small_tank, settings: cramped).outcome == :incomplete(:out_of_travel)
+}
+
+test "a bead on flat plate isn't a seam" {
+  report = checked_weld(Tank { ..small_tank, groove_depth_mm: 0.0, ovality_mm: 0.0 })
+  expect report.outcome == :incomplete(:out_of_restarts(:no_groove))
+  expect report.record.covered is none
+}
+
+test "the simulator refuses an arc without gas" {
+  sim.allow_panics(1)
+  expect tasks.isolated(() => {
+    with Head = SimulatedHead.new(small_tank, 2000) { Head.apply(Command { arc: :igniting }) }
+  }) fails tasks.StopReport { .. }
+}
+
+test "whatever goes wrong, only welded steps are recorded" (seed: u64) {
+  var rng = random.new(seed), mishaps = List<Mishap>()
+  for _ in 0..rng.below(6) {
+    time = Duration.from_ms(rng.below(1 << rng.below(11)))
+    troubles: [Trouble] = [:arc_out, :short_circuit(time), :short_circuit(time), :gas_cut(time)]
+    mishaps.push(Mishap { after_steps: rng.below(1300), trouble: troubles[rng.below(4)] })
+  }
+
+  tank = Tank {
+    ..small_tank,
+    start_step: rng.below(1200),
+    wander_mm: 4.0 * (rng.float() - 0.5),
+    ovality_mm: 2.0 * (rng.float() - 0.5),
+    misalignment_mm: 8.0 * (rng.float() - 0.5),
+  }
+
+  _ = checked_weld(tank, mishaps, seed: seed)
+}
