@@ -6,6 +6,7 @@ import ./src/encoder
 import ./src/outcome
 import ./src/phase
 import ./src/record
+import ./src/sectors
 import ./src/settings
 import ./src/signals
 import ./src/steering
@@ -25,6 +26,7 @@ pub type Position = encoder.Position
 pub type Record = record.Record
 pub type Pass = record.Pass
 pub type Interval = record.Interval
+pub type Sector = sectors.Sector
 pub type Outcome = outcome.Outcome
 pub type Fault = outcome.Fault
 pub type Interruption = outcome.Interruption
@@ -36,8 +38,9 @@ pub type Hertz = settings.Hertz
 pub type Micrometers = settings.Micrometers
 pub type Milliseconds = settings.Milliseconds
 pub type Millivolts = settings.Millivolts
-pub type Steps = settings.Steps
 pub type Restarts = settings.Restarts
+pub type SectorCount = settings.SectorCount
+pub type Steps = settings.Steps
 
 // A welding head with its tank. simulator.stet has one.
 pub port Head {

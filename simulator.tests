@@ -51,6 +51,20 @@ test "a wandering seam is welded in one pass, from any angle" {
   expect report.outcome == :complete and report.record.passes().size == 1
 }
 
+// This seam moves up to 0.16 mm in a swing. Correcting half the error lags it by two swings, a
+// sector can be half a swing from the middle of its own, and a change of height between the two
+// ends reads as another half. That makes 0.48 mm.
+test "the record traces the seam by angle" {
+  tank = Tank { ..small_tank, start_step: 700 }
+  for degree, slot in checked_weld(tank).record.sectors {
+    sector = slot else panic("a complete seam has every sector")
+    (cross_mm, height_mm) = tank.seam_mm((F64(degree) + 0.5) * 1200.0 / 360.0)
+    expect (F64(sector.center.cross_um) / 1000.0 - cross_mm).abs() < 0.5
+    expect (F64(sector.center.height_um) / 1000.0 - height_mm).abs() < 0.5
+    expect 11_600 < sector.low_mv <= sector.high_mv < 12_400
+  }
+}
+
 test "a torch that doesn't steer loses the same seam" {
   report = checked_weld(small_tank, settings: Settings { ..quick, max_correction_um: 0 })
   expect report.outcome is :incomplete(:out_of_restarts(_))

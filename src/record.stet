@@ -2,7 +2,8 @@
 
 import ./encoder { Position }
 import ./outcome { Interruption }
-import ./settings { Steps }
+import ./sectors { Sector, merge }
+import ./settings { Settings, Steps }
 
 // The steps from `from` up to `to`, but not including it. Those past a whole turn lie over the ones
 // at the start.
@@ -18,10 +19,22 @@ pub type Record {
   pass_count: Size,
   // The unbroken stretch that the good intervals make together.
   pub readonly covered: Interval? = none,
+  // Sector i starts at 360 * i / sectors.size degrees. It's none if it has no good weld.
+  pub readonly sectors: List<Sector?>,
 } where pass_count <= slots.size
 
-internal fn Record.new(steps_per_turn: Steps, max_passes: Size) -> Record {
-  Record { steps_per_turn, slots: List.filled(max_passes, Pass { struck_at: 0 }), pass_count: 0 }
+internal fn Record.new(settings: Settings) -> Record {
+  Record {
+    steps_per_turn: settings.steps_per_turn,
+    slots: List.filled(settings.max_restarts + 1, Pass { struck_at: 0 }),
+    pass_count: 0,
+    sectors: List<Sector?>.filled(settings.sector_count, none),
+  }
+}
+
+// The tank's angle at a position, in thousandths of a degree past the encoder's zero.
+pub fn Record.millidegrees(self, position: Position) -> Int {
+  position.floor_mod(@steps_per_turn) * 360_000 / @steps_per_turn
 }
 
 pub fn Record.passes(self) -> [Pass] { @slots[..@pass_count] }
@@ -65,7 +78,12 @@ internal fn Record.interrupt_pass(edit self, interruption: Interruption) {
 
 // Adds a good swing, which began in the step `start` and ended in `end`, to the latest pass. If
 // that would leave a gap behind it, this adds nothing and returns false.
-internal fn Record.add_good_swing(edit self, start: Position, end: Position) -> Bool {
+internal fn Record.add_good_swing(
+  edit self,
+  start: Position,
+  end: Position,
+  measured: Sector,
+) -> Bool {
   require @pass_count > 0
 
   if end <= start { return true }
@@ -79,6 +97,7 @@ internal fn Record.add_good_swing(edit self, start: Position, end: Position) -> 
   if good.from > covered.to { return false }
   @slots[@pass_count - 1].good = good
   @covered = covered.extended_to(good.to)
+  merge(edit @sectors, @steps_per_turn, max(start, good.from), end, measured)
   true
 }
 

@@ -1,36 +1,49 @@
+import ./steering { Slides }
+
+const ten_steps = Settings { steps_per_turn: 10, sector_count: 10, max_restarts: 60 }
+
+fn Record.add_swing(edit self, start: Position, end: Position) -> Bool {
+  @add_good_swing(start, end, Sector { low_mv: 0, high_mv: 0, center: Slides {} })
+}
+
 fn Record.good_steps(self) -> List<Int> {
   List.filled_by(40, i => i - 20).filter(step => @is_good(step))
 }
 
 fn begun() -> Record {
-  var record = Record.new(10, 3)
+  var record = Record.new(ten_steps)
   record.begin_pass(7)
   record
 }
 
 test "only whole steps are good, and they wrap past the encoder's zero" {
   var record = begun()
-  expect record.add_good_swing(7, 7) and record.covered is none
-  expect record.add_good_swing(7, 9) and record.good_steps() == [8]
-  expect record.add_good_swing(9, 12) and record.good_steps() == [0, 1, 8, 9]
+  expect record.add_swing(7, 7) and record.covered is none
+  expect record.add_swing(7, 9) and record.good_steps() == [8]
+  expect record.add_swing(9, 12) and record.good_steps() == [0, 1, 8, 9]
 }
 
 test "a swing that would leave a gap isn't added" {
   var record = begun()
-  _ = record.add_good_swing(7, 12)
-  expect not record.add_good_swing(13, 15)
+  _ = record.add_swing(7, 12)
+  expect not record.add_swing(13, 15)
 
   record.begin_pass(10)
-  expect not record.add_good_swing(12, 15) and record.good_steps() == [0, 1, 8, 9]
-  expect record.add_good_swing(11, 15) and record.covered == Interval { from: 8, to: 15 }
+  expect not record.add_swing(12, 15) and record.good_steps() == [0, 1, 8, 9]
+  expect record.add_swing(11, 15) and record.covered == Interval { from: 8, to: 15 }
 }
 
 test "the seam closes after a whole turn and the overlap" {
   var record = begun()
-  _ = record.add_good_swing(7, 19)
+  _ = record.add_swing(7, 19)
   expect not record.is_closed(2)
-  _ = record.add_good_swing(19, 20)
+  _ = record.add_swing(19, 20)
   expect record.is_closed(2)
+}
+
+test "a position's angle is measured from the encoder's zero" {
+  expect [0, 3, 13, -1].map(position => begun().millidegrees(position))
+    == [0, 108_000, 108_000, 324_000]
 }
 
 type Move = Int where -6 <= it <= 6
@@ -38,7 +51,7 @@ type Event = swing(Move) | restart(Move)
 type Events = List<Event> where it.size <= 60
 
 test "the record agrees with a mark for each step" (events: Events) {
-  var record = Record.new(10, 61), marks = [false; 10], at = 0, is_joined = false
+  var record = Record.new(ten_steps), marks = [false; 10], at = 0, is_joined = false
   record.begin_pass(at)
   for event in events {
     match event {
@@ -49,7 +62,7 @@ test "the record agrees with a mark for each step" (events: Events) {
       }
       :swing(move) => {
         end = at + move.abs()
-        if not record.add_good_swing(at, end) { break }
+        if not record.add_swing(at, end) { break }
         for position in at + Int(not is_joined)..end { marks[position.floor_mod(10)] = true }
         is_joined = is_joined or end > at
         at = end
@@ -57,6 +70,7 @@ test "the record agrees with a mark for each step" (events: Events) {
     }
 
     expect record.good_steps() == List.filled_by(10, step => step).filter(step => marks[step])
+    expect record.sectors.map(sector => sector is not none) == marks[..]
     if record.is_closed(1) { expect marks.all(mark => mark) }
   }
 }

@@ -12,6 +12,7 @@ pub type Milliseconds = Int where 0 <= it <= 600_000
 pub type Millivolts = Int where 0 <= it <= max_mv
 pub type Micrometers = Int where 0 <= it <= max_um
 pub type Restarts = Int where 0 <= it <= 10_000
+pub type SectorCount = Int where 1 <= it <= 1_000_000
 pub type GasFlow = Int where 1 <= it <= 1_000_000
 
 // With fewer than 16 samples, a swing has too few at each end to filter.
@@ -76,6 +77,9 @@ pub data Settings {
   max_mean_error_mv: Millivolts = 800,
   max_imbalance_mv: Millivolts = 800,
   min_groove_mv: Millivolts = 150,
+
+  // How many equal parts of the turn the record keeps measurements for.
+  sector_count: SectorCount = 360,
 }
 
 // Settings that are each in range, but that no weld could be finished with.

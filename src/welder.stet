@@ -6,10 +6,11 @@ import ./on_delay { OnDelay }
 import ./outcome { Fault, Interruption, Outcome }
 import ./phase { Phase }
 import ./record { Record }
+import ./sectors { Sector }
 import ./settings { Settings, SettingsError, SwingSamples }
 import ./signals { Command, Reading }
 import ./steering { Slides }
-import ./swing_filter { Swing, SwingFilter }
+import ./swing_filter { Swing, SwingFilter, fine_per_mv }
 import ./weave { Weave }
 
 // The driver for one seam.
@@ -43,7 +44,7 @@ pub fn Welder.new(settings: Settings) -> Welder fails SettingsError {
     arc: ArcMonitor.new(settings),
     weave: Weave.new(swing_samples),
     filter: SwingFilter.new(swing_samples),
-    record: Record.new(settings.steps_per_turn, settings.max_restarts + 1),
+    record: Record.new(settings),
   }
 }
 
@@ -150,13 +151,15 @@ fn Welder.burn(edit self, arc: ArcState, position: Position) fails Fault {
 fn Welder.end_swing(edit self, swing: Swing, position: Position) fails Fault {
   start = replace(edit @swing_start, position)
   :measured(profile) = swing else return @reject_swing(:unsteady_arc, position)
+  mean_mv = profile.mean() / fine_per_mv
+  measured = Sector { low_mv: mean_mv, high_mv: mean_mv, center: @center }
   @center = steering.steer(@center, profile, @settings)
 
   if position - start > @settings.max_steps_per_swing {
     @reject_swing(:tank_too_fast, position)
   } else if steering.flaw(profile, @settings) is some(flaw) {
     @reject_swing(flaw, position)
-  } else if not @record.add_good_swing(start, position) {
+  } else if not @record.add_good_swing(start, position, measured) {
     @interrupt(:missed_overlap)
   } else if @record.is_closed(@settings.overlap_steps) and position >= @good_from() {
     @enter(:burning_back)

@@ -1,0 +1,31 @@
+// The weld's measurements by tank angle. The turn is cut into equal sectors from the encoder's
+// zero.
+
+import ./encoder { Position }
+import ./settings { Millivolts, SectorCount, Steps }
+import ./steering { Slides }
+
+// The lowest and highest mean voltage of the good swings in a sector, and the center of the latest.
+pub data Sector { low_mv: Millivolts, high_mv: Millivolts, center: Slides }
+
+// Merges a measurement into each sector that holds part of the steps from `from` up to `to`.
+pub fn merge(
+  edit sectors: [Sector?],
+  steps_per_turn: Steps,
+  from: Position,
+  to: Position,
+  measured: Sector,
+) {
+  if to <= from { return }
+
+  count = SectorCount(sectors.size)
+  for unwrapped in (from * count).floor_div(steps_per_turn)..(to * count).ceil_div(steps_per_turn) {
+    at = unwrapped.floor_mod(count)
+    earlier = sectors[at] else measured
+    sectors[at] = Sector {
+      low_mv: min(earlier.low_mv, measured.low_mv),
+      high_mv: max(earlier.high_mv, measured.high_mv),
+      center: measured.center,
+    }
+  }
+}
