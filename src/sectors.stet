@@ -5,7 +5,7 @@ import ./encoder { Position }
 import ./settings { Millivolts, SectorCount, Steps }
 import ./steering { Slides }
 
-// The lowest and highest mean voltage of the good swings in a sector, and the center of the latest.
+// The lowest and highest mean voltage of the good swings in a sector, and the center of the first.
 pub data Sector { low_mv: Millivolts, high_mv: Millivolts, center: Slides }
 
 // Merges a measurement into each sector that holds part of the steps from `from` up to `to`.
@@ -25,7 +25,7 @@ pub fn merge(
     sectors[at] = Sector {
       low_mv: min(earlier.low_mv, measured.low_mv),
       high_mv: max(earlier.high_mv, measured.high_mv),
-      center: measured.center,
+      center: earlier.center,
     }
   }
 }

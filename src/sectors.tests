@@ -17,11 +17,11 @@ test touched {
   8, 3, 1, 2       => [2, 3, 4, 5]
 }
 
-test "a sector keeps the range of its voltages, and the latest center" {
+test "a sector keeps the range of its voltages, and the first center" {
   var sectors: List<Sector?> = [none]
   for measured in [swing(11_900, 1), swing(12_200, 2), swing(12_000, 3)] {
     merge(edit sectors, 100, 0, 5, measured)
   }
 
-  expect sectors[0] == Sector { low_mv: 11_900, high_mv: 12_200, center: Slides { cross_um: 3 } }
+  expect sectors[0] == Sector { low_mv: 11_900, high_mv: 12_200, center: Slides { cross_um: 1 } }
 }
