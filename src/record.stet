@@ -22,6 +22,16 @@ pub type Record {
   // Sector i starts at 360 * i / sectors.size degrees. It's none if it has no good weld.
   pub readonly sectors: List<Sector?>,
 } where pass_count <= slots.size
+  // The stretch has no step that isn't in some pass's good interval.
+  claim if @covered is some(covered) {
+    every position in covered.from..covered.to {
+      any at in 0..@pass_count { @slots[at].is_good_at(position) }
+    }
+  }
+
+spec fn Pass.is_good_at(self, position: Int) -> Bool {
+  @good is some(good) and good.from <= position < good.to
+}
 
 internal fn Record.new(settings: Settings) -> Record {
   Record {
@@ -46,6 +56,15 @@ pub fn Record.is_good(self, step: Int) -> Bool {
 
 fn Pass.covers(self, step: Int, steps_per_turn: Steps) -> Bool {
   require 0 <= step < steps_per_turn
+  claim result == any position: Int {
+    @is_good_at(position) and position.floor_mod(steps_per_turn) == step
+  } by {
+    if @good is some(good) {
+      first = good.from + (step - good.from).floor_mod(steps_per_turn)
+      prove first.floor_mod(steps_per_turn) == step
+      prove @is_good_at(first) == (first < good.to)
+    }
+  }
 
   @good is some(good) and (step - good.from).floor_mod(steps_per_turn) < good.to - good.from
 }
@@ -53,6 +72,17 @@ fn Pass.covers(self, step: Int, steps_per_turn: Steps) -> Bool {
 // Whether the good weld goes all the way around, and this far over its own start.
 internal fn Record.is_closed(self, overlap: Steps) -> Bool {
   @covered is some(covered) and covered.to - covered.from >= @steps_per_turn + overlap
+}
+
+internal proof fn closed_covers_every_step(record: Record, overlap: Steps) {
+  require record.is_closed(overlap)
+  claim every step in 0..record.steps_per_turn { record.is_good(step) } by {
+    if record.covered is some(covered) {
+      position = covered.from + (step - covered.from).floor_mod(record.steps_per_turn)
+      prove position.floor_mod(record.steps_per_turn) == step
+      prove any at in 0..record.pass_count { record.slots[at].is_good_at(position) }
+    }
+  }
 }
 
 internal fn Record.has_room(self) -> Bool { @pass_count < @slots.size }
@@ -85,6 +115,18 @@ internal fn Record.add_good_swing(
   measured: Sector,
 ) -> Bool {
   require @pass_count > 0
+
+  // Nothing but the swing's own steps becomes good, and nothing stops being good.
+  claim @pass_count == old @pass_count
+  claim every at in 0..@pass_count {
+    every position: Int {
+      if (old @slots)[at].is_good_at(position) {
+        @slots[at].is_good_at(position)
+      } else {
+        not @slots[at].is_good_at(position) or start <= position < end
+      }
+    }
+  }
 
   if end <= start { return true }
 

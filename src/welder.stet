@@ -31,6 +31,20 @@ pub type Welder {
   pub readonly record: Record,
   fault: Fault? = none,
 }
+  claim @settings.error() is none and @record.steps_per_turn == @settings.steps_per_turn
+  claim @is_ready_for(@phase)
+
+spec fn Welder.is_ready_for(self, phase: Phase) -> Bool {
+  has_struck = @record.passes().size > 0
+  is_closed = @record.is_closed(@settings.overlap_steps)
+  match phase {
+    :checking_sensor | :purging => @record.has_room()
+    :cooling | :backing_up => has_struck and @record.has_room()
+    :striking | :settling | :welding => has_struck
+    :burning_back => has_struck and is_closed
+    :postflow | :finished => @fault is not none or is_closed
+  }
+}
 
 pub fn Welder.new(settings: Settings) -> Welder fails SettingsError {
   if settings.error() is some(error) { fail error }
@@ -50,8 +64,14 @@ pub fn Welder.new(settings: Settings) -> Welder fails SettingsError {
 
 // How the weld ended. It's none until the postflow is over and every output is off.
 pub fn Welder.outcome(self) -> Outcome? {
+  claim if result == :complete {
+    every step in 0..@settings.steps_per_turn { @record.is_good(step) }
+  }
+
   if @phase is not :finished { return none }
-  if @fault is some(fault) { :incomplete(fault) } else { :complete }
+  if @fault is some(fault) { return :incomplete(fault) }
+  proof record.closed_covers_every_step(@record, @settings.overlap_steps)
+  :complete
 }
 
 // Takes one sample's reading, and returns what the head should do until the next. Call it
@@ -78,6 +98,8 @@ pub fn Welder.step(edit self, reading: Reading) -> Command {
 }
 
 fn Welder.work(edit self, reading: Reading, has_flow: Bool) fails Fault {
+  proved require @phase is not :postflow | :finished
+
   if reading.stop_requested { fail :stop_requested }
 
   position = encoder.locate(reading.encoder_step, @position, @settings)
@@ -118,15 +140,19 @@ fn Welder.prepare(edit self, has_flow: Bool, is_gas_confirmed: Bool, position: P
 }
 
 fn Welder.strike(edit self, position: Position) {
+  // This can't use `enter`, since the record and the phase have to change together.
   @record.begin_pass(position)
+  @phase = :striking
+  @phase_timer = OnDelay.new(@phase.time_limit(@settings))
   @arc = ArcMonitor.new(@settings)
   @weave.restart()
   @filter.restart()
-  @enter(:striking)
 }
 
 // Runs the phases in which the power source is on.
 fn Welder.burn(edit self, arc: ArcState, position: Position) fails Fault {
+  proved require @phase.arc is not :off
+
   is_time_up = @phase.turn is :stop and @is_time_up()
   match (@phase, arc) {
     (:striking, :steady(_)) => @enter(:settling)
@@ -149,6 +175,8 @@ fn Welder.burn(edit self, arc: ArcState, position: Position) fails Fault {
 }
 
 fn Welder.end_swing(edit self, swing: Swing, position: Position) fails Fault {
+  proved require @phase is :welding
+
   start = replace(edit @swing_start, position)
   :measured(profile) = swing else return @reject_swing(:unsteady_arc, position)
   mean_mv = profile.mean() / fine_per_mv
@@ -168,6 +196,8 @@ fn Welder.end_swing(edit self, swing: Swing, position: Position) fails Fault {
 
 // A pass may begin with some bad swings, while the torch finds the seam.
 fn Welder.reject_swing(edit self, flaw: Interruption, position: Position) {
+  proved require @phase is :welding
+
   if @record.latest_pass().good is not none or position >= @good_from() { @interrupt(flaw) }
 }
 
@@ -181,6 +211,8 @@ fn Welder.good_from(self) -> Int {
 fn Welder.restart_at(self) -> Int { @good_from() - @settings.overlap_steps }
 
 fn Welder.interrupt(edit self, interruption: Interruption) {
+  proved require @phase.arc is not :off
+
   @record.interrupt_pass(interruption)
   if @record.has_room() { @enter(:cooling) } else { @give_up(:out_of_restarts(interruption)) }
 }
@@ -191,11 +223,15 @@ fn Welder.give_up(edit self, fault: Fault) {
 }
 
 fn Welder.set_turning(edit self, phase: Phase, position: Position) {
+  proved require @is_ready_for(phase)
+
   @furthest = position
   @enter(phase)
 }
 
 fn Welder.enter(edit self, phase: Phase) {
+  proved require @is_ready_for(phase)
+
   @phase = phase
   @phase_timer = OnDelay.new(phase.time_limit(@settings))
 }
