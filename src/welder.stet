@@ -18,7 +18,7 @@ pub type Welder {
   pub readonly settings: Settings,
   pub readonly phase: Phase,
   phase_timer: OnDelay,
-  preflow: OnDelay,
+  internal readonly preflow: OnDelay,
   arc: ArcMonitor,
   // Where the tank is, and the furthest that it has got since it was last set turning.
   pub readonly position: Position? = none,
@@ -32,6 +32,7 @@ pub type Welder {
   fault: Fault? = none,
 }
   claim @settings.error() is none and @record.steps_per_turn == @settings.steps_per_turn
+  claim @preflow.periods == @settings.periods(@settings.preflow_ms)
   claim @is_ready_for(@phase)
 
 spec fn Welder.is_ready_for(self, phase: Phase) -> Bool {
@@ -47,6 +48,11 @@ spec fn Welder.is_ready_for(self, phase: Phase) -> Bool {
 }
 
 pub fn Welder.new(settings: Settings) -> Welder fails SettingsError {
+  claim fails == (settings.error() is not none)
+  claim if succeeds {
+    result.settings == settings and result.phase is :checking_sensor
+  }
+
   if settings.error() is some(error) { fail error }
 
   swing_samples = SwingSamples(settings.periods(settings.swing_ms))
@@ -77,6 +83,29 @@ pub fn Welder.outcome(self) -> Outcome? {
 // Takes one sample's reading, and returns what the head should do until the next. Call it
 // settings.sample_hz times a second, until there's an outcome.
 pub fn Welder.step(edit self, reading: Reading) -> Command {
+  claim @settings == old @settings
+  claim result.arc == @phase.arc and result.gas_valve_open == @phase.gas_valve_open
+  claim if result.arc is not :off {
+    result.gas_valve_open
+      and reading.gas_ml_per_min >= @settings.min_gas_ml_per_min
+      and not reading.stop_requested
+  }
+
+  claim if result.wire_feeding { result.arc is :on }
+  claim if result.turn is :back { result.arc is :off }
+
+  // The tank has backed up by the whole overlap before it's made ready for another strike.
+  claim if old @phase is :cooling | :backing_up
+      and @phase is not :cooling | :backing_up | :postflow {
+    @phase is :purging
+      and @position is some(position)
+      and if @record.covered is some(covered) {
+        position <= covered.to - @settings.overlap_steps
+      } else {
+        true
+      }
+  }
+
   has_flow = reading.gas_ml_per_min >= @settings.min_gas_ml_per_min
   match @phase {
     :finished => {}
