@@ -17,22 +17,24 @@ import ./weave { Weave }
 pub type Welder {
   pub readonly settings: Settings,
   pub readonly phase: Phase,
-  phase_timer: OnDelay,
+  internal readonly phase_timer: OnDelay,
   internal readonly preflow: OnDelay,
-  arc: ArcMonitor,
+  internal readonly arc: ArcMonitor,
   // Where the tank is, and the furthest that it has got since it was last set turning.
   pub readonly position: Position? = none,
   furthest: Position = 0,
   // The point that the torch weaves about. Steering is what moves it.
   pub readonly center: Slides = Slides {},
   weave: Weave,
-  filter: SwingFilter,
+  internal readonly filter: SwingFilter,
   swing_start: Position = 0,
   pub readonly record: Record,
   fault: Fault? = none,
 }
   claim @settings.error() is none and @record.steps_per_turn == @settings.steps_per_turn
   claim @preflow.periods == @settings.periods(@settings.preflow_ms)
+  claim @arc.recovery.periods == @settings.periods(@settings.recovery_ms)
+  claim @center.leaves_room(@settings)
   claim @is_ready_for(@phase)
 
 spec fn Welder.is_ready_for(self, phase: Phase) -> Bool {
@@ -41,10 +43,16 @@ spec fn Welder.is_ready_for(self, phase: Phase) -> Bool {
   match phase {
     :checking_sensor | :purging => @record.has_room()
     :cooling | :backing_up => has_struck and @record.has_room()
-    :striking | :settling | :welding => has_struck
+    :striking | :settling => has_struck and @filter.voltages.is_empty()
+    :welding => has_struck
     :burning_back => has_struck and is_closed
     :postflow | :finished => @fault is not none or is_closed
   }
+}
+
+internal spec fn Welder.ignored_sample(self, before: Welder) -> Bool {
+  @center == before.center
+    and (@filter.voltages == before.filter.voltages or @filter.voltages.is_empty())
 }
 
 pub fn Welder.new(settings: Settings) -> Welder fails SettingsError {
@@ -93,6 +101,17 @@ pub fn Welder.step(edit self, reading: Reading) -> Command {
 
   claim if result.wire_feeding { result.arc is :on }
   claim if result.turn is :back { result.arc is :off }
+
+  // A sample from ignition or a short circuit neither moves the torch nor is kept for later.
+  claim if old @phase is not :welding or reading.arc_mv <= @settings.short_mv {
+    @ignored_sample(old self)
+  }
+
+  claim result.slides.height_um == @center.height_um
+  claim (result.slides.cross_um - @center.cross_um).abs() <= @settings.weave_um
+  claim if @phase is not :welding { result.slides == @center }
+  claim result.slides.cross_um.abs() <= @settings.cross_travel_um
+  claim result.slides.height_um.abs() <= @settings.height_travel_um
 
   // The tank has backed up by the whole overlap before it's made ready for another strike.
   claim if old @phase is :cooling | :backing_up
