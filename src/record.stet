@@ -1,9 +1,11 @@
 // What was welded, by where it is on the tank.
 
+must not panic
+
 import ./encoder { Position }
 import ./outcome { Interruption }
 import ./sectors { Sector, merge }
-import ./settings { Settings, Steps }
+import ./settings { Settings, Steps, max_sectors }
 
 // The steps from `from` up to `to`, but not including it. Those past a whole turn lie over the ones
 // at the start.
@@ -21,7 +23,7 @@ pub type Record {
   pub readonly covered: Interval? = none,
   // Sector i starts at 360 * i / sectors.size degrees. It's none if it has no good weld.
   pub readonly sectors: List<Sector?>,
-} where pass_count <= slots.size
+} where pass_count <= slots.size and 1 <= sectors.size <= max_sectors
   // The stretch has no step that isn't in some pass's good interval.
   claim if @covered is some(covered) {
     every position in covered.from..covered.to {

@@ -2,7 +2,7 @@
 // zero.
 
 import ./encoder { Position }
-import ./settings { Millivolts, SectorCount, Steps }
+import ./settings { Millivolts, Steps, max_sectors }
 import ./steering { Slides }
 
 // The lowest and highest mean voltage of the good swings in a sector, and the center of the first.
@@ -16,9 +16,11 @@ pub fn merge(
   to: Position,
   measured: Sector,
 ) {
+  require 1 <= sectors.size <= max_sectors
+
   if to <= from { return }
 
-  count = SectorCount(sectors.size)
+  count = sectors.size
   for unwrapped in (from * count).floor_div(steps_per_turn)..(to * count).ceil_div(steps_per_turn) {
     at = unwrapped.floor_mod(count)
     earlier = sectors[at] else measured

@@ -2,6 +2,7 @@
 // needs, and are what keeps the fixed-point arithmetic within 64 bits.
 
 pub const max_steps_per_turn = 1 << 30
+pub const max_sectors = 1_000_000
 pub const max_mv = 1_000_000
 pub const max_um = 1_000_000
 pub const max_swing_samples = 1 << 30
@@ -12,7 +13,7 @@ pub type Milliseconds = Int where 0 <= it <= 600_000
 pub type Millivolts = Int where 0 <= it <= max_mv
 pub type Micrometers = Int where 0 <= it <= max_um
 pub type Restarts = Int where 0 <= it <= 10_000
-pub type SectorCount = Int where 1 <= it <= 1_000_000
+pub type SectorCount = Int where 1 <= it <= max_sectors
 pub type GasFlow = Int where 1 <= it <= 1_000_000
 
 // With fewer than 16 samples, a swing has too few at each end to filter.

@@ -26,6 +26,7 @@ pub type Voltages {
 }
 
 pub type SwingFilter { samples: SwingSamples, elapsed: Count, pub readonly voltages: Voltages }
+  claim @voltages.count() <= @elapsed < @samples
 
 pub fn SwingFilter.new(samples: SwingSamples) -> SwingFilter {
   SwingFilter { samples, elapsed: 0, voltages: Voltages {} }
@@ -48,11 +49,13 @@ pub fn SwingFilter.add(edit self, zone: Zone, arc_mv: Millivolts) -> Swing? {
   }
 
   swing = @voltages.swing(@samples)
-  @restart()
+  self = SwingFilter.new(@samples)
   swing
 }
 
 fn Voltages.add(edit self, zone: Zone, arc_mv: Millivolts) {
+  proved require @count() < max_swing_samples
+
   (older, newer) = @last_two else (arc_mv, arc_mv)
   @last_two = (newer, arc_mv)
   median = max(min(older, newer), min(max(older, newer), arc_mv))
@@ -76,7 +79,11 @@ fn Voltages.swing(self, samples: SwingSamples) -> Swing {
   :measured(Profile { left: @left.mean(), middle: @middle.mean(), right: @right.mean() })
 }
 
-fn Total.plus(self, arc_mv: Millivolts) -> Total { Total { sum: @sum + arc_mv, count: @count + 1 } }
+fn Total.plus(self, arc_mv: Millivolts) -> Total {
+  require @count < max_swing_samples
+
+  Total { sum: @sum + arc_mv, count: @count + 1 }
+}
 
 fn Total.mean(self) -> FineVoltage {
   require @count > 0

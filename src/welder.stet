@@ -1,5 +1,7 @@
 // The sequencer, which turns each reading into a command.
 
+must not panic
+
 import ./arc_monitor { ArcMonitor, ArcState }
 import ./encoder { Position }
 import ./on_delay { OnDelay }
@@ -91,6 +93,8 @@ pub fn Welder.outcome(self) -> Outcome? {
 // Takes one sample's reading, and returns what the head should do until the next. Call it
 // settings.sample_hz times a second, until there's an outcome.
 pub fn Welder.step(edit self, reading: Reading) -> Command {
+  claim never allocates
+  claim terminates
   claim @settings == old @settings
   claim result.arc == @phase.arc and result.gas_valve_open == @phase.gas_valve_open
   claim if result.arc is not :off {
@@ -188,6 +192,8 @@ fn Welder.prepare(edit self, has_flow: Bool, is_gas_confirmed: Bool, position: P
 }
 
 fn Welder.strike(edit self, position: Position) {
+  proved require @phase is :purging
+
   // This can't use `enter`, since the record and the phase have to change together.
   @record.begin_pass(position)
   @phase = :striking
@@ -252,11 +258,17 @@ fn Welder.reject_swing(edit self, flaw: Interruption, position: Position) {
 // Where the weld has to be good from: the end of what's good so far, or at first one overlap past
 // the first strike.
 fn Welder.good_from(self) -> Int {
+  proved require @record.passes().size > 0
+
   if @record.covered is some(covered) { return covered.to }
   @record.passes()[0].struck_at + @settings.overlap_steps
 }
 
-fn Welder.restart_at(self) -> Int { @good_from() - @settings.overlap_steps }
+fn Welder.restart_at(self) -> Int {
+  proved require @record.passes().size > 0
+
+  @good_from() - @settings.overlap_steps
+}
 
 fn Welder.interrupt(edit self, interruption: Interruption) {
   proved require @phase.arc is not :off
