@@ -60,7 +60,8 @@ pub type SimulatedHead {
   is_jammed: Bool = false,
   is_stop_pressed: Bool = false,
   is_step_sound: Bool = false,
-  welded: Set<Int> = Set(),
+  // Each stretch of sound bead, as steps of travel from its first to just past its last.
+  beads: List<(Int, Int)> = [],
 }
 
 pub fn SimulatedHead.new(
@@ -79,7 +80,11 @@ pub fn SimulatedHead.new(
 
 // Whether the tank has ever crossed the whole of this step with a shielded, molten pool, wire
 // feeding, and the torch in the groove.
-pub fn SimulatedHead.is_welded(self, step: Int) -> Bool { @welded.has(step) }
+pub fn SimulatedHead.is_welded(self, step: Int) -> Bool {
+  @beads.any(
+    ((from, to)) => (step - @tank.start_step - from).floor_mod(@tank.steps_per_turn) < to - from
+  )
+}
 
 // Where the seam is at a position on the tank, as millimeters to the right and outward.
 pub fn Tank.seam_mm(self, position: F64) -> (F64, F64) {
@@ -148,17 +153,19 @@ fn SimulatedHead.move_parts(edit self) {
   @speed += (direction * @tank.steps_per_second - @speed) * min(@period / 0.03, 1.0)
   if @is_jammed { return }
 
-  left_step = @step()
   before = whole(@travel)
   @travel += @speed * @period
-  crossed = whole(@travel) - before
-  if @is_step_sound {
-    for ahead in 0..crossed {
-      @welded.add((left_step + ahead).floor_mod(@tank.steps_per_turn))
-    }
-  }
+  after = whole(@travel)
+  if after > before and @is_step_sound { @lay_bead(before, after) }
+  if after != before { @is_step_sound = after > before }
+}
 
-  if crossed != 0 { @is_step_sound = crossed > 0 }
+fn SimulatedHead.lay_bead(edit self, from: Int, to: Int) {
+  if edit @beads.last() is some(bead) and bead.1 == from {
+    bead.1 = to
+  } else {
+    @beads.push((from, to))
+  }
 }
 
 fn SimulatedHead.suffer_mishaps(edit self) {

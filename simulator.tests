@@ -111,6 +111,13 @@ test "a bead on flat plate isn't a seam" {
   expect report.record.covered is none
 }
 
+test "the simulator's own account ends where the arc went out" {
+  var head = SimulatedHead.new(Tank { ..small_tank, start_step: 1100 }, 2000, at_150(:arc_out))
+  _ = with Head = edit head { seamweld.weld(Settings { ..quick, max_restarts: 0 }) }
+  expect [1101, 1199, 0, 49].all(step => head.is_welded(step))
+  expect not [1100, 53, 600].any(step => head.is_welded(step))
+}
+
 test "the simulator refuses an arc without gas" {
   sim.allow_panics(1)
   expect tasks.isolated(() => {

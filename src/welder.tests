@@ -318,3 +318,9 @@ test "an arc that's lost during the burnback is restarted, and finishes the seam
   welder.weld_to(200)
   expect welder.phase == :burning_back and welder.position == 132
 }
+
+test "a weld ends by itself, whatever the sensors freeze at" (reading: Reading) {
+  var welder = welder_in(each(:checking_sensor, :purging, :striking, :settling, :welding))
+  for _ in 0..2000 { _ = welder.step(reading) }
+  expect welder.outcome() is some(:incomplete(_))
+}

@@ -1,0 +1,41 @@
+// Welds a seam with the highest sample rate, the finest encoder and the largest record that the
+// settings allow.
+
+import seamweld { Head, Settings }
+import seamweld/simulator { Mishap, SimulatedHead, Tank }
+
+const steps_per_turn = 1 << 30
+
+fn main() -> u8 {
+  settings = Settings {
+    sample_hz: 1_000_000,
+    steps_per_turn,
+    max_steps_per_sample: 100,
+    max_steps_per_swing: steps_per_turn / 40,
+    overlap_steps: steps_per_turn / 20,
+    swing_ms: 250,
+    postflow_ms: 100,
+    max_restarts: 10_000,
+    sector_count: 1_000_000,
+  }
+
+  tank = Tank {
+    steps_per_turn,
+    steps_per_second: F64(steps_per_turn) / 15.0,
+    start_step: steps_per_turn - 1,
+    wander_mm: 1.5,
+    ovality_mm: 0.8,
+  }
+
+  mishaps = [Mishap { after_steps: steps_per_turn / 2, trouble: :arc_out }]
+  var head = SimulatedHead.new(tank, settings.sample_hz, mishaps)
+  report = with Head = edit head { seamweld.weld(settings) }
+  Console.print("{report.outcome} in {report.record.passes().size} passes")
+
+  for step in 0..steps_per_turn by 1009 {
+    if not (report.record.is_good(step) and head.is_welded(step)) { return 1 }
+  }
+
+  has_every_sector = report.record.sectors.all(sector => sector is not none)
+  u8(not (report.outcome == :complete and report.record.passes().size == 2 and has_every_sector))
+}
