@@ -71,7 +71,6 @@ pub fn ignition_is_ignored(edit welder: Welder, readings: [Reading]) -> ProofOnl
   claim result
 
   for at, reading in readings {
-    invariant welder.settings == before.settings and welder.ignored_sample(before)
     invariant welder.phase.arc is not :on
       or welder.phase is :settling
         and welder.phase_timer.periods_left

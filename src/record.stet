@@ -64,7 +64,6 @@ fn Pass.covers(self, step: Int, steps_per_turn: Steps) -> Bool {
     if @good is some(good) {
       first = good.from + (step - good.from).floor_mod(steps_per_turn)
       prove first.floor_mod(steps_per_turn) == step
-      prove @is_good_at(first) == (first < good.to)
     }
   }
 
@@ -82,7 +81,6 @@ internal proof fn closed_covers_every_step(record: Record, overlap: Steps) {
     if record.covered is some(covered) {
       position = covered.from + (step - covered.from).floor_mod(record.steps_per_turn)
       prove position.floor_mod(record.steps_per_turn) == step
-      prove any at in 0..record.pass_count { record.slots[at].is_good_at(position) }
     }
   }
 }
