@@ -54,8 +54,20 @@ pub data Report { outcome: Outcome, record: Record }
 // Welds one seam, from opening the gas until the end of the postflow. To run the loop yourself, use
 // a Welder.
 pub fn weld(settings: Settings) -> Report fails SettingsError uses Head {
+  claim before Head.apply(command) {
+    command.arc is :off
+      or (last Head.sense returned reading
+        and reading.gas_ml_per_min >= settings.min_gas_ml_per_min)
+  }
+
+  claim if succeeds and result.outcome is :complete {
+    every step in 0..settings.steps_per_turn { result.record.is_good(step) }
+  }
+
   var driver = Welder.new(settings)
   loop {
+    invariant driver.settings == settings
+
     Head.apply(driver.step(Head.sense()))
     if driver.outcome() is some(ending) { return Report { outcome: ending, record: driver.record } }
   }

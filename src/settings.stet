@@ -108,7 +108,7 @@ pub fn Settings.error(self) -> SettingsError? {
 }
 
 // The number of sample periods in a time, rounded up so that no wait is cut short.
-pub fn Settings.periods(self, time: Milliseconds) -> Size {
+internal fn Settings.periods(self, time: Milliseconds) -> Size {
   claim result * 1000 >= time * @sample_hz > (result - 1) * 1000
 
   (time * @sample_hz + 999) / 1000

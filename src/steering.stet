@@ -11,7 +11,7 @@ pub type Offset = Int where -max_um <= it <= max_um
 pub data Slides { cross_um: Offset = 0, height_um: Offset = 0 }
 
 // Whether the torch can weave about this center without reaching past a slide's end.
-pub fn Slides.leaves_room(self, settings: Settings) -> Bool {
+internal fn Slides.leaves_room(self, settings: Settings) -> Bool {
   @cross_um.abs() + settings.weave_um <= settings.cross_travel_um
     and @height_um.abs() <= settings.height_travel_um
 }
