@@ -43,7 +43,8 @@ spec fn Welder.is_ready_for(self, phase: Phase) -> Bool {
   has_struck = @record.passes().size > 0
   is_closed = @record.is_closed(@settings.overlap_steps)
   match phase {
-    :checking_sensor | :purging => @record.has_room()
+    :checking_sensor => @record.has_room() and @record.covered is none
+    :purging => @record.has_room()
     :cooling | :backing_up => has_struck and @record.has_room()
     :striking | :settling => has_struck and @filter.voltages.is_empty()
     :welding => has_struck
@@ -117,16 +118,13 @@ pub fn Welder.step(edit self, reading: Reading) -> Command {
   claim result.slides.cross_um.abs() <= @settings.cross_travel_um
   claim result.slides.height_um.abs() <= @settings.height_travel_um
 
-  // The tank has backed up by the whole overlap before it's made ready for another strike.
-  claim if old @phase is :cooling | :backing_up
-      and @phase is not :cooling | :backing_up | :postflow {
-    @phase is :purging
-      and @position is some(position)
-      and if @record.covered is some(covered) {
-        position <= covered.to - @settings.overlap_steps
-      } else {
-        true
-      }
+  // Every strike comes straight from a purge, which only begins once the tank has backed up.
+  claim if @phase is :striking or old @phase.arc is :off and @phase.arc is not :off {
+    old @phase is :purging | :striking
+  }
+
+  claim if @phase is :purging and old @phase is not :purging and @record.covered is some(covered) {
+    @position is some(position) and position <= covered.to - @settings.overlap_steps
   }
 
   has_flow = reading.gas_ml_per_min >= @settings.min_gas_ml_per_min
