@@ -16,3 +16,24 @@
 5. After the arc goes out, the tank backs up, so that the new bead overlaps the old one.
 6. The slides are never sent past their travel.
 7. Whatever the sensors say, the driver doesn't crash, and a stop request puts the arc out at once.
+
+## Other rules
+- A weld begins by checking that the flow sensor reads low with the valve shut.
+- One sample of low flow puts the arc out. The weld restarts if the gas returns in time.
+- A short circuit or a dropout that outlasts `ride_through_ms` is an interruption. So is an arc that
+  keeps flickering. The torch isn't lifted before the restart, since a short mustn't steer it.
+- A pass may begin with bad swings, for up to one overlap, while the torch finds the seam. They steer
+  it, but aren't recorded. After a pass's first good swing, any bad one is an interruption.
+- Weld is judged a swing at a time, so a flaw much shorter than a swing can go unnoticed.
+- A swing with under three quarters of its samples trusted, or under half at either end, is bad and
+  doesn't steer.
+- The step in which a pass's first good swing begins isn't recorded, as only part of it was welded.
+- A restart backs up from the end of the good weld, and not from where the arc went out. The slides
+  stay where they were.
+- `max_restarts` counts all of a seam's interruptions, including strikes that fail.
+- The good weld has to run `overlap_steps` over its own start before the seam is complete.
+- A stop, or a loss of gas during the last postflow, leaves a seam incomplete even if every step is
+  covered. Nothing cuts a postflow short.
+- A stalled tank, an encoder that skips or reads out of range, and a seam beyond a slide's travel end
+  the weld with no restart. So does a tank that gets four turns from the encoder's first zero.
+- An incomplete weld can't be resumed. A new `Welder` starts a new record.
