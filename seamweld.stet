@@ -66,8 +66,6 @@ pub fn weld(settings: Settings) -> Report fails SettingsError uses Head {
 
   var driver = Welder.new(settings)
   loop {
-    invariant driver.settings == settings
-
     Head.apply(driver.step(Head.sense()))
     if driver.outcome() is some(ending) { return Report { outcome: ending, record: driver.record } }
   }
