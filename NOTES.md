@@ -15,7 +15,8 @@
 4. A step is recorded as good only if it really was welded, on the seam.
 5. After the arc goes out, the tank backs up, so that the new bead overlaps the old one.
 6. The slides are never sent past their travel.
-7. Whatever the sensors say, the driver doesn't crash, and a stop request puts the arc out at once.
+7. Whatever the sensors say, the driver doesn't crash, and a stop request puts the arc out and halts
+   the wire and the tank at once.
 
 ## Other rules
 - A weld begins by checking that the flow sensor reads low with the valve shut.
@@ -32,8 +33,9 @@
   stay where they were.
 - `max_restarts` counts all of a seam's interruptions, including strikes that fail.
 - The good weld has to run `overlap_steps` over its own start before the seam is complete.
-- A stop, or a loss of gas during the last postflow, leaves a seam incomplete even if every step is
-  covered. Nothing cuts a postflow short.
+- A stop before the last postflow leaves a seam incomplete, even if every step is covered. A stop
+  during it changes nothing, so a finished seam is still complete.
+- A loss of gas during the last postflow leaves a seam incomplete. Nothing cuts a postflow short.
 - A stalled tank, an encoder that skips or reads out of range, and a seam beyond a slide's travel end
   the weld with no restart. So does a tank that gets four turns from the encoder's first zero.
 - An incomplete weld can't be resumed. A new `Welder` starts a new record.

@@ -60,6 +60,21 @@ pub fn weld(settings: Settings) -> Report fails SettingsError uses Head {
         and reading.gas_ml_per_min >= settings.min_gas_ml_per_min)
   }
 
+  claim before Head.apply(command) {
+    command.is_idle() or (last Head.sense returned reading and not reading.stop_requested)
+  }
+
+  claim before Head.apply(command) {
+    command.slides.cross_um.abs() <= settings.cross_travel_um
+      and command.slides.height_um.abs() <= settings.height_travel_um
+  }
+
+  // Every reading is answered, and the head is left with everything off.
+  claim before Head.sense() { Head.apply.calls.size == Head.sense.calls.size }
+  claim if succeeds {
+    last Head.apply(command) returned _ and command.is_idle() and not command.gas_valve_open
+  }
+
   claim if succeeds and result.outcome is :complete {
     every step in 0..settings.steps_per_turn { result.record.is_good(step) }
   }

@@ -81,3 +81,50 @@ pub fn ignition_is_ignored(edit welder: Welder, readings: [Reading]) -> ProofOnl
 
   proof_only(welder.ignored_sample(before))
 }
+
+// A stop request at any time before the postflow halts the arc, the wire and the tank for good, and
+// is the reason that the outcome gives.
+pub fn stop_is_final(edit welder: Welder, stop: Reading, later: [Reading]) -> ProofOnly<Bool> {
+  proved require stop.stop_requested and welder.phase is not :postflow | :finished
+  claim result
+
+  var command = welder.step(stop)
+  for reading in later {
+    invariant command.is_idle() and welder.phase is :postflow | :finished
+    invariant welder.fault == :stop_requested
+
+    command = welder.step(reading)
+  }
+
+  outcome = welder.outcome()
+  proof_only(command.is_idle() and (outcome is none or outcome == :incomplete(:stop_requested)))
+}
+
+// Once the postflow has begun, there's nothing left to stop, so a request changes nothing.
+pub fn late_stop_is_ignored(welder: Welder, reading: Reading) -> ProofOnly<Bool> {
+  proved require welder.phase is :postflow | :finished
+  claim result
+
+  var one = copy welder, other = copy welder
+  is_same_command = one.step(reading) == other.step(Reading { ..reading, stop_requested: true })
+  proof_only(is_same_command and identical(one, other))
+}
+
+// However the arc ends, the valve stays open for the whole postflow.
+pub fn gas_outlasts_the_arc(edit welder: Welder, readings: [Reading]) -> Bool {
+  spec settings = old welder.settings
+  proved require welder.phase.arc is not :off
+  proved require (readings.size - 1) * 1000
+    <= welder.settings.postflow_ms * welder.settings.sample_hz
+  claim result
+
+  for at, reading in readings {
+    invariant welder.settings == settings and welder.phase.gas_valve_open
+    invariant welder.phase is not :postflow
+      or welder.phase_timer.periods_left > settings.periods(settings.postflow_ms) - at
+
+    if not welder.step(reading).gas_valve_open { return false }
+  }
+
+  true
+}

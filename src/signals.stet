@@ -24,3 +24,6 @@ pub data Command {
   turn: Turn = :stop,
   slides: Slides = Slides {},
 }
+
+// Whether the arc, the wire and the tank are all stopped. The gas may still flow.
+pub spec fn Command.is_idle(self) -> Bool { @arc is :off and not @wire_feeding and @turn is :stop }

@@ -31,7 +31,7 @@ pub type Welder {
   internal readonly filter: SwingFilter,
   swing_start: Position = 0,
   pub readonly record: Record,
-  fault: Fault? = none,
+  internal readonly fault: Fault? = none,
 }
   claim @settings.error() is none and @record.steps_per_turn == @settings.steps_per_turn
   claim @preflow.periods == @settings.periods(@settings.preflow_ms)
@@ -106,6 +106,7 @@ pub fn Welder.step(edit self, reading: Reading) -> Command {
 
   claim if result.wire_feeding { result.arc is :on }
   claim if result.turn is :back { result.arc is :off }
+  claim if reading.stop_requested { result.is_idle() }
 
   // A sample from ignition or a short circuit neither moves the torch nor is kept for later.
   claim if old @phase is not :welding or reading.arc_mv <= @settings.short_mv {

@@ -43,6 +43,14 @@ fn welder_in(phase: Phase) -> Welder {
     if welder.phase != phase { _ = welder.hold(reading) }
   }
 
+  if phase is :cooling | :backing_up {
+    welder.weld_to(45)
+    while welder.phase != phase { _ = welder.hold(welder.in_place(blown_out)) }
+  } else if phase is :burning_back | :postflow {
+    welder.weld_to(200)
+    while welder.phase != phase { _ = welder.hold(welder.in_place(burning)) }
+  }
+
   expect welder.phase == phase
   welder
 }
@@ -103,14 +111,28 @@ test "a brief short circuit is ridden through, and a long one isn't" {
   expect welder.record.latest_pass().interruption == :short_circuit
 }
 
-test "a stop puts the arc out at once, and the gas flows on" {
-  var welder = welder_in(each(:purging, :striking, :settling, :welding))
-  stop = Reading { ..burning, stop_requested: true }
-  expect welder.step(stop) == Command { gas_valve_open: true }
+test "a stop halts the arc and the tank at once, and the gas flows on" {
+  var welder =
+    welder_in(each(:purging, :striking, :settling, :welding, :cooling, :backing_up, :burning_back))
+  stop = welder.in_place(Reading { ..burning, stop_requested: true })
+  slides = welder.center
+  expect welder.step(stop) == Command { gas_valve_open: true, slides }
   expect welder.outcome() is none
   expect welder.hold(stop) == 21
-  expect welder.step(burning) == Command {}
+  expect welder.step(burning) == Command { slides }
   expect welder.outcome() == :incomplete(:stop_requested)
+}
+
+test "a stop before the valve has opened needs no postflow" {
+  var welder = Welder.new(quick)
+  expect welder.step(Reading { ..dry, stop_requested: true }) == Command {}
+  expect welder.outcome() == :incomplete(:stop_requested)
+}
+
+test "a stop during the last postflow cuts nothing short, so the seam is complete" {
+  var welder = welder_in(:postflow)
+  expect welder.hold(Reading { ..flowing, stop_requested: true }) == 21
+  expect welder.outcome() == :complete
 }
 
 test "settings that contradict each other are refused" {
