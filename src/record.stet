@@ -51,6 +51,8 @@ pub fn Record.millidegrees(self, position: Position) -> Int {
 
 pub fn Record.passes(self) -> [Pass] { @slots[..@pass_count] }
 
+internal spec fn Record.strikes(self) -> [Position] { @passes().map(pass => pass.struck_at) }
+
 // Whether an encoder step lies in one of the good intervals.
 pub fn Record.is_good(self, step: Int) -> Bool {
   0 <= step < @steps_per_turn and @passes().any(pass => pass.covers(step, @steps_per_turn))

@@ -43,7 +43,7 @@ spec fn Welder.is_ready_for(self, phase: Phase) -> Bool {
   has_struck = @record.passes().size > 0
   is_closed = @record.is_closed(@settings.overlap_steps)
   match phase {
-    :checking_sensor => @record.has_room() and @record.covered is none
+    :checking_sensor => not has_struck and @record.has_room() and @record.covered is none
     :purging => @record.has_room()
     :cooling | :backing_up => has_struck and @record.has_room()
     :striking | :settling => has_struck and @filter.voltages.is_empty()
@@ -51,6 +51,17 @@ spec fn Welder.is_ready_for(self, phase: Phase) -> Bool {
     :burning_back => has_struck and is_closed
     :postflow | :finished => @fault is not none or is_closed
   }
+}
+
+// Whether the tank is a whole overlap before the end of the good weld. If none is good yet, it has
+// to be back at the first strike, where the spoiled bead begins.
+internal spec fn Welder.has_backed_up(self) -> Bool {
+  if @record.covered is some(covered) {
+    return @position is some(position) and position <= covered.to - @settings.overlap_steps
+  }
+
+  first = @record.passes().first() else return true
+  @position is some(position) and position <= first.struck_at
 }
 
 internal spec fn Welder.ignored_sample(self, before: Welder) -> Bool {
@@ -124,8 +135,13 @@ pub fn Welder.step(edit self, reading: Reading) -> Command {
     old @phase is :purging | :striking
   }
 
-  claim if @phase is :purging and old @phase is not :purging and @record.covered is some(covered) {
-    @position is some(position) and position <= covered.to - @settings.overlap_steps
+  claim if @phase is :purging and old @phase is not :purging { @has_backed_up() }
+
+  // A strike is recorded where it was made, and nothing else adds or moves one.
+  claim if @phase is :striking and old @phase is :purging {
+    @position is some(position) and @record.strikes() == (old @record).strikes() + [position]
+  } else {
+    @record.strikes() == (old @record).strikes()
   }
 
   has_flow = reading.gas_ml_per_min >= @settings.min_gas_ml_per_min

@@ -285,6 +285,16 @@ test "after the arc goes out, the tank backs up to overlap the good weld" {
   ]
 }
 
+test "with no good weld yet, the tank backs up to the first strike" {
+  var welder = welder_in(:welding)
+  welder.weld_to(each(1, 7, 19), has_groove: false)
+  _ = welder.hold(welder.in_place(blown_out))
+  welder.back_up()
+  welder.relight()
+  expect welder.record.passes()
+    == [Pass { struck_at: 0, interruption: :arc_out }, Pass { struck_at: 0 }]
+}
+
 test "the tank backs up past the encoder's zero" {
   var welder = welder_in(:welding)
   welder.weld_to(10)
