@@ -23,6 +23,8 @@
 - One sample of low flow puts the arc out. The weld restarts if the gas returns in time.
 - A short circuit or a dropout that outlasts `ride_through_ms` is an interruption. So is an arc that
   keeps flickering. The torch isn't lifted before the restart, since a short mustn't steer it.
+- An interruption during the burnback is restarted like any other. An arc that goes out in its last
+  `ride_through_ms` isn't noticed.
 - A pass may begin with bad swings, for up to one overlap, while the torch finds the seam. They steer
   it, but aren't recorded. After a pass's first good swing, any bad one is an interruption.
 - Weld is judged a swing at a time, so a flaw much shorter than a swing can go unnoticed.

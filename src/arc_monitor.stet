@@ -8,7 +8,7 @@ pub type Disturbance = short_circuit | open_circuit
 
 pub type ArcMonitor {
   pub readonly recovery: OnDelay,
-  ride_through: OnDelay,
+  pub readonly ride_through: OnDelay,
   last_disturbance: Disturbance = :open_circuit,
 }
 

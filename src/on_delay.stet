@@ -1,5 +1,6 @@
 // A timer that says when a condition has held without a break for a number of sample periods.
 pub type OnDelay { pub readonly periods: Size, pub readonly periods_left: Size }
+  claim @periods_left <= @periods
 
 pub fn OnDelay.new(periods: Size) -> OnDelay { OnDelay { periods, periods_left: periods } }
 

@@ -82,6 +82,35 @@ pub fn ignition_is_ignored(edit welder: Welder, readings: [Reading]) -> ProofOnl
   proof_only(welder.ignored_sample(before))
 }
 
+// An arc that's out or shorted for the whole ride-through time is switched off, and the weld then
+// either cools for a restart or has failed. That goes for the burnback too, unless it ends first.
+pub fn lost_arc_is_noticed(edit welder: Welder, readings: [Reading]) -> Bool {
+  spec before = old welder
+  proved require welder.phase.arc is :on
+  proved require every reading in readings {
+    reading.arc_mv <= welder.settings.short_mv or reading.arc_mv >= welder.settings.open_mv
+  }
+
+  proved require (readings.size - 1) * 1000
+    >= welder.settings.ride_through_ms * welder.settings.sample_hz
+  proved require welder.phase is not :burning_back
+    or welder.phase_timer.periods_left >= readings.size - 1
+  claim result
+
+  for at, reading in readings {
+    invariant welder.settings == before.settings and welder.phase == before.phase
+    invariant welder.arc.ride_through.periods_left < readings.size - at
+    invariant welder.phase is not :burning_back
+      or welder.phase_timer.periods_left == before.phase_timer.periods_left - at
+
+    if welder.step(reading).arc is :off {
+      return welder.phase is :cooling or welder.fault is not none
+    }
+  }
+
+  false
+}
+
 // A stop request at any time before the postflow halts the arc, the wire and the tank for good, and
 // is the reason that the outcome gives.
 pub fn stop_is_final(edit welder: Welder, stop: Reading, later: [Reading]) -> ProofOnly<Bool> {

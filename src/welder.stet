@@ -36,6 +36,7 @@ pub type Welder {
   claim @settings.error() is none and @record.steps_per_turn == @settings.steps_per_turn
   claim @preflow.periods == @settings.periods(@settings.preflow_ms)
   claim @arc.recovery.periods == @settings.periods(@settings.recovery_ms)
+  claim @arc.ride_through.periods == @settings.periods(@settings.ride_through_ms)
   claim @center.leaves_room(@settings)
   claim @is_ready_for(@phase)
 

@@ -37,8 +37,8 @@ fn Welder.hold(edit self, reading: Reading) -> Int {
   panic("stuck in {before}")
 }
 
-fn welder_in(phase: Phase) -> Welder {
-  var welder = Welder.new(quick)
+fn welder_in(phase: Phase, settings: Settings = quick) -> Welder {
+  var welder = Welder.new(settings)
   for reading in [dry, flowing, burning, burning] {
     if welder.phase != phase { _ = welder.hold(reading) }
   }
@@ -342,9 +342,17 @@ test "the driver gives up when it has no restarts left" {
 }
 
 test "an arc that's lost during the burnback is restarted, and finishes the seam" {
-  var welder = welder_in(:welding)
-  welder.weld_to(200)
-  _ = welder.step(welder.in_place(dry))
+  cases: [(Reading, Int, Interruption)] = [
+    (dry, 1, :gas_lost),
+    (blown_out, 7, :arc_out),
+    (flowing, 7, :short_circuit),
+  ]
+  (reading, samples, interruption) = cases[each(0..3)]
+
+  // The shorter burnback would end on the very sample that loses the arc.
+  var welder = welder_in(:burning_back, Settings { ..quick, burnback_ms: each(6, 50) })
+  expect welder.hold(welder.in_place(reading)) == samples
+  expect welder.record.latest_pass().interruption == interruption
   welder.back_up()
   welder.relight()
   welder.weld_to(200)
