@@ -34,6 +34,8 @@ pub fn SwingFilter.new(samples: SwingSamples) -> SwingFilter {
 
 pub fn SwingFilter.restart(edit self) { self = SwingFilter.new(@samples) }
 
+pub spec fn SwingFilter.is_at_start(self) -> Bool { @elapsed == 0 and @voltages.is_empty() }
+
 // Lets a disturbed sample go by. A swing only ends on a trusted sample, so if this was its last, it
 // runs a little long.
 pub fn SwingFilter.skip(edit self) {

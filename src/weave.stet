@@ -17,6 +17,12 @@ pub fn Weave.new(samples: SwingSamples) -> Weave {
 
 pub fn Weave.restart(edit self) { @angle = 0 }
 
+pub spec fn Weave.is_at_start(self) -> Bool { @angle == 0 }
+
+pub spec fn Weave.has_length(self, samples: Int) -> Bool {
+  (Int(@angle_per_sample) - 1) * samples < 1 << 64 <= Int(@angle_per_sample) * samples
+}
+
 pub fn Weave.advance(edit self) { @angle = @angle +% @angle_per_sample }
 
 pub fn Weave.zone(self) -> Zone {
@@ -30,6 +36,11 @@ pub fn Weave.zone(self) -> Zone {
 // How far right of the center the torch is. The wave is a triangle with its peaks cut off.
 pub fn Weave.offset(self, amplitude: Micrometers) -> Int {
   claim -amplitude <= result <= amplitude
+  claim every samples: SwingSamples {
+    if @has_length(samples) and @angle == @angle_per_sample {
+      0 <= result * samples <= 8 * amplitude
+    }
+  }
 
   at = Int(@angle >> 40)
   triangle = if at < 2 * eighth { at } else { max(4 * eighth - at, at - 8 * eighth) }

@@ -37,6 +37,7 @@ pub type Welder {
   claim @preflow.periods == @settings.periods(@settings.preflow_ms)
   claim @arc.recovery.periods == @settings.periods(@settings.recovery_ms)
   claim @arc.ride_through.periods == @settings.periods(@settings.ride_through_ms)
+  claim @weave.has_length(@settings.periods(@settings.swing_ms))
   claim @center.leaves_room(@settings)
   claim @is_ready_for(@phase)
 
@@ -47,7 +48,7 @@ spec fn Welder.is_ready_for(self, phase: Phase) -> Bool {
     :checking_sensor => not has_struck and @record.has_room() and @record.covered is none
     :purging => @record.has_room()
     :cooling | :backing_up => has_struck and @record.has_room()
-    :striking | :settling => has_struck and @filter.voltages.is_empty()
+    :striking | :settling => has_struck and @filter.is_at_start() and @weave.is_at_start()
     :welding => has_struck
     :burning_back => has_struck and is_closed
     :postflow | :finished => @fault is not none or is_closed
@@ -130,6 +131,13 @@ pub fn Welder.step(edit self, reading: Reading) -> Command {
   claim if @phase is not :welding { result.slides == @center }
   claim result.slides.cross_um.abs() <= @settings.cross_travel_um
   claim result.slides.height_um.abs() <= @settings.height_travel_um
+
+  // A pass's weave leaves the center at its usual speed, and doesn't jump to the middle of a swing.
+  claim if old @phase is not :welding {
+    0
+      <= (result.slides.cross_um - @center.cross_um) * @settings.periods(@settings.swing_ms)
+      <= 8 * @settings.weave_um
+  }
 
   // Every strike comes straight from a purge, which only begins once the tank has backed up.
   claim if @phase is :striking or old @phase.arc is :off and @phase.arc is not :off {

@@ -295,6 +295,20 @@ test "with no good weld yet, the tank backs up to the first strike" {
     == [Pass { struck_at: 0, interruption: :arc_out }, Pass { struck_at: 0 }]
 }
 
+test "a restart begins a new swing from the center, wherever the last one broke off" {
+  var welder = welder_in(:welding)
+  welder.weld_to(each(40..48))
+  _ = welder.hold(welder.in_place(blown_out))
+  welder.back_up()
+  welder.relight()
+
+  // The sample that ended the settling was the swing's first.
+  center = welder.center
+  for sample in 2..=8 {
+    expect welder.step(welder.in_place(burning)).slides.cross_um == center.cross_um + 250 * sample
+  }
+}
+
 test "the tank backs up past the encoder's zero" {
   var welder = welder_in(:welding)
   welder.weld_to(10)
