@@ -12,8 +12,26 @@ const max_position = runaway_turns * max_steps_per_turn
 // is what the encoder read there.
 pub type Position = Int where -max_position <= it <= max_position
 
+// Whether the tank can be at this position, if its encoder reads `step` a sample after `previous`.
+pub spec fn can_be_at(position: Int, step: i32, previous: Position?, settings: Settings) -> Bool {
+  if position.floor_mod(settings.steps_per_turn) != step { return false }
+  before = previous else return position == step
+  (position - before).abs() <= settings.max_steps_per_sample
+}
+
 // The position that an encoder reading stands for, given the one at the sample before.
 pub fn locate(step: i32, previous: Position?, settings: Settings) -> Position fails Fault {
+  proved require settings.error() is none
+  claim if succeeds { can_be_at(result, step, previous, settings) }
+
+  // No other position fits, and none that fits is refused unless the tank has run away.
+  claim every position: Position {
+    if can_be_at(position, step, previous, settings)
+        and position.abs() <= runaway_turns * settings.steps_per_turn {
+      succeeds and result == position
+    }
+  }
+
   turn = settings.steps_per_turn
   if not (0 <= step < turn) { fail :encoder_out_of_range }
   before = previous else return Position(step)

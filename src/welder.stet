@@ -139,6 +139,12 @@ pub fn Welder.step(edit self, reading: Reading) -> Command {
       <= 8 * @settings.weave_um
   }
 
+  // Until the weld is over, the position follows the encoder on every sample.
+  claim if @phase is not :postflow | :finished {
+    @position is some(position)
+      and encoder.can_be_at(position, reading.encoder_step, old @position, @settings)
+  }
+
   // Every strike comes straight from a purge, which only begins once the tank has backed up.
   claim if @phase is :striking or old @phase.arc is :off and @phase.arc is not :off {
     old @phase is :purging | :striking
