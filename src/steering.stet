@@ -31,9 +31,20 @@ pub fn steer(center: Slides, profile: Profile, settings: Settings) -> Slides fai
   next
 }
 
+// What the settings ask of a good swing, in terms of the three zones' voltages alone.
+pub spec fn is_on_seam(profile: Profile, settings: Settings) -> Bool {
+  Profile { left, middle, right } = profile
+  mean = (left + 2 * middle + right) / 4
+  (right - left).abs() <= settings.max_imbalance_mv * fine_per_mv
+    and middle >= (left + right) / 2 + settings.min_groove_mv * fine_per_mv
+    and (mean - settings.target_mv * fine_per_mv).abs() <= settings.max_mean_error_mv * fine_per_mv
+}
+
 // Why a swing doesn't count as good weld. The height comes last, since a torch that's off the seam
 // is at the wrong height too.
 pub fn flaw(profile: Profile, settings: Settings) -> Interruption? {
+  claim (result is none) == is_on_seam(profile, settings)
+
   if profile.imbalance().abs() > settings.max_imbalance_mv * fine_per_mv { return :off_center }
 
   // The two ends also agree on flat plate, so a balanced swing needn't be on the seam.

@@ -33,6 +33,8 @@ test "a swing is good only if it's centered in a groove, at the right height" {
   expect flaw(millivolts(11_349, 12_250, 12_150), Settings {}) == :off_center
   expect flaw(millivolts(12_150, 12_250, 11_349), Settings {}) == :off_center
   expect flaw(millivolts(12_000, 12_000, 12_000), Settings {}) == :no_groove
+  expect flaw(millivolts(12_000, 12_149, 12_000), Settings {}) == :no_groove
+  expect flaw(millivolts(12_000, 12_150, 12_000), Settings {}) is none
   expect flaw(millivolts(12_550, 13_050, 12_550), Settings {}) is none
   expect flaw(millivolts(12_551, 13_051, 12_551), Settings {}) == :wrong_height
   expect flaw(millivolts(10_949, 11_449, 10_949), Settings {}) == :wrong_height

@@ -259,6 +259,66 @@ test "a tank that turns too fast leaves no good weld" {
   expect welder.record.latest_pass().interruption == :tank_too_fast
 }
 
+const flaws: [Interruption] = [
+  :unsteady_arc,
+  :off_center,
+  :no_groove,
+  :wrong_height,
+  :tank_too_fast,
+]
+
+// Welds one swing that has this flaw and no other. It's eight steps long, or 11 if it's too fast.
+fn Welder.spoil_swing(edit self, flaw: Interruption) {
+  start = @position else 0
+  steps = if flaw is :tank_too_fast { 11 } else { 8 }
+  var command = Command { slides: @center }
+  for sample in 1..=64 {
+    arc_mv: i32 = match flaw {
+      // Each of these dropouts is brief enough to be ridden through.
+      :unsteady_arc if sample % 8 == 1 => 70_000
+      :off_center => in_groove(command, 900)
+      :no_groove => 12_000
+      :wrong_height => in_groove(command, 0) + 900
+      else => in_groove(command, 0)
+    }
+
+    command = @step(Reading { ..burning, arc_mv, encoder_step: i32(start + steps * sample / 64) })
+  }
+}
+
+test "a flawed swing after a good one isn't recorded, and interrupts the pass" {
+  var welder = welder_in(:welding)
+  flaw = flaws[each(0..flaws.size)]
+  welder.weld_to(8)
+  welder.spoil_swing(flaw)
+  expect welder.phase == :cooling
+  expect welder.record.passes()
+    == [Pass { struck_at: 0, good: Interval { from: 1, to: 8 }, interruption: flaw }]
+}
+
+test "a flawed swing at the start of a pass isn't recorded along with the good one after it" {
+  var welder = welder_in(:welding)
+  welder.spoil_swing(flaws[each(0..flaws.size)])
+  expect welder.phase == :welding and welder.record.covered is none
+
+  end = welder.position else 0
+  welder.weld_to(end + 8)
+  expect welder.record.passes()
+    == [Pass { struck_at: 0, good: Interval { from: end + 1, to: end + 8 } }]
+}
+
+test "a swing may be exactly as long as the limit" {
+  var welder = welder_in(:welding, Settings { ..quick, max_steps_per_swing: 8 })
+  welder.weld_to(8)
+  expect welder.record.covered == Interval { from: 1, to: 8 }
+}
+
+test "a flawed swing that uses up the whole overlap interrupts the pass" {
+  var welder = welder_in(:welding, Settings { ..quick, overlap_steps: 8 })
+  welder.spoil_swing(:no_groove)
+  expect welder.record.passes() == [Pass { struck_at: 0, interruption: :no_groove }]
+}
+
 // Lets the pool cool, and then turns the tank back a step at a time for as long as it's told to.
 fn Welder.back_up(edit self) {
   expect @phase == :cooling and @hold(@in_place(flowing)) == 13
