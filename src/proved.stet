@@ -1,7 +1,13 @@
 // Laws about several samples in a row. This file is only here for its proofs, and each function
 // returns whether its law held.
 
-import ./signals { Reading }
+part history
+
+import ./encoder
+import ./settings { Settings, SettingsError }
+import ./signals { Command, Reading }
+import ./steering { is_good_swing }
+import ./swing_filter { Swing }
 import ./welder { Welder }
 
 // After any sample without flow, or with the valve shut, the arc stays off for the whole preflow. A
@@ -87,9 +93,7 @@ pub fn ignition_is_ignored(edit welder: Welder, readings: [Reading]) -> ProofOnl
 pub fn lost_arc_is_noticed(edit welder: Welder, readings: [Reading]) -> Bool {
   spec before = old welder
   proved require welder.phase.arc is :on
-  proved require every reading in readings {
-    reading.arc_mv <= welder.settings.short_mv or reading.arc_mv >= welder.settings.open_mv
-  }
+  proved require every reading in readings { not is_burning(reading, welder.settings) }
 
   proved require (readings.size - 1) * 1000
     >= welder.settings.ride_through_ms * welder.settings.sample_hz

@@ -35,6 +35,10 @@ spec fn Pass.is_good_at(self, position: Int) -> Bool {
   @good is some(good) and good.from <= position < good.to
 }
 
+internal spec fn Record.is_good_at(self, position: Int) -> Bool {
+  any at in 0..@pass_count { @slots[at].is_good_at(position) }
+}
+
 internal fn Record.new(settings: Settings) -> Record {
   Record {
     steps_per_turn: settings.steps_per_turn,
@@ -55,6 +59,10 @@ internal spec fn Record.strikes(self) -> [Position] { @passes().map(pass => pass
 
 // Whether an encoder step lies in one of the good intervals.
 pub fn Record.is_good(self, step: Int) -> Bool {
+  claim result == any position: Int {
+    @is_good_at(position) and position.floor_mod(@steps_per_turn) == step
+  }
+
   0 <= step < @steps_per_turn and @passes().any(pass => pass.covers(step, @steps_per_turn))
 }
 

@@ -2,7 +2,7 @@
 
 import ./outcome { Fault, Interruption }
 import ./settings { Micrometers, Settings, max_um }
-import ./swing_filter { Profile, fine_per_mv }
+import ./swing_filter { Profile, Swing, fine_per_mv }
 
 pub type Offset = Int where -max_um <= it <= max_um
 
@@ -29,6 +29,10 @@ pub fn steer(center: Slides, profile: Profile, settings: Settings) -> Slides fai
 
   if not next.leaves_room(settings) { fail :out_of_travel }
   next
+}
+
+pub spec fn is_good_swing(swing: Swing?, settings: Settings) -> Bool {
+  swing is some(:measured(profile)) and is_on_seam(profile, settings)
 }
 
 // What the settings ask of a good swing, in terms of the three zones' voltages alone.

@@ -27,7 +27,7 @@ pub type Welder {
   furthest: Position = 0,
   // The point that the torch weaves about. Steering is what moves it.
   pub readonly center: Slides = Slides {},
-  weave: Weave,
+  internal readonly weave: Weave,
   internal readonly filter: SwingFilter,
   swing_start: Position = 0,
   pub readonly record: Record,
@@ -48,7 +48,10 @@ spec fn Welder.is_ready_for(self, phase: Phase) -> Bool {
     :checking_sensor => not has_struck and @record.has_room() and @record.covered is none
     :purging => @record.has_room()
     :cooling | :backing_up => has_struck and @record.has_room()
-    :striking | :settling => has_struck and @filter.is_at_start() and @weave.is_at_start()
+    :striking | :settling => has_struck
+      and @record.latest_pass().good is none
+      and @filter.is_at_start()
+      and @weave.is_at_start()
     :welding => has_struck
     :burning_back => has_struck and is_closed
     :postflow | :finished => @fault is not none or is_closed
@@ -64,6 +67,11 @@ internal spec fn Welder.has_backed_up(self) -> Bool {
 
   first = @record.passes().first() else return true
   @position is some(position) and position <= first.struck_at
+}
+
+// The first position that the pass will have as good, if its current swing turns out well.
+internal spec fn Welder.bead_start(self) -> Int {
+  if @record.passes().last()?.good is some(good) { good.from } else { @swing_start + 1 }
 }
 
 internal spec fn Welder.ignored_sample(self, before: Welder) -> Bool {
@@ -260,6 +268,20 @@ fn Welder.burn(edit self, arc: ArcState, position: Position) fails Fault {
 
 fn Welder.end_swing(edit self, swing: Swing, position: Position) fails Fault {
   proved require @phase is :welding
+  spec is_good = steering.is_good_swing(swing, old @settings)
+    and position - old @swing_start <= old @settings.max_steps_per_swing
+
+  // Only a good swing adds to the record, and the bead starts afresh after a bad one, so that no
+  // later swing can add its steps either.
+  claim every at: Int {
+    if @record.is_good_at(at) and not (old @record).is_good_at(at) {
+      is_good and (old self).bead_start() <= at < position
+    }
+  }
+
+  claim if succeeds and @phase is :welding {
+    position < @bead_start() or is_good and @bead_start() == (old self).bead_start()
+  }
 
   start = replace(edit @swing_start, position)
   :measured(profile) = swing else return @reject_swing(:unsteady_arc, position)

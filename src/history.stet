@@ -1,0 +1,176 @@
+// Proves that what the record calls good was welded, by the readings and commands of a whole weld.
+
+part of proved
+
+// One sample of a weld, with the command that answered it.
+spec data Sample {
+  reading: Reading,
+  command: Command,
+  position: Int,
+  // For how many samples in a row, up to this one, the arc has been out or shorted.
+  dark_for: Int,
+  // What the filter made of the swing that this sample ended, if it ended one.
+  swing: Swing?,
+}
+
+// Whether the tank went from before this position to beyond it in one unbroken run of welding,
+// which lasted until its final swing had been judged.
+spec fn was_welded(position: Int, samples: [Sample], settings: Settings) -> Bool {
+  any last in 0..samples.size {
+    any first in 0..last {
+      samples[first].position < position < samples[last].position
+        and is_unbroken(samples, first, last, settings)
+        and samples[last].swing is not none
+    }
+  }
+}
+
+spec fn is_unbroken(samples: [Sample], first: Int, last: Int, settings: Settings) -> Bool {
+  0 <= first <= last < samples.size
+    and every at in first..last { welded_between(samples[at], samples[at + 1], settings) }
+}
+
+spec fn welded_between(sample: Sample, next: Sample, settings: Settings) -> Bool {
+  is_welding(sample.command)
+    and sample.is_sound(settings)
+    and next.is_sound(settings)
+    and (next.position - sample.position).abs() <= settings.max_steps_per_sample
+    and (next.swing is none or is_good_swing(next.swing, settings))
+}
+
+spec fn is_welding(command: Command) -> Bool {
+  command is Command { gas_valve_open: true, arc: :on, wire_feeding: true, turn: :forward, .. }
+}
+
+// Whether the position is what the encoder read, gas flowed, and the arc hadn't been lost.
+spec fn Sample.is_sound(self, settings: Settings) -> Bool {
+  @position.floor_mod(settings.steps_per_turn) == @reading.encoder_step
+    and @reading.gas_ml_per_min >= settings.min_gas_ml_per_min
+    and @dark_for <= settings.periods(settings.ride_through_ms)
+}
+
+spec fn is_burning(reading: Reading, settings: Settings) -> Bool {
+  settings.short_mv < reading.arc_mv < settings.open_mv
+}
+
+fn swing_ended_by(welder: Welder, reading: Reading) -> Swing? {
+  var arc = copy welder.arc, filter = copy welder.filter
+  :steady(arc_mv) = arc.observe(reading.arc_mv, welder.settings) else return none
+  filter.add(welder.weave.zone(), arc_mv)
+}
+
+// Whatever a new welder is given, each step that it records as good was welded, and so is every
+// step of a seam that it calls complete.
+pub fn good_steps_were_welded(
+  settings: Settings,
+  readings: [Reading],
+  step: Size,
+) -> ProofOnly<Bool> fails SettingsError {
+  proved require settings.error() is none and step < settings.steps_per_turn
+  claim succeeds and result
+
+  var welder = Welder.new(settings)
+  spec var samples: [Sample] = []
+  spec var dark_for = 0
+
+  // The sample that the current run of welding began at.
+  spec var first = 0
+  for at, reading in readings {
+    invariant welder.settings == settings and samples.size == at
+    invariant every position: Int {
+      if welder.record.is_good_at(position) { was_welded(position, samples, settings) }
+    }
+
+    invariant if welder.phase is :welding {
+      is_unbroken(samples, first, at - 1, settings)
+        and samples[first].position < welder.bead_start()
+        and is_welding(samples[at - 1].command)
+        and samples[at - 1].is_sound(settings)
+        and welder.position is some(latest)
+        and samples[at - 1].position == latest
+        and dark_for <= disturbed_for(welder)
+    }
+
+    spec swing = swing_ended_by(welder, reading)
+    command = explained_step(edit welder, reading)
+    spec dark_for = if is_burning(reading, settings) { 0 } else { dark_for + 1 }
+    spec sample = Sample { reading, command, position: welder.position else 0, dark_for, swing }
+    proof stays_welded(samples, sample, settings)
+    proof run_grows(samples, first, sample, settings)
+    spec samples = samples + [sample]
+    spec first = if sample.position < welder.bead_start() { at } else { first }
+  }
+
+  is_called_good = welder.record.is_good(step) or welder.outcome() == :complete
+  proof_only(
+    not is_called_good or any position: Int {
+      position.floor_mod(settings.steps_per_turn) == step
+        and was_welded(position, samples, settings)
+    }
+  )
+}
+
+spec fn disturbed_for(welder: Welder) -> Int {
+  welder.arc.ride_through.periods - welder.arc.ride_through.periods_left
+}
+
+spec fn has_gas_and_position(welder: Welder, before: Welder, reading: Reading) -> Bool {
+  reading.gas_ml_per_min >= welder.settings.min_gas_ml_per_min
+    and welder.position is some(position)
+    and encoder.can_be_at(position, reading.encoder_step, before.position, welder.settings)
+}
+
+// A step, with the facts about it that the loop above needs.
+fn explained_step(edit welder: Welder, reading: Reading) -> Command {
+  spec before = old welder
+  spec settings = before.settings
+  spec swing = swing_ended_by(before, reading)
+  claim welder.settings == settings
+  claim if welder.phase is :welding {
+    is_welding(result) and has_gas_and_position(welder, before, reading)
+  }
+
+  claim if welder.phase is :welding and not is_burning(reading, settings) {
+    before.phase is :welding and disturbed_for(welder) == disturbed_for(before) + 1
+  }
+
+  // Either a run can begin here, or the one before goes on.
+  claim if welder.phase is :welding {
+    welder.position is some(position) and position < welder.bead_start()
+      or before.phase is :welding
+        and (swing is none or is_good_swing(swing, settings))
+        and welder.bead_start() == before.bead_start()
+  }
+
+  // Only a good swing adds to the record, and only what its run has crossed.
+  claim every position: Int {
+    if welder.record.is_good_at(position) and not before.record.is_good_at(position) {
+      before.phase is :welding
+        and is_good_swing(swing, settings)
+        and has_gas_and_position(welder, before, reading)
+        and is_burning(reading, settings)
+        and welder.position is some(end)
+        and before.bead_start() <= position < end
+    }
+  }
+
+  welder.step(reading)
+}
+
+proof fn stays_welded(samples: [Sample], next: Sample, settings: Settings) {
+  claim every position: Int {
+    if was_welded(position, samples, settings) { was_welded(position, samples + [next], settings) }
+  }
+}
+
+proof fn run_grows(samples: [Sample], first: Int, next: Sample, settings: Settings) {
+  spec last = samples.size - 1
+  spec goes_on =
+    is_unbroken(samples, first, last, settings) and welded_between(samples[last], next, settings)
+  claim if goes_on { is_unbroken(samples + [next], first, last + 1, settings) }
+  claim every position: Int {
+    if goes_on and next.swing is not none and samples[first].position < position < next.position {
+      was_welded(position, samples + [next], settings)
+    }
+  }
+}
