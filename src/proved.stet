@@ -53,7 +53,6 @@ pub fn recovery_is_ignored(
 ) -> ProofOnly<Bool> {
   spec before = old welder
   proved require shorted.arc_mv <= welder.settings.short_mv
-  proved require welder.phase is :welding
   proved require (later.size - 1) * 1000 < welder.settings.recovery_ms * welder.settings.sample_hz
   claim result
 
@@ -86,6 +85,23 @@ pub fn ignition_is_ignored(edit welder: Welder, readings: [Reading]) -> ProofOnl
   }
 
   proof_only(welder.ignored_sample(before))
+}
+
+// During ignition or a recovery, it only matters that the arc is burning. Its voltage isn't kept
+// anywhere, so it can't steer later by some other route than the filter.
+pub fn untrusted_voltage_is_ignored(
+  welder: Welder,
+  reading: Reading,
+  other_mv: i32,
+) -> ProofOnly<Bool> {
+  proved require welder.phase is not :welding or welder.arc.recovery.periods_left > 0
+  proved require is_burning(reading, welder.settings)
+  proved require is_burning(Reading { ..reading, arc_mv: other_mv }, welder.settings)
+  claim result
+
+  var one = copy welder, other = copy welder
+  is_same_command = one.step(reading) == other.step(Reading { ..reading, arc_mv: other_mv })
+  proof_only(is_same_command and identical(one, other))
 }
 
 // An arc that's out or shorted for the whole ride-through time is switched off, and the weld then
