@@ -16,6 +16,7 @@ test "the recovery from a short circuit isn't trusted" {
 
 test "a long disturbance loses the arc, and says how" {
   expect states([0, 0, 0, 0])[2..] == [:disturbed, :lost(:short_circuit)]
+  expect states([5000, 5000, 5000, 5000])[3] == :lost(:short_circuit)
   expect states([0, 70_000, 70_000, 70_000])[2..] == [:disturbed, :lost(:open_circuit)]
 }
 

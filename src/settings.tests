@@ -14,3 +14,12 @@ test "settings that contradict each other are named" {
   expect Settings { strike_timeout_ms: 3 }.error() == :strike_too_brief
   expect Settings { max_steps_per_sample: 18_000 }.error() == :encoder_too_coarse
 }
+
+test "settings that only just agree are accepted" {
+  expect Settings { target_mv: each(5001, 29_999) }.error() is none
+  expect Settings { overlap_steps: 18_000 }.error() is none
+  expect Settings { sample_hz: 1000, swing_ms: 16 }.error() is none
+  expect Settings { weave_um: 25_000 }.error() is none
+  expect Settings { strike_timeout_ms: 4 }.error() is none
+  expect Settings { max_steps_per_sample: 17_999 }.error() is none
+}

@@ -24,7 +24,12 @@ test "the weave has to fit within the slides' travel" {
   expect steer(Slides { cross_um: 22_900 }, rightward, Settings {}).cross_um == 23_000
   expect steer(Slides { cross_um: 22_901 }, rightward, Settings {}) fails :out_of_travel
 
+  leftward = millivolts(11_850, 12_250, 11_650)
+  expect steer(Slides { cross_um: -22_900 }, leftward, Settings {}).cross_um == -23_000
+  expect steer(Slides { cross_um: -22_901 }, leftward, Settings {}) fails :out_of_travel
+
   downward = millivolts(12_050, 12_550, 12_050)
+  expect steer(Slides { height_um: -24_850 }, downward, Settings {}).height_um == -25_000
   expect steer(Slides { height_um: -24_851 }, downward, Settings {}) fails :out_of_travel
 }
 

@@ -385,6 +385,28 @@ test "after the gas fails, the next strike waits for a whole preflow" {
   expect welder.hold(flowing) == 11 and welder.phase == :striking
 }
 
+test "a restart doesn't take the last arc's steadiness for its own" {
+  var welder = welder_in(:welding)
+  _ = welder.step(Reading { ..burning, gas_ml_per_min: 0 })
+  while welder.phase != :striking { _ = welder.hold(flowing) }
+  expect welder.hold(burning) == 3 and welder.phase == :settling
+}
+
+test "a slow tank that coasted on while cooling isn't taken to have stalled on its way back" {
+  var welder = welder_in(:cooling)
+  for step in 46..=50 {
+    _ = welder.step(Reading { ..flowing, encoder_step: i32(step) })
+  }
+
+  for step in reverse 21..=50 {
+    for _ in 0..150 {
+      _ = welder.step(Reading { ..flowing, encoder_step: i32(step) })
+    }
+
+    expect welder.phase == :backing_up
+  }
+}
+
 test "a tank that won't back up has stalled" {
   var welder = welder_in(:welding)
   welder.weld_to(45)
