@@ -143,3 +143,31 @@ test "whatever goes wrong, only welded steps are recorded" (seed: u64) {
 
   _ = checked_weld(tank, mishaps, seed: seed)
 }
+
+// The test above would pass a driver that gave up at every mishap.
+test "a seam is finished wherever it's interrupted, so long as there are restarts left" (
+  seed: u64,
+) {
+  var rng = random.new(seed), mishaps = List<Mishap>()
+  troubles: [Trouble] = [:arc_out, :short_circuit(100ms), :gas_cut(300ms)]
+  for _ in 0..quick.max_restarts {
+    // The first swings and the closing overlap get more than their share.
+    places = [rng.below(40), rng.below(1200), 1200 + rng.below(90)]
+    mishaps.push(Mishap { after_steps: places[rng.below(3)], trouble: troubles[rng.below(3)] })
+  }
+
+  // The burnback outlasts the tank's coasting, so that no mishap falls in the postflow.
+  settings = Settings { ..quick, burnback_ms: 1000 }
+  report = checked_weld(Tank { ..small_tank, start_step: rng.below(1200) }, mishaps, settings, seed)
+  expect report.outcome == :complete
+}
+
+test "a gas cut that only shows after the burnback leaves a covered seam incomplete" {
+  mishaps = [
+    Mishap { after_steps: 72, trouble: :arc_out },
+    Mishap { after_steps: 1275, trouble: :gas_cut(300ms) },
+  ]
+  report = checked_weld(Tank { ..small_tank, start_step: 673 }, mishaps, seed: 7)
+  expect report.outcome == :incomplete(:postflow_lost)
+  for step in 0..1200 { expect report.record.is_good(step) }
+}
