@@ -15,6 +15,12 @@ test "the torch moves toward the higher end, and down when the mean is high" {
   expect move_after(millivolts(11_450, 11_950, 11_450)) == (0, 150)
 }
 
+test "each slide has its own gain" {
+  settings = Settings { cross_um_per_volt: 250, height_um_per_volt: 1000 }
+  expect steer(Slides {}, millivolts(11_950, 12_550, 12_150), settings)
+    == Slides { cross_um: 50, height_um: -300 }
+}
+
 test "one wild swing moves the torch only a little" {
   expect move_after(millivolts(6000, 29_000, 29_000)) == (400, -400)
 }

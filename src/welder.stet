@@ -129,6 +129,16 @@ pub fn Welder.step(edit self, reading: Reading) -> Command {
   claim if result.turn is :back { result.arc is :off }
   claim if reading.stop_requested { result.is_idle() }
 
+  // A fault is never forgotten, and a postflow without gas is one.
+  claim if old @phase is :postflow | :finished and old @fault is not none { @fault == old @fault }
+  claim if old @phase is :postflow | :finished or @fault != old @fault {
+    @phase is :postflow | :finished
+  }
+
+  claim if old @phase is :postflow and reading.gas_ml_per_min < @settings.min_gas_ml_per_min {
+    @fault is not none
+  }
+
   // A sample from ignition or a short circuit neither moves the torch nor is kept for later.
   claim if old @phase is not :welding or reading.arc_mv <= @settings.short_mv {
     @ignored_sample(old self)

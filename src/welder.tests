@@ -233,6 +233,30 @@ test "a seam whose end cooled without gas isn't complete" {
   expect welder.outcome() == :incomplete(:postflow_lost)
 }
 
+test "gas that returns during the postflow doesn't make up for its loss" {
+  var welder = welder_in(:postflow)
+  _ = welder.step(dry)
+  expect welder.hold(flowing) == 20 and welder.outcome() == :incomplete(:postflow_lost)
+}
+
+test "the torch keeps swinging through a brief short circuit" {
+  var steady = welder_in(:welding), shorted = welder_in(:welding)
+  for sample in 0..32 {
+    expect shorted.step(if sample < 3 { flowing } else { burning }) == steady.step(burning)
+  }
+}
+
+test "a sector has the center that it was welded about, and not the corrected one" {
+  var welder = welder_in(:welding), command = Command {}
+  for sample in 1..=64 {
+    arc_mv = in_groove(command, 300)
+    command = welder.step(Reading { ..burning, arc_mv, encoder_step: i32(sample / 8) })
+  }
+
+  expect welder.center.cross_um > 100
+  expect welder.record.sectors[10]?.center == Slides {}
+}
+
 test "the torch has one overlap to find the seam in" {
   var welder = welder_in(:welding)
   welder.weld_to(200, has_groove: false)
