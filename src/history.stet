@@ -77,6 +77,8 @@ pub fn good_steps_were_welded(
   spec var first = 0
   for at, reading in readings {
     invariant welder.settings == settings and samples.size == at
+
+    // This is the rule itself. The next invariant keeps it true when a swing is recorded.
     invariant every position: Int {
       if welder.record.is_good_at(position) { was_welded(position, samples, settings) }
     }

@@ -58,7 +58,6 @@ pub fn recovery_is_ignored(
 
   _ = welder.step(shorted)
   for at, reading in later {
-    invariant welder.settings == before.settings and welder.ignored_sample(before)
     invariant welder.phase is not :striking | :settling | :welding
       or welder.arc.recovery.periods_left >= welder.arc.recovery.periods - at
 
@@ -168,7 +167,6 @@ pub fn gas_outlasts_the_arc(edit welder: Welder, readings: [Reading]) -> Bool {
   claim result
 
   for at, reading in readings {
-    invariant welder.settings == settings and welder.phase.gas_valve_open
     invariant welder.phase is not :postflow
       or welder.phase_timer.periods_left > settings.periods(settings.postflow_ms) - at
 
