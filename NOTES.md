@@ -31,8 +31,9 @@
 - A swing with under three quarters of its samples trusted, or under half at either end, is bad and
   doesn't steer.
 - The step in which a pass's first good swing begins isn't recorded, as only part of it was welded.
-- A restart backs up from the end of the good weld, and not from where the arc went out. The slides
-  stay where they were.
+- A restart backs up from the end of the good weld, and not from where the arc went out. If none is
+  good yet, it goes back to the first strike. The weave's center stays where it was, and the new pass
+  starts a swing from there.
 - `max_restarts` counts all of a seam's interruptions, including strikes that fail.
 - The good weld has to run `overlap_steps` over its own start before the seam is complete.
 - A stop before the last postflow leaves a seam incomplete, even if every step is covered. A stop

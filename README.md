@@ -54,23 +54,48 @@ its record. The benchmark replays a 21-minute weld at 20,000 samples a second, a
 On one x86-64 core, the driver took under 20 ns a sample.
 
 ## What's proved
-These hold for all settings and all readings.
-- The arc is only on or igniting while the valve is open and the latest reading shows enough gas and
-  no stop request. After any sample with too little flow or a shut valve, it stays off for the whole
-  preflow. Wire only feeds with the arc on, and the tank only backs up with it off.
-- No sample from the strike or the settling time, from a short circuit (a reading at or below
-  `short_mv`) or from the recovery time after one in mid-weld moves the weave's center or enters the
-  filter that steers it.
-- A seam is called complete only if every encoder step lies in one of the record's good intervals.
-- Once there's good weld, the purge before a restart doesn't begin until the tank's position is a
-  whole overlap before that weld's end. Working out the position from the encoder is only tested.
-- No command sends a slide past its travel.
+These hold of a `Welder`, for all settings and all readings. The claims about one sample are in
+[src/welder.stet](src/welder.stet), those about several in [src/proved.stet](src/proved.stet), and
+the one about a whole weld in [src/history.stet](src/history.stet).
+- **Gas.** The arc is only on or igniting while the valve is open and the latest reading shows enough
+  gas. After any sample with too little flow or a shut valve, it stays off for the whole preflow.
+  However the arc ends, the valve stays open for the whole postflow.
+- **Stopping.** A stop request before the postflow halts the arc, the wire and the tank on that sample
+  and for good, and the seam is then never called complete. A later one changes nothing.
+- **Steering.** No sample from the strike or the settling time, from a short circuit (a reading at or
+  below `short_mv`) or from the recovery time after one moves the weave's center or enters the filter
+  that steers it.
+- **Position.** Until the postflow, the driver's position is the step that the encoder last read, and
+  is within `max_steps_per_sample` of the one before.
+- **Coverage.** A seam is called complete only if every encoder step lies in one of the record's good
+  intervals.
+- **Good weld.** A step is recorded as good only if the encoder went from before it to beyond it in
+  one unbroken run of welding. All through that run the readings showed enough gas, the commands had
+  the arc on and the wire feeding, and the arc was never out or shorted for longer than
+  `ride_through_ms`, rounded up to whole samples. The filter found each of the run's swings readable,
+  centered, in a groove and at the right height. The filter itself is only tested.
+- **Restarts.** An arc that's out or shorted for longer than that is switched off, and the weld then
+  cools for a restart or fails, unless the burnback has ended first. The purge before a restart doesn't
+  begin until the tank is a whole overlap before the end of the good weld, or back at the first strike
+  if none is good yet. Each pass starts its weave from the center.
+- **Outputs.** No command sends a slide past its travel. Wire only feeds with the arc on, and the tank
+  only backs up with it off.
 - `Welder.step` never panics, allocates or loops forever.
 
+`weld` has claims of its own about what reaches the `Head`: each reading is answered, no command has
+an arc without gas, ignores a stop or passes a slide's travel, and the last one turns everything off.
+Its report is complete only if every step is good. That it passes the rest on unchanged is only tested.
+
+The proofs stop at the readings and the commands. They can't tell that a sensor is wrong, or that the
+wire has jammed.
+
 ## What's only tested
-- That the steps recorded as good were really welded. Whole welds, with random tanks and mishaps,
-  are compared with the simulator's own account.
-- That the torch follows the seam, that a weld which can be finished is, and that one which can't be
-  ends with the right fault.
-- The filter (against a plain version in floats), the weave, the sectors, the postflow and the
-  timeouts.
+- That a swing with good voltages really leaves a bead on the seam. Whole welds, with random tanks and
+  mishaps, are compared with the simulator's own account.
+- That the torch follows the seam, that a weld which can be finished is, wherever it's interrupted, and
+  that one which can't be ends with the right fault.
+- That a tank which creeps forward between backing up and the strike is backed up again if it would
+  leave a gap.
+- The filter (against a plain version in floats), which swings it finds unreadable, the weave's shape
+  and the sectors.
+- The check for a stuck flow sensor, and the timeouts.

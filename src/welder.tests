@@ -452,6 +452,8 @@ test "a tank that creeps forward before the strike leaves no gap" {
   welder.weld_to(200)
   expect welder.record.latest_pass() == Pass { struck_at: 21, interruption: :missed_overlap }
   expect welder.record.covered == Interval { from: 1, to: 40 }
+  welder.back_up()
+  expect welder.position == 20
 }
 
 test "the driver gives up when it has no restarts left" {
