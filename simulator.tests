@@ -81,6 +81,15 @@ test "a brief short circuit doesn't interrupt the weld" {
   expect report.outcome == :complete and report.record.passes().size == 1
 }
 
+// A swing is 20 steps long, so this tries every part of one, and its end above all.
+test "a short circuit as long as a swing is welded again, even if it's ridden through" {
+  mishaps = [Mishap { after_steps: each(150..170), trouble: :short_circuit(250ms) }]
+  settings = Settings { ..quick, ride_through_ms: 300, max_steps_per_swing: 50 }
+  report = checked_weld(small_tank, mishaps, settings)
+  expect report.outcome == :complete
+  expect report.record.passes().map(pass => pass.interruption) == [:unsteady_arc, none]
+}
+
 test "an interrupted weld is overlapped and finished" {
   cases: [(Trouble, seamweld.Interruption)] = [
     (:arc_out, :arc_out),
