@@ -11,7 +11,18 @@ spec data Sample {
   dark_for: Int,
   // What the filter made of the swing that this sample ended, if it ended one.
   swing: Swing?,
+  // The samples of its swing so far, counting this one.
+  tally: Tally,
 }
+
+// How many samples had the arc burning, and how many had it out or shorted.
+spec data Tally { lit: Int = 0, dark: Int = 0 }
+
+spec fn Tally.plus(self, is_lit: Bool) -> Tally {
+  Tally { lit: @lit + Int(is_lit), dark: @dark + Int(not is_lit) }
+}
+
+spec fn Tally.is_mostly_lit(self) -> Bool { 4 * @lit >= 3 * (@lit + @dark) }
 
 // Whether the tank went from before this position to beyond it in one unbroken run of welding,
 // which lasted until its final swing had been judged.
@@ -35,7 +46,7 @@ spec fn welded_between(sample: Sample, next: Sample, settings: Settings) -> Bool
     and sample.is_sound(settings)
     and next.is_sound(settings)
     and (next.position - sample.position).abs() <= settings.max_steps_per_sample
-    and (next.swing is none or is_good_swing(next.swing, settings))
+    and (next.swing is none or is_good_swing(next.swing, settings) and next.tally.is_mostly_lit())
 }
 
 spec fn is_welding(command: Command) -> Bool {
@@ -72,6 +83,7 @@ pub fn good_steps_were_welded(
   var welder = Welder.new(settings)
   spec var samples: [Sample] = []
   spec var dark_for = 0
+  spec var tally = Tally {}
 
   // The sample that the current run of welding began at.
   spec var first = 0
@@ -94,9 +106,20 @@ pub fn good_steps_were_welded(
     }
 
     spec swing = swing_ended_by(welder, reading)
+    spec was_welding = welder.phase is :welding
     command = explained_step(edit welder, reading)
     spec dark_for = if is_burning(reading, settings) { 0 } else { dark_for + 1 }
-    spec sample = Sample { reading, command, position: welder.position else 0, dark_for, swing }
+    spec tally = tally.plus(is_burning(reading, settings))
+    spec sample = Sample {
+      reading,
+      command,
+      position: welder.position else 0,
+      dark_for,
+      swing,
+      tally,
+    }
+
+    spec tally = if was_welding and swing is none { tally } else { Tally {} }
     proof stays_welded(samples, sample, settings)
     proof run_grows(samples, first, sample, settings)
     spec samples = samples + [sample]
