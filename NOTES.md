@@ -29,7 +29,7 @@
   it, but aren't recorded. After a pass's first good swing, any bad one is an interruption.
 - Weld is judged a swing at a time, so a flaw much shorter than a swing can go unnoticed.
 - A swing with under three quarters of its samples trusted, or under half at either end, is bad and
-  doesn't steer.
+  doesn't steer. A swing runs long until a trusted sample ends it, and those extra samples count too.
 - The step in which a pass's first good swing begins isn't recorded, as only part of it was welded.
 - A restart backs up from the end of the good weld, and not from where the arc went out. If none is
   good yet, it goes back to the first strike. The weave's center stays where it was, and the new pass

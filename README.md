@@ -72,8 +72,9 @@ the one about a whole weld in [src/history.stet](src/history.stet).
 - **Good weld.** A step is recorded as good only if the encoder went from before it to beyond it in
   one unbroken run of welding. All through that run the readings showed enough gas, the commands had
   the arc on and the wire feeding, and the arc was never out or shorted for longer than
-  `ride_through_ms`, rounded up to whole samples. The filter found each of the run's swings readable,
-  centered, in a groove and at the right height. The filter itself is only tested.
+  `ride_through_ms`, rounded up to whole samples. The arc burned for at least three quarters of each
+  of the run's swings, and the filter found each one centered, in a groove and at the right height.
+  The filter's voltages are only tested.
 - **Restarts.** An arc that's out or shorted for longer than that is switched off, and the weld then
   cools for a restart or fails, unless the burnback has ended first. The purge before a restart doesn't
   begin until the tank is a whole overlap before the end of the good weld, or back at the first strike

@@ -103,6 +103,8 @@ pub fn good_steps_were_welded(
         and welder.position is some(latest)
         and samples[at - 1].position == latest
         and dark_for <= disturbed_for(welder)
+        and tally.lit >= welder.filter.trusted
+        and min(tally.dark, welder.filter.samples) <= welder.filter.skipped
     }
 
     spec swing = swing_ended_by(welder, reading)
@@ -157,6 +159,21 @@ fn explained_step(edit welder: Welder, reading: Reading) -> Command {
 
   claim if welder.phase is :welding and not is_burning(reading, settings) {
     before.phase is :welding and disturbed_for(welder) == disturbed_for(before) + 1
+  }
+
+  // The filter is told of every sample, and starts afresh with each swing.
+  claim if welder.phase is :welding {
+    if before.phase is not :welding or swing is not none {
+      welder.filter.trusted == 0
+    } else if is_burning(reading, settings) {
+      welder.filter.samples == before.filter.samples
+        and welder.filter.trusted <= before.filter.trusted + 1
+        and welder.filter.skipped >= before.filter.skipped
+    } else {
+      welder.filter.samples == before.filter.samples
+        and welder.filter.trusted == before.filter.trusted
+        and welder.filter.skipped >= min(before.filter.skipped + 1, before.filter.samples)
+    }
   }
 
   // Either a run can begin here, or the one before goes on.

@@ -25,32 +25,40 @@ pub type Voltages {
   last_two: (Millivolts, Millivolts)? = none,
 }
 
-pub type SwingFilter { samples: SwingSamples, elapsed: Count, pub readonly voltages: Voltages }
-  claim @voltages.count() <= @elapsed < @samples
-
-pub fn SwingFilter.new(samples: SwingSamples) -> SwingFilter {
-  SwingFilter { samples, elapsed: 0, voltages: Voltages {} }
+pub type SwingFilter {
+  pub readonly samples: SwingSamples,
+  // How many of this swing's samples were trusted, and how many weren't.
+  pub readonly trusted: Count = 0,
+  pub readonly skipped: Count = 0,
+  pub readonly voltages: Voltages = Voltages {},
 }
+  claim @voltages.count() <= @trusted < @samples
+
+pub fn SwingFilter.new(samples: SwingSamples) -> SwingFilter { SwingFilter { samples } }
 
 pub fn SwingFilter.restart(edit self) { self = SwingFilter.new(@samples) }
 
-pub spec fn SwingFilter.is_at_start(self) -> Bool { @elapsed == 0 and @voltages.is_empty() }
+pub spec fn SwingFilter.is_at_start(self) -> Bool {
+  @trusted == 0 and @skipped == 0 and @voltages.is_empty()
+}
 
 // Lets a disturbed sample go by. A swing only ends on a trusted sample, so if this was its last, it
-// runs a little long.
+// runs long. The count can stop at a whole swing's worth, since that already makes it unreadable.
 pub fn SwingFilter.skip(edit self) {
-  if @elapsed + 1 < @samples { @elapsed += 1 }
+  if @skipped < @samples { @skipped += 1 }
 }
 
 // Adds a trusted sample, and returns the swing if that ends it.
 pub fn SwingFilter.add(edit self, zone: Zone, arc_mv: Millivolts) -> Swing? {
   @voltages.add(zone, arc_mv)
-  if @elapsed + 1 < @samples {
-    @elapsed += 1
+  trusted = @trusted + 1
+  elapsed = trusted + @skipped
+  if elapsed < @samples {
+    @trusted = trusted
     return none
   }
 
-  swing = @voltages.swing(@samples)
+  swing = if 4 * trusted < 3 * elapsed { Swing.unreadable } else { @voltages.swing(@samples) }
   self = SwingFilter.new(@samples)
   swing
 }
@@ -73,10 +81,8 @@ pub fn Voltages.is_empty(self) -> Bool { self == Voltages {} }
 
 fn Voltages.count(self) -> Int { @left.count + @middle.count + @right.count }
 
-// It takes three quarters of the swing's samples, with an eighth in each zone. That's half of what
-// an end should get.
+// It takes an eighth of the swing's samples in each zone. That's half of what an end should get.
 fn Voltages.swing(self, samples: SwingSamples) -> Swing {
-  if 4 * @count() < 3 * samples { return :unreadable }
   if 8 * min(@left.count, min(@middle.count, @right.count)) < samples { return :unreadable }
   :measured(Profile { left: @left.mean(), middle: @middle.mean(), right: @right.mean() })
 }

@@ -71,6 +71,18 @@ test "a swing needs three quarters of its samples" {
   expect filtered(samples) == :unreadable
 }
 
+test "the samples that a swing runs long by count against it" {
+  var filter = SwingFilter.new(24), weave = Weave.new(24)
+  for _ in 0..23 {
+    expect filter.add(weave.zone(), 12_000) is none
+    weave.advance()
+  }
+
+  skipped = each(0..100)
+  for _ in 0..skipped { filter.skip() }
+  expect filter.add(:middle, 12_000) == if skipped <= 8 { level(12_000) } else { :unreadable }
+}
+
 test "a swing waits for a trusted sample to end it" {
   var filter = SwingFilter.new(16)
   for _ in 0..40 { filter.skip() }
