@@ -264,6 +264,17 @@ test "the torch has one overlap to find the seam in" {
   expect welder.record.latest_pass().interruption == :no_groove
 }
 
+test "a spike on a swing's first sample doesn't pass flat plate off as a groove" {
+  var welder = welder_in(:welding)
+  for sample in 1..=64 {
+    arc_mv: i32 = if sample == 1 { 15_000 } else { 12_000 }
+    _ = welder.step(Reading { ..burning, arc_mv, encoder_step: i32(sample / 8) })
+  }
+
+  expect welder.record.covered is none
+  expect welder.center == Slides {}
+}
+
 test "once the weld is good, one bad swing interrupts it" {
   var welder = welder_in(:welding)
   welder.weld_to(8)
