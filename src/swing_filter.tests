@@ -50,8 +50,28 @@ test "the fixed-point filter is within one unit of the plain one" (seed: u32, to
 
 test "a lone spike leaves no trace" {
   var samples = List<Millivolts?>.filled(32, 12_000)
-  samples[each(1..32)] = each(5001, 29_999)
+  samples[each(0..32)] = each(5001, 29_999)
   expect filtered(samples) == level(12_000)
+}
+
+test "lone spikes change no swing, wherever they fall" (seed: u32, level_mv: Millivolts) {
+  var rng = random.new(seed)
+  samples = 16 + rng.below(50)
+  var clean = SwingFilter.new(samples), spiked = SwingFilter.new(samples)
+  var weave = Weave.new(samples), since_spike = 2
+  for _ in 0..6 * samples {
+    if rng.chance(0.1) {
+      clean.skip()
+      spiked.skip()
+    } else {
+      is_spike = since_spike >= 2 and rng.chance(0.3)
+      since_spike = if is_spike { 0 } else { since_spike + 1 }
+      arc_mv = if is_spike { rng.below(max_mv + 1) } else { level_mv }
+      expect spiked.add(weave.zone(), arc_mv) == clean.add(weave.zone(), level_mv)
+    }
+
+    weave.advance()
+  }
 }
 
 test "a swing needs half of each end" {
