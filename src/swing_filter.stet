@@ -22,7 +22,9 @@ pub type Voltages {
   left: Total = Total {},
   middle: Total = Total {},
   right: Total = Total {},
-  last_two: (Millivolts, Millivolts)? = none,
+  // The two latest samples. They carry over from one swing to the next.
+  older: Millivolts? = none,
+  newer: Millivolts? = none,
 }
 
 pub type SwingFilter {
@@ -59,15 +61,19 @@ pub fn SwingFilter.add(edit self, zone: Zone, arc_mv: Millivolts) -> Swing? {
   }
 
   swing = if 4 * trusted < 3 * elapsed { Swing.unreadable } else { @voltages.swing(@samples) }
-  self = SwingFilter.new(@samples)
+  voltages = Voltages { older: @voltages.older, newer: @voltages.newer }
+  self = SwingFilter { samples: @samples, voltages }
   swing
 }
 
 fn Voltages.add(edit self, zone: Zone, arc_mv: Millivolts) {
   proved require @count() < max_swing_samples
 
-  (older, newer) = @last_two else (arc_mv, arc_mv)
-  @last_two = (newer, arc_mv)
+  // A pass's first two samples have no median, and either of them could be a spike.
+  earlier = (@older, @newer)
+  @older = @newer
+  @newer = arc_mv
+  (some(older), some(newer)) = earlier else return
   median = max(min(older, newer), min(max(older, newer), arc_mv))
 
   match zone {

@@ -22,8 +22,8 @@ fn plain_mean(samples: [Millivolts?], eighths: [Int]) -> F64 {
   var trusted = List<Int>(), medians = List<F64>()
   for at, sample in samples {
     arc_mv = sample else continue
-    if trusted.is_empty() { trusted = [arc_mv, arc_mv] }
     trusted.push(arc_mv)
+    if trusted.size < 3 { continue }
     if eighths.has(8 * at / samples.size) { medians.push(F64(trusted.last_items(3).sorted()[1])) }
   }
 
@@ -72,6 +72,26 @@ test "lone spikes change no swing, wherever they fall" (seed: u32, level_mv: Mil
 
     weave.advance()
   }
+}
+
+test "a steady arc is readable, however short the swing and wherever in the weave it begins" {
+  samples = each(16..40)
+  var filter = SwingFilter.new(samples), weave = Weave.new(samples), swings = List<Swing>()
+
+  // The first swing runs long, which shifts the later ones along the weave.
+  delay = each(0..40)
+  for at in 0..3 * samples + delay {
+    if samples - 1 <= at < samples - 1 + delay {
+      filter.skip()
+    } else if filter.add(weave.zone(), 12_000) is some(swing) {
+      swings.push(swing)
+    }
+
+    weave.advance()
+  }
+
+  expect swings[if delay == 0 { 0 } else { 1 }..].all(swing => swing == level(12_000))
+  expect swings.size == 3
 }
 
 test "a swing needs half of each end" {

@@ -180,7 +180,7 @@ test "the voltages of ignition don't move the torch" {
   }
 
   for _ in 0..64 { _ = welder.step(burning) }
-  expect welder.filter.voltages.is_empty() and welder.center == Slides {}
+  expect welder.filter.trusted == 0 and welder.center == Slides {}
 }
 
 test "a short circuit and its recovery don't move the torch" {
