@@ -257,6 +257,21 @@ test "a sector has the center that it was welded about, and not the corrected on
   expect welder.record.sectors[10]?.center == Slides {}
 }
 
+test "a sector has the voltage of a swing that began and ended within one step" {
+  var welder = welder_in(:welding, Settings { ..quick, sector_count: 100, height_um_per_volt: 0 })
+  var command = Command {}
+
+  // Each step takes two swings, and the first of those in step 3 reads 700 mV high.
+  for sample in 1..=5 * 128 {
+    arc_mv = in_groove(command, 0) + if (sample - 1) / 64 == 6 { 700 } else { 0 }
+    command = welder.step(Reading { ..burning, arc_mv, encoder_step: i32(sample / 128) })
+  }
+
+  expect welder.record.covered == Interval { from: 1, to: 5 }
+  expect welder.record.sectors[1..5].map(sector => (sector?.high_mv else 0) > 12_600)
+    == [false, false, true, false]
+}
+
 test "the torch has one overlap to find the seam in" {
   var welder = welder_in(:welding)
   welder.weld_to(200, has_groove: false)
