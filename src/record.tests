@@ -1,3 +1,4 @@
+import random
 import ./steering { Slides }
 
 const ten_steps = Settings { steps_per_turn: 10, sector_count: 10, max_restarts: 60 }
@@ -72,5 +73,40 @@ test "the record agrees with a mark for each step" (events: Events) {
     expect record.good_steps() == List.filled_by(10, step => step).filter(step => marks[step])
     expect record.sectors.map(sector => sector is not none) == marks[..]
     if record.is_closed(1) { expect marks.all(mark => mark) }
+  }
+}
+
+// Each sector is one step. A swing belongs to the steps that it finished, or if there are none, to
+// the one that it ended in. The tank may stand still, or roll back.
+test "a sector sums up every good swing in its good steps" (seed: u32) {
+  var rng = random.new(seed), record = Record.new(ten_steps), at = 0
+  var swings = List<List<Sector>>.filled(10, [])
+  for _ in 0..3 {
+    record.begin_pass(at)
+    var in_pass = List<(Int, Sector)>()
+    for _ in 0..rng.below(20) {
+      start = at
+      at += [-2, -1, 0, 0, 0, 1, 1, 3][rng.below(8)]
+      arc_mv = rng.below(1000)
+      swing = Sector { low_mv: arc_mv, high_mv: arc_mv, center: Slides {} }
+      expect record.add_good_swing(start, at, swing)
+      if record.latest_pass().good is none { continue }
+      if at <= start { in_pass.push((at, swing)) }
+      for position in start..at { in_pass.push((position, swing)) }
+    }
+
+    // The steps that a pass had only begun aren't its to report.
+    if record.latest_pass().good is some(good) {
+      for (position, swing) in in_pass {
+        if good.from <= position < good.to { swings[position.floor_mod(10)].push(swing) }
+      }
+    }
+
+    for step, sector in record.sectors {
+      expect sector?.low_mv == swings[step].map(swing => swing.low_mv).min()
+      expect sector?.high_mv == swings[step].map(swing => swing.high_mv).max()
+    }
+
+    at = (record.covered?.to else at) - 1 - rng.below(3)
   }
 }
