@@ -31,6 +31,8 @@
 - A swing with under three quarters of its samples trusted, or under half at either end, is bad and
   doesn't steer. A swing runs long until a trusted sample ends it, and those extra samples count too.
 - The step in which a pass's first good swing begins isn't recorded, as only part of it was welded.
+- A good swing counts in the sectors of the steps that it finished. If it finished none, it counts in
+  the step that it ended in, once its pass has that step as good.
 - A restart backs up from the end of the good weld, and not from where the arc went out. If none is
   good yet, it goes back to the first strike. The weave's center stays where it was, and the new pass
   starts a swing from there.

@@ -4,7 +4,7 @@ must not panic
 
 import ./encoder { Position }
 import ./outcome { Interruption }
-import ./sectors { Sector, merge }
+import ./sectors { Sector, combined, merge }
 import ./settings { Settings, Steps, max_sectors }
 
 // The steps from `from` up to `to`, but not including it. Those past a whole turn lie over the ones
@@ -23,6 +23,9 @@ pub type Record {
   pub readonly covered: Interval? = none,
   // Sector i starts at 360 * i / sectors.size degrees. It's none if it has no good weld.
   pub readonly sectors: List<Sector?>,
+  // The good swings in the step just past the latest pass's good interval. They only go into the
+  // sectors if the pass finishes that step.
+  unfinished: Sector? = none,
 } where pass_count <= slots.size and 1 <= sectors.size <= max_sectors
   // The stretch has no step that isn't in some pass's good interval.
   claim if @covered is some(covered) {
@@ -108,6 +111,7 @@ internal fn Record.begin_pass(edit self, position: Position) {
 
   @slots[@pass_count] = Pass { struck_at: position }
   @pass_count += 1
+  @unfinished = none
 }
 
 internal fn Record.interrupt_pass(edit self, interruption: Interruption) {
@@ -138,7 +142,10 @@ internal fn Record.add_good_swing(
     }
   }
 
-  if end <= start { return true }
+  if end <= start {
+    @measure_within(end, measured)
+    return true
+  }
 
   // Only part of the step that a pass's first good swing began in was welded by it.
   so_far = @latest_pass().good
@@ -149,8 +156,25 @@ internal fn Record.add_good_swing(
   if good.from > covered.to { return false }
   @slots[@pass_count - 1].good = good
   @covered = covered.extended_to(good.to)
+
+  if so_far is some(earlier) and end > earlier.to and @unfinished.take() is some(waiting) {
+    merge(edit @sectors, @steps_per_turn, earlier.to, earlier.to + 1, waiting)
+  }
+
   merge(edit @sectors, @steps_per_turn, max(start, good.from), end, measured)
   true
+}
+
+// A swing that finished no step, as most do with a coarse encoder, belongs to the one it ended in.
+fn Record.measure_within(edit self, step: Position, measured: Sector) {
+  require @pass_count > 0
+
+  good = @latest_pass().good else return
+  if step == good.to {
+    @unfinished = combined(@unfinished, measured)
+  } else if good.from <= step < good.to {
+    merge(edit @sectors, @steps_per_turn, step, step + 1, measured)
+  }
 }
 
 fn Interval.extended_to(self, end: Position) -> Interval { Interval { ..self, to: max(@to, end) } }

@@ -23,11 +23,15 @@ pub fn merge(
   count = sectors.size
   for unwrapped in (from * count).floor_div(steps_per_turn)..(to * count).ceil_div(steps_per_turn) {
     at = unwrapped.floor_mod(count)
-    earlier = sectors[at] else measured
-    sectors[at] = Sector {
-      low_mv: min(earlier.low_mv, measured.low_mv),
-      high_mv: max(earlier.high_mv, measured.high_mv),
-      center: earlier.center,
-    }
+    sectors[at] = combined(sectors[at], measured)
+  }
+}
+
+pub fn combined(so_far: Sector?, measured: Sector) -> Sector {
+  earlier = so_far else return measured
+  Sector {
+    low_mv: min(earlier.low_mv, measured.low_mv),
+    high_mv: max(earlier.high_mv, measured.high_mv),
+    center: earlier.center,
   }
 }
