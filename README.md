@@ -41,7 +41,7 @@ simulator. The driver has never run a real head, and doesn't replace a hardware 
 |-|-|
 | `passes()` | For each strike: where it was, its good interval, and what interrupted it |
 | `is_good(step)` | Whether an encoder step lies in a good interval |
-| `covered` | The unbroken stretch that the good intervals make together |
+| `covered` | The unbroken stretch of good weld onward from the first step that was recorded |
 | `sectors` | For each degree (by default): the range of mean voltage, and where the torch was |
 | `millidegrees(position)` | The tank's angle at a position, which is a step that counts on past a whole turn |
 
@@ -75,10 +75,11 @@ the one about a whole weld in [src/history.stet](src/history.stet).
   `ride_through_ms`, rounded up to whole samples. The arc burned for at least three quarters of each
   of the run's swings, and the filter found each one centered, in a groove and at the right height.
   The filter's voltages are only tested.
-- **Restarts.** An arc that's out or shorted for longer than that is switched off, and the weld then
-  cools for a restart or fails, unless the burnback has ended first. The purge before a restart doesn't
-  begin until the tank is a whole overlap before the end of the good weld, or back at the first strike
-  if none is good yet. Each pass starts its weave from the center.
+- **Restarts.** Once it's lit, an arc that's out or shorted for longer than that is switched off, and
+  the weld then cools for a restart or fails, unless the burnback has ended first. The purge before a
+  restart doesn't begin until the tank is a whole overlap before the end of the good weld, or back at
+  the first strike if none is good yet. A tank that then creeps forward gets less overlap. Each pass
+  starts its weave from the center.
 - **Outputs.** No command sends a slide past its travel. Wire only feeds with the arc on, and the tank
   only backs up with it off.
 - `Welder.step` never panics, allocates or loops forever.
@@ -92,11 +93,14 @@ wire has jammed.
 
 ## What's only tested
 - That a swing with good voltages really leaves a bead on the seam. Whole welds, with random tanks and
-  mishaps, are compared with the simulator's own account.
-- That the torch follows the seam, that a weld which can be finished is, wherever it's interrupted, and
-  that one which can't be ends with the right fault.
+  mishaps, are compared with the simulator's own account. It has no tack welds, and its groove stays
+  the same once it's welded. [NOTES.md](NOTES.md) says why that matters on a real tank.
+- That the torch follows the seam, by at most `max_correction_um` a swing.
+- That a weld with a short overlap is finished wherever it's interrupted, and that one which can't be
+  finished ends with the right fault.
+- That the bead runs a whole overlap over its own start, and that the tank stands still while it cools.
 - That a tank which creeps forward between backing up and the strike is backed up again if it would
   leave a gap.
-- The filter (against a plain version in floats), which swings it finds unreadable, the weave's shape
-  and the sectors.
+- The filter (against a plain version in floats), that it drops lone spikes and needs half of each end
+  of a swing, the weave's shape and the sectors.
 - The check for a stuck flow sensor, and the timeouts.

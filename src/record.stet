@@ -19,7 +19,8 @@ pub type Record {
   pub readonly steps_per_turn: Steps,
   slots: List<Pass>,
   pass_count: Size,
-  // The unbroken stretch that the good intervals make together.
+  // The unbroken stretch of good weld onward from the first step that was recorded. An early
+  // restart may add good weld behind it, which doesn't move its start.
   pub readonly covered: Interval? = none,
   // Sector i starts at 360 * i / sectors.size degrees. It's none if it has no good weld.
   pub readonly sectors: List<Sector?>,
