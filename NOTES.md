@@ -6,6 +6,30 @@
   in a groove. A short circuit or dropout of a few milliseconds doesn't spoil a swing.
 - SPEC.md names no process. The defaults suit TIG with cold wire, and fit the simulated head only.
   A real head needs its own thresholds and gains.
+- **Does a bead fill the groove?** The driver needs to feel a groove in every good swing, even over
+  an earlier bead or a tack weld. If those feel flat, no seam can be closed or restarted, and it ends
+  with `no_groove`. The alternative is to hold the torch's line there, and judge only its height.
+- **How strict should the check of the flow sensor be?** One low sample with the valve shut passes it.
+  So a sensor that reads 0 once at power-up, and then sticks high, lets a whole seam be welded with no
+  gas. The alternative is to ask for a low reading for some time, which delays each weld.
+- **Is there a least overlap for a restart?** The tank backs up a whole overlap, but if it creeps
+  forward or the first swings are bad, the new good weld need only meet the old. The alternative is to
+  ask for part of the overlap to be good, which costs more restarts.
+- **Should the torch retrace the seam as the tank backs up?** It stays where it was, and isn't lifted.
+  On the default tank, an overlap of 2,000 steps still restarts, but one of 3,000 can run the tank into
+  the torch, and use up the restarts. The alternative is to follow the sectors' centers back.
+- **Does a flaw on top of good weld spoil it?** Here it doesn't. If the arc goes out in the last swing
+  of the closing overlap, the restart may finish up to a swing short of that crater. The alternative is
+  to weld on past the furthest point that the arc reached.
+- **Should the burnback wait for a steady arc?** A short circuit or dropout in its last
+  `ride_through_ms` isn't noticed, and that's all of a burnback that's no longer. The seam is complete,
+  though the wire may have frozen in. The alternative is to restart, or to fail if no restart is left.
+- **Should riskier settings be refused?** With about 110 samples in a swing or fewer, the simulator's
+  noise can pass flat plate off as a groove, yet 16 are accepted. With a long `ride_through_ms`, a
+  quarter of a good swing can have no arc. Either one breaks rule 4 below.
+- **Is there a least speed?** A tank that crawls at a step for each `stall_ms`, which by default is a
+  28th of its usual speed, makes good weld. A real one would burn through. The alternative is a least
+  number of steps for a swing.
 
 ## Rules that must always hold
 1. The arc never starts without confirmed gas flow, and never stays on without flow.
@@ -23,11 +47,11 @@
 - One sample of low flow puts the arc out. The weld restarts if the gas returns in time.
 - A short circuit or a dropout that outlasts `ride_through_ms` is an interruption. So is an arc that
   keeps flickering. The torch isn't lifted before the restart, since a short mustn't steer it.
-- An interruption during the burnback is restarted like any other. An arc that goes out in its last
-  `ride_through_ms` isn't noticed.
+- An interruption during the burnback is restarted like any other.
 - A pass may begin with bad swings, for up to one overlap, while the torch finds the seam. They steer
-  it, but aren't recorded. After a pass's first good swing, any bad one is an interruption.
-- Weld is judged a swing at a time, so a flaw much shorter than a swing can go unnoticed.
+  it, but aren't recorded. Once a good swing has reached a new step, any bad one is an interruption.
+- Weld is judged a swing at a time, so a flaw that takes up only part of one can go unnoticed, even
+  flat plate for more than half of it.
 - A swing with under three quarters of its samples trusted, or under half at either end, is bad and
   doesn't steer. A swing runs long until a trusted sample ends it, and those extra samples count too.
 - The step in which a pass's first good swing begins isn't recorded, as only part of it was welded.
