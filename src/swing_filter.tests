@@ -49,14 +49,14 @@ test "the fixed-point filter is within one unit of the plain one" (seed: u32, to
 }
 
 test "a lone spike leaves no trace" {
-  var samples = List<Millivolts?>.filled(32, 12_000)
-  samples[each(0..32)] = each(5001, 29_999)
+  var samples = List<Millivolts?>.filled(256, 12_000)
+  samples[each(0..256)] = each(5001, 29_999)
   expect filtered(samples) == level(12_000)
 }
 
 test "lone spikes change no swing, wherever they fall" (seed: u32, level_mv: Millivolts) {
   var rng = random.new(seed)
-  samples = 16 + rng.below(50)
+  samples = 200 + rng.below(50)
   var clean = SwingFilter.new(samples), spiked = SwingFilter.new(samples)
   var weave = Weave.new(samples), since_spike = 2
   for _ in 0..6 * samples {
@@ -75,11 +75,11 @@ test "lone spikes change no swing, wherever they fall" (seed: u32, level_mv: Mil
 }
 
 test "a steady arc is readable, however short the swing and wherever in the weave it begins" {
-  samples = each(16..40)
+  samples = each(200..224)
   var filter = SwingFilter.new(samples), weave = Weave.new(samples), swings = List<Swing>()
 
   // The first swing runs long, which shifts the later ones along the weave.
-  delay = each(0..40)
+  delay = each(0..2 * samples)
   for at in 0..3 * samples + delay {
     if samples - 1 <= at < samples - 1 + delay {
       filter.skip()
@@ -95,36 +95,36 @@ test "a steady arc is readable, however short the swing and wherever in the weav
 }
 
 test "a swing needs half of each end" {
-  var samples = List<Millivolts?>.filled(32, 12_000)
-  end = each(4, 20)
-  samples[end..end + 4].fill(none)
+  var samples = List<Millivolts?>.filled(256, 12_000)
+  end = each(32, 160)
+  samples[end..end + 32].fill(none)
   expect filtered(samples) == level(12_000)
-  samples[end + 4] = none
+  samples[end + 32] = none
   expect filtered(samples) == :unreadable
 }
 
 test "a swing needs three quarters of its samples" {
-  var samples = List<Millivolts?>.filled(32, 12_000)
-  samples[12..20].fill(none)
+  var samples = List<Millivolts?>.filled(256, 12_000)
+  samples[96..160].fill(none)
   expect filtered(samples) == level(12_000)
   samples[0] = none
   expect filtered(samples) == :unreadable
 }
 
 test "the samples that a swing runs long by count against it" {
-  var filter = SwingFilter.new(24), weave = Weave.new(24)
-  for _ in 0..23 {
+  var filter = SwingFilter.new(240), weave = Weave.new(240)
+  for _ in 0..239 {
     expect filter.add(weave.zone(), 12_000) is none
     weave.advance()
   }
 
-  skipped = each(0..100)
+  skipped = each(0..1000)
   for _ in 0..skipped { filter.skip() }
-  expect filter.add(:middle, 12_000) == if skipped <= 8 { level(12_000) } else { :unreadable }
+  expect filter.add(:middle, 12_000) == if skipped <= 80 { level(12_000) } else { :unreadable }
 }
 
 test "a swing waits for a trusted sample to end it" {
-  var filter = SwingFilter.new(16)
-  for _ in 0..40 { filter.skip() }
+  var filter = SwingFilter.new(200)
+  for _ in 0..500 { filter.skip() }
   expect filter.add(:middle, 12_000) == :unreadable
 }

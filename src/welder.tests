@@ -10,7 +10,7 @@ const quick = Settings {
   burnback_ms: 5,
   cooling_ms: 12,
   max_restarts: 2,
-  stall_ms: 200,
+  stall_ms: 800,
   preflow_ms: 10,
   postflow_ms: 20,
   gas_timeout_ms: 30,
@@ -18,7 +18,7 @@ const quick = Settings {
   ride_through_ms: 6,
   strike_timeout_ms: 15,
   settle_ms: 8,
-  swing_ms: 64,
+  swing_ms: 256,
 }
 
 const dry = Reading { arc_mv: 0, gas_ml_per_min: 0, encoder_step: 0 }
@@ -29,7 +29,7 @@ const blown_out = Reading { ..flowing, arc_mv: 70_000 }
 // Repeats a reading until the phase changes, and returns how many samples that took.
 fn Welder.hold(edit self, reading: Reading) -> Int {
   before = @phase
-  for samples in 1..1000 {
+  for samples in 1..4000 {
     _ = @step(reading)
     if @phase != before { return samples }
   }
@@ -141,7 +141,7 @@ test "settings that contradict each other are refused" {
 
 test "a tank that only rocks has stalled, and the arc stops" {
   var welder = welder_in(:welding)
-  for sample in 0..201 {
+  for sample in 0..801 {
     expect welder.step(Reading { ..burning, encoder_step: i32(1 - sample % 2) }).arc == :on
   }
 
@@ -163,9 +163,9 @@ fn in_groove(command: Command, seam_um: Int) -> i32 {
 test "the torch settles over a seam that's off to one side" {
   var welder = welder_in(:welding), command = Command {}
   seam_um = each(-700, 700)
-  for sample in 0..1000 {
+  for sample in 0..4000 {
     arc_mv = in_groove(command, seam_um)
-    command = welder.step(Reading { ..burning, arc_mv, encoder_step: i32(sample / 10) })
+    command = welder.step(Reading { ..burning, arc_mv, encoder_step: i32(sample / 40) })
   }
 
   expect (welder.center.cross_um - seam_um).abs() <= 5
@@ -179,33 +179,33 @@ test "the voltages of ignition don't move the torch" {
     _ = welder.step(Reading { ..burning, arc_mv: 25_000 })
   }
 
-  for _ in 0..64 { _ = welder.step(burning) }
+  for _ in 0..256 { _ = welder.step(burning) }
   expect welder.filter.trusted == 0 and welder.center == Slides {}
 }
 
 test "a short circuit and its recovery don't move the torch" {
   var welder = welder_in(:welding)
-  start = each(0..64)
-  for sample in 0..128 {
+  start = each(0..256)
+  for sample in 0..512 {
     arc_mv: i32 = match sample - start {
       0..=2 => 4000
       3..=4 => 25_000
       else => 12_000
     }
 
-    _ = welder.step(Reading { ..burning, arc_mv, encoder_step: i32(sample / 10) })
+    _ = welder.step(Reading { ..burning, arc_mv, encoder_step: i32(sample / 32) })
     expect welder.center == Slides {} and welder.phase == :welding
   }
 }
 
-// Turns the tank a step for every eight samples, until the phase changes or it reaches `end`.
+// Turns the tank a step for every 32 samples, until the phase changes or it reaches `end`.
 fn Welder.weld_to(edit self, end: Int, has_groove: Bool = true) {
-  var command = Command { slides: @center }, eighths = 8 * (@position else 0)
-  while @phase == :welding and eighths < 8 * end {
-    eighths += 1
+  var command = Command { slides: @center }, travel = 32 * (@position else 0)
+  while @phase == :welding and travel < 32 * end {
+    travel += 1
     arc_mv = if has_groove { in_groove(command, 0) } else { 12_000 }
     command =
-      @step(Reading { ..burning, arc_mv, encoder_step: i32(eighths.floor_div(8).floor_mod(100)) })
+      @step(Reading { ..burning, arc_mv, encoder_step: i32(travel.floor_div(32).floor_mod(100)) })
   }
 }
 
@@ -241,16 +241,16 @@ test "gas that returns during the postflow doesn't make up for its loss" {
 
 test "the torch keeps swinging through a brief short circuit" {
   var steady = welder_in(:welding), shorted = welder_in(:welding)
-  for sample in 0..32 {
+  for sample in 0..128 {
     expect shorted.step(if sample < 3 { flowing } else { burning }) == steady.step(burning)
   }
 }
 
 test "a sector has the center that it was welded about, and not the corrected one" {
   var welder = welder_in(:welding), command = Command {}
-  for sample in 1..=64 {
+  for sample in 1..=256 {
     arc_mv = in_groove(command, 300)
-    command = welder.step(Reading { ..burning, arc_mv, encoder_step: i32(sample / 8) })
+    command = welder.step(Reading { ..burning, arc_mv, encoder_step: i32(sample / 32) })
   }
 
   expect welder.center.cross_um > 100
@@ -262,9 +262,9 @@ test "a sector has the voltage of a swing that began and ended within one step" 
   var command = Command {}
 
   // Each step takes two swings, and the first of those in step 3 reads 700 mV high.
-  for sample in 1..=5 * 128 {
-    arc_mv = in_groove(command, 0) + if (sample - 1) / 64 == 6 { 700 } else { 0 }
-    command = welder.step(Reading { ..burning, arc_mv, encoder_step: i32(sample / 128) })
+  for sample in 1..=5 * 512 {
+    arc_mv = in_groove(command, 0) + if (sample - 1) / 256 == 6 { 700 } else { 0 }
+    command = welder.step(Reading { ..burning, arc_mv, encoder_step: i32(sample / 512) })
   }
 
   expect welder.record.covered == Interval { from: 1, to: 5 }
@@ -281,9 +281,9 @@ test "the torch has one overlap to find the seam in" {
 
 test "a spike on a swing's first sample doesn't pass flat plate off as a groove" {
   var welder = welder_in(:welding)
-  for sample in 1..=64 {
-    arc_mv: i32 = if sample == 1 { 15_000 } else { 12_000 }
-    _ = welder.step(Reading { ..burning, arc_mv, encoder_step: i32(sample / 8) })
+  for sample in 1..=256 {
+    arc_mv: i32 = if sample == 1 { 24_000 } else { 12_000 }
+    _ = welder.step(Reading { ..burning, arc_mv, encoder_step: i32(sample / 32) })
   }
 
   expect welder.record.covered is none
@@ -300,9 +300,9 @@ test "once the weld is good, one bad swing interrupts it" {
 
 test "a tank that turns too fast leaves no good weld" {
   var welder = welder_in(:welding), command = Command {}
-  for sample in 1..=64 {
+  for sample in 1..=256 {
     arc_mv = in_groove(command, 0)
-    command = welder.step(Reading { ..burning, arc_mv, encoder_step: i32(sample) })
+    command = welder.step(Reading { ..burning, arc_mv, encoder_step: i32(sample / 4) })
   }
 
   expect welder.record.covered is none
@@ -322,7 +322,7 @@ fn Welder.spoil_swing(edit self, flaw: Interruption) {
   start = @position else 0
   steps = if flaw is :tank_too_fast { 11 } else { 8 }
   var command = Command { slides: @center }
-  for sample in 1..=64 {
+  for sample in 1..=256 {
     arc_mv: i32 = match flaw {
       // Each of these dropouts is brief enough to be ridden through.
       :unsteady_arc if sample % 8 == 1 => 70_000
@@ -332,7 +332,7 @@ fn Welder.spoil_swing(edit self, flaw: Interruption) {
       else => in_groove(command, 0)
     }
 
-    command = @step(Reading { ..burning, arc_mv, encoder_step: i32(start + steps * sample / 64) })
+    command = @step(Reading { ..burning, arc_mv, encoder_step: i32(start + steps * sample / 256) })
   }
 }
 
@@ -414,8 +414,9 @@ test "a restart begins a new swing from the center, wherever the last one broke 
 
   // The sample that ended the settling was the swing's first.
   center = welder.center
-  for sample in 2..=8 {
-    expect welder.step(welder.in_place(burning)).slides.cross_um == center.cross_um + 250 * sample
+  for sample in 2..=32 {
+    cross_um = welder.step(welder.in_place(burning)).slides.cross_um
+    expect cross_um == center.cross_um + 2000 * sample / 32
   }
 }
 
@@ -449,7 +450,7 @@ test "a slow tank that coasted on while cooling isn't taken to have stalled on i
   }
 
   for step in reverse 21..=50 {
-    for _ in 0..150 {
+    for _ in 0..600 {
       _ = welder.step(Reading { ..flowing, encoder_step: i32(step) })
     }
 
@@ -509,6 +510,6 @@ test "an arc that's lost during the burnback is restarted, and finishes the seam
 
 test "a weld ends by itself, whatever the sensors freeze at" (reading: Reading) {
   var welder = welder_in(each(:checking_sensor, :purging, :striking, :settling, :welding))
-  for _ in 0..2000 { _ = welder.step(reading) }
+  for _ in 0..8000 { _ = welder.step(reading) }
   expect welder.outcome() is some(:incomplete(_))
 }
