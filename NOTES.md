@@ -24,9 +24,8 @@
 - **Should the burnback wait for a steady arc?** A short circuit or dropout in its last
   `ride_through_ms` isn't noticed, and that's all of a burnback that's no longer. The seam is complete,
   though the wire may have frozen in. The alternative is to restart, or to fail if no restart is left.
-- **Should riskier settings be refused?** With about 110 samples in a swing or fewer, the simulator's
-  noise can pass flat plate off as a groove, yet 16 are accepted. With a long `ride_through_ms`, a
-  quarter of a good swing can have no arc. Either one breaks rule 4 below.
+- **Should a long `ride_through_ms` be refused?** With one, a quarter of a good swing can have no arc,
+  which breaks rule 4 below.
 - **Is there a least speed?** A tank that crawls at a step for each `stall_ms`, which by default is a
   28th of its usual speed, makes good weld. A real one would burn through. The alternative is a least
   number of steps for a swing.

@@ -37,6 +37,9 @@ To stop early, set `stop_requested` in a reading. [src/settings.stet](src/settin
 each setting, and [src/outcome.stet](src/outcome.stet) lists what can go wrong. The defaults fit the
 simulator. The driver has never run a real head, and doesn't replace a hardware interlock.
 
+A swing of fewer than 200 samples is refused, since noise could then pass for a groove. That limit
+suits the simulator's noise, and a noisier head needs more samples.
+
 | In the record | What it has |
 |-|-|
 | `passes()` | For each strike: where it was, its good interval, and what interrupted it |

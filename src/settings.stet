@@ -5,6 +5,7 @@ pub const max_steps_per_turn = 1 << 30
 pub const max_sectors = 1_000_000
 pub const max_mv = 1_000_000
 pub const max_um = 1_000_000
+pub const min_swing_samples = 200
 pub const max_swing_samples = 1 << 30
 
 pub type Steps = Int where 1 <= it <= max_steps_per_turn
@@ -16,8 +17,8 @@ pub type Restarts = Int where 0 <= it <= 10_000
 pub type SectorCount = Int where 1 <= it <= max_sectors
 pub type GasFlow = Int where 1 <= it <= 1_000_000
 
-// With fewer than 16 samples, a swing has too few at each end to filter.
-pub type SwingSamples = Int where 16 <= it <= max_swing_samples
+// With fewer samples in a swing, the noise that's left in its means can pass for a groove.
+pub type SwingSamples = Int where min_swing_samples <= it <= max_swing_samples
 
 pub data Settings {
   // How many times a second the driver is given a reading. It has no other clock.
@@ -89,7 +90,7 @@ pub table SettingsError | advice: Str {
   strike_too_brief      | "strike_timeout_ms must be longer than recovery_ms"
   encoder_too_coarse    | "max_steps_per_sample must be less than half of steps_per_turn"
   overlap_too_long      | "overlap_steps must be at most half of steps_per_turn"
-  swing_too_brief       | "swing_ms must span at least 16 samples"
+  swing_too_brief       | "swing_ms must span at least 200 samples"
   weave_too_wide        | "weave_um must be within cross_travel_um"
 }
 
@@ -102,7 +103,7 @@ pub fn Settings.error(self) -> SettingsError? {
   if @strike_timeout_ms <= @recovery_ms { return :strike_too_brief }
   if 2 * @max_steps_per_sample >= @steps_per_turn { return :encoder_too_coarse }
   if 2 * @overlap_steps > @steps_per_turn { return :overlap_too_long }
-  if @periods(@swing_ms) < 16 { return :swing_too_brief }
+  if @periods(@swing_ms) < min_swing_samples { return :swing_too_brief }
   if @weave_um > @cross_travel_um { return :weave_too_wide }
   none
 }

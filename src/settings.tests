@@ -10,6 +10,7 @@ test "settings that contradict each other are named" {
   expect Settings { target_mv: each(5000, 30_000) }.error() == :voltages_out_of_order
   expect Settings { overlap_steps: 18_001 }.error() == :overlap_too_long
   expect Settings { swing_ms: 3 }.error() == :swing_too_brief
+  expect Settings { sample_hz: 398 }.error() == :swing_too_brief
   expect Settings { weave_um: 25_001 }.error() == :weave_too_wide
   expect Settings { strike_timeout_ms: 3 }.error() == :strike_too_brief
   expect Settings { max_steps_per_sample: 18_000 }.error() == :encoder_too_coarse
@@ -18,7 +19,8 @@ test "settings that contradict each other are named" {
 test "settings that only just agree are accepted" {
   expect Settings { target_mv: each(5001, 29_999) }.error() is none
   expect Settings { overlap_steps: 18_000 }.error() is none
-  expect Settings { sample_hz: 1000, swing_ms: 16 }.error() is none
+  expect Settings { sample_hz: 1000, swing_ms: 200 }.error() is none
+  expect Settings { sample_hz: 400 }.error() is none
   expect Settings { weave_um: 25_000 }.error() is none
   expect Settings { strike_timeout_ms: 4 }.error() is none
   expect Settings { max_steps_per_sample: 17_999 }.error() is none
