@@ -8,6 +8,29 @@ fn weld_tank(tank: Tank, settings: Settings = Settings {}) -> Report {
   with Head = SimulatedHead.new(tank, settings.sample_hz) { weld(settings) }
 }
 
+// A weld that a test steps through itself, to time it or to interfere with it.
+type Rig { head: SimulatedHead, welder: Welder }
+
+fn Rig.new(tank: Tank, settings: Settings = Settings {}) -> Rig {
+  Rig { head: SimulatedHead.new(tank, settings.sample_hz), welder: Welder.new(settings) }
+}
+
+fn Rig.step(edit self) {
+  with Head = edit @head { Head.apply(@welder.step(Head.sense())) }
+}
+
+// Returns how many samples it took.
+fn Rig.run_to(edit self, phase: Phase) -> Int {
+  var samples = 0
+  while @welder.phase != phase {
+    expect @welder.outcome() is none
+    @step()
+    samples += 1
+  }
+
+  samples
+}
+
 test "a sample rate at which noise would pass for a groove is refused" {
   expect weld_tank(flat_plate, Settings { sample_hz: 128 }) fails :swing_too_brief
 }
@@ -19,4 +42,19 @@ test "flat plate gets no good weld, at any length of swing that's accepted" {
   if settings.error() is none {
     expect weld_tank(flat_plate, settings).record.covered is none
   }
+}
+
+test "a crawling tank has stalled after two swings" {
+  var rig = Rig.new(Tank { steps_per_second: each(1.5, 10.0) })
+  _ = rig.run_to(:welding)
+  for _ in 0..2 * 2500 {
+    expect rig.welder.phase == :welding
+    rig.step()
+  }
+
+  expect rig.welder.record.covered is none
+  expect rig.welder.phase == :postflow
+  _ = rig.run_to(:finished)
+  expect rig.welder.outcome() == :incomplete(:tank_stalled)
+  expect rig.welder.record.passes() == [Pass { struck_at: 0 }]
 }
