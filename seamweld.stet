@@ -40,6 +40,7 @@ pub type Milliseconds = settings.Milliseconds
 pub type Millivolts = settings.Millivolts
 pub type Restarts = settings.Restarts
 pub type SectorCount = settings.SectorCount
+pub type StepCount = settings.StepCount
 pub type Steps = settings.Steps
 
 // A welding head with its tank. simulator.stet has one.

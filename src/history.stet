@@ -13,6 +13,8 @@ spec data Sample {
   swing: Swing?,
   // The samples of its swing so far, counting this one.
   tally: Tally,
+  // How many steps the tank has advanced since its swing began.
+  advance: Int,
 }
 
 // How many samples had the arc burning, and how many had it out or shorted.
@@ -46,7 +48,15 @@ spec fn welded_between(sample: Sample, next: Sample, settings: Settings) -> Bool
     and sample.is_sound(settings)
     and next.is_sound(settings)
     and (next.position - sample.position).abs() <= settings.max_steps_per_sample
-    and (next.swing is none or is_good_swing(next.swing, settings) and next.tally.is_mostly_lit())
+    and (next.swing is none or next.ends_good_swing(settings))
+}
+
+spec fn Sample.ends_good_swing(self, settings: Settings) -> Bool {
+  is_good_swing(@swing, settings) and @tally.is_mostly_lit() and is_fast_enough(@advance, settings)
+}
+
+spec fn is_fast_enough(advance: Int, settings: Settings) -> Bool {
+  settings.min_steps_per_swing == 0 or advance >= settings.min_steps_per_swing
 }
 
 spec fn is_welding(command: Command) -> Bool {
@@ -84,6 +94,7 @@ pub fn good_steps_were_welded(
   spec var samples: [Sample] = []
   spec var dark_for = 0
   spec var tally = Tally {}
+  spec var swing_start = 0
 
   // The sample that the current run of welding began at.
   spec var first = 0
@@ -105,6 +116,7 @@ pub fn good_steps_were_welded(
         and dark_for <= disturbed_for(welder)
         and tally.lit >= welder.filter.trusted
         and min(tally.dark, welder.filter.samples) <= welder.filter.skipped
+        and swing_start == welder.swing_start
     }
 
     spec swing = swing_ended_by(welder, reading)
@@ -112,15 +124,11 @@ pub fn good_steps_were_welded(
     command = explained_step(edit welder, reading)
     spec dark_for = if is_burning(reading, settings) { 0 } else { dark_for + 1 }
     spec tally = tally.plus(is_burning(reading, settings))
-    spec sample = Sample {
-      reading,
-      command,
-      position: welder.position else 0,
-      dark_for,
-      swing,
-      tally,
-    }
+    spec position = welder.position else 0
+    spec advance = position - swing_start
+    spec sample = Sample { reading, command, position, dark_for, swing, tally, advance }
 
+    spec swing_start = if was_welding and swing is none { swing_start } else { position }
     spec tally = if was_welding and swing is none { tally } else { Tally {} }
     proof stays_welded(samples, sample, settings)
     proof run_grows(samples, first, sample, settings)
@@ -145,6 +153,11 @@ spec fn has_gas_and_position(welder: Welder, before: Welder, reading: Reading) -
   reading.gas_ml_per_min >= welder.settings.min_gas_ml_per_min
     and welder.position is some(position)
     and encoder.can_be_at(position, reading.encoder_step, before.position, welder.settings)
+}
+
+spec fn has_kept_pace(welder: Welder, before: Welder) -> Bool {
+  welder.position is some(position)
+    and is_fast_enough(position - before.swing_start, welder.settings)
 }
 
 // A step, with the facts about it that the loop above needs.
@@ -176,11 +189,19 @@ fn explained_step(edit welder: Welder, reading: Reading) -> Command {
     }
   }
 
+  claim if welder.phase is :welding {
+    if before.phase is :welding and swing is none {
+      welder.swing_start == before.swing_start
+    } else {
+      welder.position == welder.swing_start
+    }
+  }
+
   // Either a run can begin here, or the one before goes on.
   claim if welder.phase is :welding {
     welder.position is some(position) and position < welder.bead_start()
       or before.phase is :welding
-        and (swing is none or is_good_swing(swing, settings))
+        and (swing is none or is_good_swing(swing, settings) and has_kept_pace(welder, before))
         and welder.bead_start() == before.bead_start()
   }
 
@@ -189,6 +210,7 @@ fn explained_step(edit welder: Welder, reading: Reading) -> Command {
     if welder.record.is_good_at(position) and not before.record.is_good_at(position) {
       before.phase is :welding
         and is_good_swing(swing, settings)
+        and has_kept_pace(welder, before)
         and has_gas_and_position(welder, before, reading)
         and is_burning(reading, settings)
         and welder.position is some(end)

@@ -9,6 +9,7 @@ pub const min_swing_samples = 200
 pub const max_swing_samples = 1 << 30
 
 pub type Steps = Int where 1 <= it <= max_steps_per_turn
+pub type StepCount = Int where 0 <= it <= max_steps_per_turn
 pub type Hertz = Int where 1 <= it <= 1_000_000
 pub type Milliseconds = Int where 0 <= it <= 600_000
 pub type Millivolts = Int where 0 <= it <= max_mv
@@ -31,6 +32,9 @@ pub data Settings {
   stall_ms: Milliseconds = 1000,
   // A swing in which the tank turns further than this isn't good weld.
   max_steps_per_swing: Steps = 30,
+  // Nor is one in which it advances less than this, and two of those in a row are a stall. A coarse
+  // encoder needs 0, which turns both checks off.
+  min_steps_per_swing: StepCount = 7,
   // How far the end of the bead runs over its start, and a restart over the good weld before it.
   // It's also how far the torch has to find the seam in, after a strike.
   overlap_steps: Steps = 120,

@@ -29,7 +29,7 @@ pub type Welder {
   pub readonly center: Slides = Slides {},
   internal readonly weave: Weave,
   internal readonly filter: SwingFilter,
-  swing_start: Position = 0,
+  internal readonly swing_start: Position = 0,
   pub readonly record: Record,
   internal readonly fault: Fault? = none,
 }
