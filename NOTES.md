@@ -26,9 +26,6 @@
   though the wire may have frozen in. The alternative is to restart, or to fail if no restart is left.
 - **Should a long `ride_through_ms` be refused?** With one, a quarter of a good swing can have no arc,
   which breaks rule 4 below.
-- **Is there a least speed?** A tank that crawls at a step for each `stall_ms`, which by default is a
-  28th of its usual speed, makes good weld. A real one would burn through. The alternative is a least
-  number of steps for a swing.
 
 ## Rules that must always hold
 1. The arc never starts without confirmed gas flow, and never stays on without flow.
@@ -40,6 +37,7 @@
 6. The slides are never sent past their travel.
 7. Whatever the sensors say, the driver doesn't crash, and a stop request puts the arc out and halts
    the wire and the tank at once.
+8. No step is recorded as good from a swing in which the tank was too slow.
 
 ## Other rules
 - A weld begins by checking that the flow sensor reads low with the valve shut.
@@ -53,6 +51,12 @@
   flat plate for more than half of it.
 - A swing with under three quarters of its samples trusted, or under half at either end, is bad and
   doesn't steer. A swing runs long until a trusted sample ends it, and those extra samples count too.
+- A swing in which the tank advances more than `max_steps_per_swing`, or fewer than
+  `min_steps_per_swing`, is bad but still steers. If it's unreadable too, it's named `unsteady_arc`.
+- Two slow swings in a row in one pass, readable or not, are a stall. With `min_steps_per_swing` at 0,
+  no swing is slow, even if the tank rolls back. A value above `max_steps_per_swing` is refused.
+- A jam during good weld usually shows first as one slow swing, and is a stall once the tank won't back
+  up. With no restart left, it ends as `out_of_restarts(tank_too_slow)`.
 - The step in which a pass's first good swing begins isn't recorded, as only part of it was welded.
 - A good swing counts in the sectors of the steps that it finished. If it finished none, it counts in
   the step that it ended in, once its pass has that step as good.

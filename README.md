@@ -77,7 +77,8 @@ the one about a whole weld in [src/history.stet](src/history.stet).
   the arc on and the wire feeding, and the arc was never out or shorted for longer than
   `ride_through_ms`, rounded up to whole samples. The arc burned for at least three quarters of each
   of the run's swings, and the filter found each one centered, in a groove and at the right height.
-  The filter's voltages are only tested.
+  The tank advanced at least `min_steps_per_swing` in each, unless that's 0. The filter's voltages are
+  only tested.
 - **Restarts.** Once it's lit, an arc that's out or shorted for longer than that is switched off, and
   the weld then cools for a restart or fails, unless the burnback has ended first. The purge before a
   restart doesn't begin until the tank is a whole overlap before the end of the good weld, or back at
@@ -101,6 +102,7 @@ wire has jammed.
 - That the torch follows the seam, by at most `max_correction_um` a swing.
 - That a weld with a short overlap is finished wherever it's interrupted, and that one which can't be
   finished ends with the right fault.
+- That two slow swings in a row end the weld.
 - That the bead runs a whole overlap over its own start, and that the tank stands still while it cools.
 - That a tank which creeps forward between backing up and the strike is backed up again if it would
   leave a gap.

@@ -1,11 +1,11 @@
 // Whole welds on the simulated head, with the default settings and the full-size tank.
 
-import ./simulator { SimulatedHead, Tank }
+import ./simulator { Mishap, SimulatedHead, Tank }
 
 const flat_plate = Tank { groove_depth_mm: 0.0 }
 
-fn weld_tank(tank: Tank, settings: Settings = Settings {}) -> Report {
-  with Head = SimulatedHead.new(tank, settings.sample_hz) { weld(settings) }
+fn weld_tank(tank: Tank, settings: Settings = Settings {}, mishaps: [Mishap] = []) -> Report {
+  with Head = SimulatedHead.new(tank, settings.sample_hz, mishaps) { weld(settings) }
 }
 
 // A weld that a test steps through itself, to time it or to interfere with it.
@@ -29,6 +29,13 @@ fn Rig.run_to(edit self, phase: Phase) -> Int {
   }
 
   samples
+}
+
+test "with no mishap, the seam is complete in one pass" {
+  set_time_limit(120s)
+  report = weld_tank(Tank {})
+  expect report.outcome == :complete
+  expect report.record.passes() == [Pass { struck_at: 0, good: Interval { from: 1, to: 36_121 } }]
 }
 
 test "a sample rate at which noise would pass for a groove is refused" {
@@ -57,4 +64,22 @@ test "a crawling tank has stalled after two swings" {
   _ = rig.run_to(:finished)
   expect rig.welder.outcome() == :incomplete(:tank_stalled)
   expect rig.welder.record.passes() == [Pass { struck_at: 0 }]
+}
+
+test "a tank at about half its usual speed is still fast enough" {
+  set_time_limit(120s)
+  report = weld_tank(Tank { steps_per_second: 15.0 })
+  expect report.outcome == :complete and report.record.passes().size == 1
+}
+
+test "with no least speed, a crawling tank is welded" {
+  set_time_limit(120s)
+  report = weld_tank(Tank { steps_per_second: 10.0 }, Settings { min_steps_per_swing: 0 })
+  expect report.outcome == :complete and report.record.passes().size == 1
+}
+
+test "a tank that jams for good has stalled, and the arc isn't struck again" {
+  set_time_limit(120s)
+  report = weld_tank(Tank {}, mishaps: [Mishap { after_steps: 9000, trouble: :jam }])
+  expect report.outcome == :incomplete(:tank_stalled) and report.record.passes().size == 1
 }

@@ -25,6 +25,7 @@ pub table Interruption | description: Str {
   no_groove            | "no groove was felt"
   wrong_height         | "the torch was at the wrong height"
   tank_too_fast        | "the tank turned too fast"
+  tank_too_slow        | "the tank turned too slowly"
   missed_overlap       | "the good weld didn't join the bead before it"
 }
 

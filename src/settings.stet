@@ -96,6 +96,7 @@ pub table SettingsError | advice: Str {
   overlap_too_long      | "overlap_steps must be at most half of steps_per_turn"
   swing_too_brief       | "swing_ms must span at least 200 samples"
   weave_too_wide        | "weave_um must be within cross_travel_um"
+  speeds_out_of_order   | "min_steps_per_swing must be at most max_steps_per_swing"
 }
 
 SettingsError is Shown {
@@ -109,7 +110,13 @@ pub fn Settings.error(self) -> SettingsError? {
   if 2 * @overlap_steps > @steps_per_turn { return :overlap_too_long }
   if @periods(@swing_ms) < min_swing_samples { return :swing_too_brief }
   if @weave_um > @cross_travel_um { return :weave_too_wide }
+  if @min_steps_per_swing > @max_steps_per_swing { return :speeds_out_of_order }
   none
+}
+
+// With no least speed, even a swing in which the tank rolled back isn't too slow.
+internal fn Settings.is_too_slow(self, steps_in_swing: Int) -> Bool {
+  @min_steps_per_swing > 0 and steps_in_swing < @min_steps_per_swing
 }
 
 // The number of sample periods in a time, rounded up so that no wait is cut short.

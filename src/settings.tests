@@ -14,6 +14,7 @@ test "settings that contradict each other are named" {
   expect Settings { weave_um: 25_001 }.error() == :weave_too_wide
   expect Settings { strike_timeout_ms: 3 }.error() == :strike_too_brief
   expect Settings { max_steps_per_sample: 18_000 }.error() == :encoder_too_coarse
+  expect Settings { min_steps_per_swing: 31 }.error() == :speeds_out_of_order
 }
 
 test "settings that only just agree are accepted" {
@@ -24,4 +25,5 @@ test "settings that only just agree are accepted" {
   expect Settings { weave_um: 25_000 }.error() is none
   expect Settings { strike_timeout_ms: 4 }.error() is none
   expect Settings { max_steps_per_sample: 17_999 }.error() is none
+  expect Settings { min_steps_per_swing: 30 }.error() is none
 }

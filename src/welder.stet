@@ -30,6 +30,7 @@ pub type Welder {
   internal readonly weave: Weave,
   internal readonly filter: SwingFilter,
   internal readonly swing_start: Position = 0,
+  was_last_swing_slow: Bool = false,
   pub readonly record: Record,
   internal readonly fault: Fault? = none,
 }
@@ -249,6 +250,7 @@ fn Welder.strike(edit self, position: Position) {
   @arc = ArcMonitor.new(@settings)
   @weave.restart()
   @filter.restart()
+  @was_last_swing_slow = false
 }
 
 // Runs the phases in which the power source is on.
@@ -280,6 +282,7 @@ fn Welder.end_swing(edit self, swing: Swing, position: Position) fails Fault {
   proved require @phase is :welding
   spec is_good = steering.is_good_swing(swing, old @settings)
     and position - old @swing_start <= old @settings.max_steps_per_swing
+    and not (old @settings).is_too_slow(position - old @swing_start)
 
   // Only a good swing adds to the record, and the bead starts afresh after a bad one, so that no
   // later swing can add its steps either.
@@ -294,6 +297,10 @@ fn Welder.end_swing(edit self, swing: Swing, position: Position) fails Fault {
   }
 
   start = replace(edit @swing_start, position)
+  is_slow = @settings.is_too_slow(position - start)
+  if is_slow and @was_last_swing_slow { fail :tank_stalled }
+  @was_last_swing_slow = is_slow
+
   :measured(profile) = swing else return @reject_swing(:unsteady_arc, position)
   mean_mv = profile.mean() / fine_per_mv
   measured = Sector { low_mv: mean_mv, high_mv: mean_mv, center: @center }
@@ -301,6 +308,8 @@ fn Welder.end_swing(edit self, swing: Swing, position: Position) fails Fault {
 
   if position - start > @settings.max_steps_per_swing {
     @reject_swing(:tank_too_fast, position)
+  } else if is_slow {
+    @reject_swing(:tank_too_slow, position)
   } else if steering.flaw(profile, @settings) is some(flaw) {
     @reject_swing(flaw, position)
   } else if not @record.add_good_swing(start, position, measured) {

@@ -21,6 +21,8 @@ const quick = Settings {
   swing_ms: 256,
 }
 
+const any_speed = Settings { ..quick, min_steps_per_swing: 0 }
+
 const dry = Reading { arc_mv: 0, gas_ml_per_min: 0, encoder_step: 0 }
 const flowing = Reading { ..dry, gas_ml_per_min: 8000 }
 const burning = Reading { ..flowing, arc_mv: 12_000 }
@@ -140,7 +142,7 @@ test "settings that contradict each other are refused" {
 }
 
 test "a tank that only rocks has stalled, and the arc stops" {
-  var welder = welder_in(:welding)
+  var welder = welder_in(:welding, any_speed)
   for sample in 0..801 {
     expect welder.step(Reading { ..burning, encoder_step: i32(1 - sample % 2) }).arc == :on
   }
@@ -161,7 +163,7 @@ fn in_groove(command: Command, seam_um: Int) -> i32 {
 }
 
 test "the torch settles over a seam that's off to one side" {
-  var welder = welder_in(:welding), command = Command {}
+  var welder = welder_in(:welding, any_speed), command = Command {}
   seam_um = each(-700, 700)
   for sample in 0..4000 {
     arc_mv = in_groove(command, seam_um)
@@ -258,7 +260,8 @@ test "a sector has the center that it was welded about, and not the corrected on
 }
 
 test "a sector has the voltage of a swing that began and ended within one step" {
-  var welder = welder_in(:welding, Settings { ..quick, sector_count: 100, height_um_per_volt: 0 })
+  var welder =
+    welder_in(:welding, Settings { ..any_speed, sector_count: 100, height_um_per_volt: 0 })
   var command = Command {}
 
   // Each step takes two swings, and the first of those in step 3 reads 700 mV high.
@@ -315,20 +318,31 @@ const flaws: [Interruption] = [
   :no_groove,
   :wrong_height,
   :tank_too_fast,
+  :tank_too_slow,
 ]
 
-// Welds one swing that has this flaw and no other. It's eight steps long, or 11 if it's too fast.
+// Welds one swing that has this flaw and no other. It's eight steps long, unless that's the flaw.
 fn Welder.spoil_swing(edit self, flaw: Interruption) {
+  steps = match flaw {
+    :tank_too_fast => 11
+    :tank_too_slow => 6
+    else => 8
+  }
+
+  @swing_by(steps, flaw)
+}
+
+// Welds one swing in which the tank turns this far, with the voltages of a flaw if there is one.
+fn Welder.swing_by(edit self, steps: Int, flaw: Interruption? = none) {
   start = @position else 0
-  steps = if flaw is :tank_too_fast { 11 } else { 8 }
   var command = Command { slides: @center }
   for sample in 1..=256 {
     arc_mv: i32 = match flaw {
       // Each of these dropouts is brief enough to be ridden through.
-      :unsteady_arc if sample % 8 == 1 => 70_000
-      :off_center => in_groove(command, 900)
-      :no_groove => 12_000
-      :wrong_height => in_groove(command, 0) + 900
+      some(:unsteady_arc) if sample % 8 == 1 => 70_000
+      some(:off_center) => in_groove(command, 900)
+      some(:no_groove) => 12_000
+      some(:wrong_height) => in_groove(command, 0) + 900
       else => in_groove(command, 0)
     }
 
@@ -361,6 +375,70 @@ test "a swing may be exactly as long as the limit" {
   var welder = welder_in(:welding, Settings { ..quick, max_steps_per_swing: 8 })
   welder.weld_to(8)
   expect welder.record.covered == Interval { from: 1, to: 8 }
+}
+
+test "a swing may be exactly as short as the limit" {
+  var welder = welder_in(:welding)
+  welder.weld_to(40)
+  welder.swing_by(7)
+  expect welder.record.passes() == [Pass { struck_at: 0, good: Interval { from: 1, to: 47 } }]
+}
+
+test "one slow swing is welded again, and the seam is finished" {
+  var welder = welder_in(:welding)
+  welder.weld_to(40)
+  welder.swing_by(6)
+  welder.back_up()
+  welder.relight()
+  welder.weld_to(200)
+  while welder.outcome() is none { _ = welder.hold(welder.in_place(burning)) }
+  expect welder.outcome() == :complete
+  expect welder.record.passes() == [
+    Pass { struck_at: 0, good: Interval { from: 1, to: 40 }, interruption: :tank_too_slow },
+    Pass { struck_at: 20, good: Interval { from: 21, to: 124 } },
+  ]
+}
+
+test "two slow swings in a row are a stall, whatever their voltages" {
+  var welder = welder_in(:welding)
+  voltages: [Interruption?] = [none, :unsteady_arc, :no_groove]
+  welder.swing_by(6, voltages[each(0..3)])
+  expect welder.phase == :welding
+  welder.swing_by(each(-1, 0, 6), voltages[each(0..3)])
+  expect welder.phase == :postflow and welder.fault == :tank_stalled
+  expect welder.record.passes() == [Pass { struck_at: 0 }]
+}
+
+test "slow swings with a faster one between them aren't a stall" {
+  var welder = welder_in(:welding)
+  welder.swing_by(3)
+  welder.spoil_swing(each(:unsteady_arc, :no_groove, :tank_too_fast))
+  welder.swing_by(3)
+  expect welder.phase == :welding
+}
+
+test "slow swings with a restart between them aren't a stall" {
+  var welder = welder_in(:welding)
+  welder.weld_to(40)
+  welder.swing_by(6)
+  welder.back_up()
+  welder.relight()
+  welder.swing_by(6)
+  expect welder.phase == :welding
+}
+
+test "a slow swing still steers" {
+  var welder = welder_in(:welding)
+  welder.swing_by(6, :off_center)
+  expect welder.center.cross_um > 100
+}
+
+test "with no least speed, the tank may stand or roll back for two swings" {
+  var welder = welder_in(:welding, any_speed)
+  welder.weld_to(40)
+  steps = each(-1, 0)
+  for _ in 0..2 { welder.swing_by(steps) }
+  expect welder.phase == :welding
 }
 
 test "a flawed swing that uses up the whole overlap interrupts the pass" {
@@ -509,7 +587,8 @@ test "an arc that's lost during the burnback is restarted, and finishes the seam
 }
 
 test "a weld ends by itself, whatever the sensors freeze at" (reading: Reading) {
-  var welder = welder_in(each(:checking_sensor, :purging, :striking, :settling, :welding))
+  phase: Phase = each(:checking_sensor, :purging, :striking, :settling, :welding)
+  var welder = welder_in(phase, each(quick, any_speed))
   for _ in 0..8000 { _ = welder.step(reading) }
   expect welder.outcome() is some(:incomplete(_))
 }

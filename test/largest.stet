@@ -12,6 +12,7 @@ fn main() -> u8 {
     steps_per_turn,
     max_steps_per_sample: 100,
     max_steps_per_swing: steps_per_turn / 40,
+    min_steps_per_swing: steps_per_turn / 80,
     overlap_steps: steps_per_turn / 20,
     swing_ms: 250,
     postflow_ms: 100,
