@@ -89,6 +89,20 @@ test "a flow sensor that's stuck on confirms nothing" {
   expect welder.outcome() == :incomplete(:gas_sensor_stuck)
 }
 
+test "a flow sensor that reads low and then sticks high never opens the valve" {
+  var welder = Welder.new(Settings {})
+  low_samples = each(1, 2500)
+
+  // The timeout and the check are 3.5 s together, which 17,501 samples span.
+  for sample in 0..17_501 {
+    expect welder.outcome() is none
+    gas_ml_per_min: i32 = if sample < low_samples { 0 } else { 12_000 }
+    expect welder.step(Reading { ..dry, gas_ml_per_min }) == Command {}
+  }
+
+  expect welder.outcome() == :incomplete(:gas_sensor_stuck)
+}
+
 test "the arc stops on the first sample without gas" {
   var welder = welder_in(each(:striking, :settling, :welding))
   expect welder.step(Reading { ..burning, gas_ml_per_min: 7999 })
