@@ -10,6 +10,28 @@ import ./steering { is_good_swing }
 import ./swing_filter { Swing }
 import ./welder { Welder }
 
+// Whatever a new welder is given, it turns nothing on, neither the gas nor the arc, until the flow
+// has read low for the whole check without a break.
+pub fn valve_waits_for_sensor_check(settings: Settings, readings: [Reading]) -> Bool
+    fails SettingsError {
+  proved require settings.error() is none
+  claim succeeds and result
+
+  var welder = Welder.new(settings), low_for = 0
+  for at, reading in readings {
+    invariant welder.settings == settings and welder.phase is :checking_sensor | :finished
+    invariant 0 <= low_for <= at
+
+    low_for = if reading.gas_ml_per_min < settings.min_gas_ml_per_min { low_for + 1 } else { 0 }
+    command = welder.step(reading)
+    if command.gas_valve_open or command.arc is not :off {
+      return low_for > settings.periods(settings.gas_check_ms)
+    }
+  }
+
+  true
+}
+
 // After any sample without flow, or with the valve shut, the arc stays off for the whole preflow. A
 // new welder's valve is shut, so this covers the first strike too.
 pub fn arc_waits_for_preflow(edit welder: Welder, first: Reading, later: [Reading]) -> Bool {

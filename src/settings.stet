@@ -39,6 +39,8 @@ pub data Settings {
   // It's also how far the torch has to find the seam in, after a strike.
   overlap_steps: Steps = 120,
 
+  // Before the valve first opens, the flow has to read low for this long without a break.
+  gas_check_ms: Milliseconds = 500,
   // Gas is confirmed once this much has flowed through the open valve for the whole preflow.
   min_gas_ml_per_min: GasFlow = 8000,
   preflow_ms: Milliseconds = 1000,
