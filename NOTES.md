@@ -9,9 +9,6 @@
 - **Does a bead fill the groove?** The driver needs to feel a groove in every good swing, even over
   an earlier bead or a tack weld. If those feel flat, no seam can be closed or restarted, and it ends
   with `no_groove`. The alternative is to hold the torch's line there, and judge only its height.
-- **How strict should the check of the flow sensor be?** One low sample with the valve shut passes it.
-  So a sensor that reads 0 once at power-up, and then sticks high, lets a whole seam be welded with no
-  gas. The alternative is to ask for a low reading for some time, which delays each weld.
 - **Is there a least overlap for a restart?** The tank backs up a whole overlap, but if it creeps
   forward or the first swings are bad, the new good weld need only meet the old. The alternative is to
   ask for part of the overlap to be good, which costs more restarts.
@@ -38,9 +35,12 @@
 7. Whatever the sensors say, the driver doesn't crash, and a stop request puts the arc out and halts
    the wire and the tank at once.
 8. No step is recorded as good from a swing in which the tank was too slow.
+9. The arc never starts unless the flow sensor has first read low for the whole check.
 
 ## Other rules
-- A weld begins by checking that the flow sensor reads low with the valve shut.
+- A weld begins with the valve shut, until the flow has read below `min_gas_ml_per_min` for
+  `gas_check_ms` without a break. At 0, one low sample is enough. If that takes longer than
+  `gas_timeout_ms` plus `gas_check_ms`, it ends with `gas_sensor_stuck`. A restart doesn't check again.
 - One sample of low flow puts the arc out. The weld restarts if the gas returns in time.
 - A short circuit or a dropout that outlasts `ride_through_ms` is an interruption. So is an arc that
   keeps flickering. The torch isn't lifted before the restart, since a short mustn't steer it.

@@ -37,9 +37,6 @@ To stop early, set `stop_requested` in a reading. [src/settings.stet](src/settin
 each setting, and [src/outcome.stet](src/outcome.stet) lists what can go wrong. The defaults fit the
 simulator. The driver has never run a real head, and doesn't replace a hardware interlock.
 
-A swing of fewer than 200 samples is refused, since noise could then pass for a groove. That limit
-suits the simulator's noise, and a noisier head needs more samples.
-
 | In the record | What it has |
 |-|-|
 | `passes()` | For each strike: where it was, its good interval, and what interrupted it |
@@ -47,6 +44,11 @@ suits the simulator's noise, and a noisier head needs more samples.
 | `covered` | The unbroken stretch of good weld onward from the first step that was recorded |
 | `sectors` | For each degree (by default): the range of mean voltage, and where the torch was |
 | `millidegrees(position)` | The tank's angle at a position, which is a step that counts on past a whole turn |
+
+## Limits
+- A swing of fewer than 200 samples is refused, since noise could then pass for a groove. That suits
+  the simulator's noise, and a noisier head needs more samples.
+- The flow sensor is checked once, before the valve first opens. One that sticks later goes unnoticed.
 
 ## The demo and the benchmark
     stet build demo/main.stet -o tmp/demo && tmp/demo
@@ -60,8 +62,9 @@ On one x86-64 core, the driver took under 20 ns a sample.
 These hold of a `Welder`, for all settings and all readings. The claims about one sample are in
 [src/welder.stet](src/welder.stet), those about several in [src/proved.stet](src/proved.stet), and
 the one about a whole weld in [src/history.stet](src/history.stet).
-- **Gas.** The arc is only on or igniting while the valve is open and the latest reading shows enough
-  gas. After any sample with too little flow or a shut valve, it stays off for the whole preflow.
+- **Gas.** The valve stays shut and the arc off until the flow has read low for all of `gas_check_ms`
+  without a break. The arc is only on or igniting while the valve is open and the latest reading shows
+  enough gas. After any sample with too little flow or a shut valve, it stays off for the whole preflow.
   However the arc ends, the valve stays open for the whole postflow.
 - **Stopping.** A stop request before the postflow halts the arc, the wire and the tank on that sample
   and for good, and the seam is then never called complete. A later one changes nothing.
@@ -108,4 +111,4 @@ wire has jammed.
   leave a gap.
 - The filter (against a plain version in floats), that it drops lone spikes and needs half of each end
   of a swing, the weave's shape and the sectors.
-- The check for a stuck flow sensor, and the timeouts.
+- That a flow sensor which works passes its check, and the timeouts.

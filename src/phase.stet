@@ -22,7 +22,8 @@ pub table Phase   | gas_valve_open: Bool | arc: Arc  | wire_feeding: Bool | turn
 // How long a phase may last. While the tank turns, the time starts again at each new step.
 internal fn Phase.time_limit(self, settings: Settings) -> Size {
   match self {
-    :checking_sensor => settings.periods(settings.gas_timeout_ms)
+    :checking_sensor =>
+      settings.periods(settings.gas_timeout_ms) + settings.periods(settings.gas_check_ms)
     :purging => settings.periods(settings.gas_timeout_ms) + settings.periods(settings.preflow_ms)
     :striking => settings.periods(settings.strike_timeout_ms)
     :settling => settings.periods(settings.settle_ms)

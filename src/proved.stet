@@ -21,6 +21,8 @@ pub fn valve_waits_for_sensor_check(settings: Settings, readings: [Reading]) -> 
   for at, reading in readings {
     invariant welder.settings == settings and welder.phase is :checking_sensor | :finished
     invariant 0 <= low_for <= at
+    invariant welder.phase is :finished
+      or low_for >= welder.gas_check.periods - welder.gas_check.periods_left
 
     low_for = if reading.gas_ml_per_min < settings.min_gas_ml_per_min { low_for + 1 } else { 0 }
     command = welder.step(reading)

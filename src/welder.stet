@@ -20,6 +20,7 @@ pub type Welder {
   pub readonly settings: Settings,
   pub readonly phase: Phase,
   internal readonly phase_timer: OnDelay,
+  internal readonly gas_check: OnDelay,
   internal readonly preflow: OnDelay,
   internal readonly arc: ArcMonitor,
   // Where the tank is, and the furthest that it has got since it was last set turning.
@@ -35,6 +36,7 @@ pub type Welder {
   internal readonly fault: Fault? = none,
 }
   claim @settings.error() is none and @record.steps_per_turn == @settings.steps_per_turn
+  claim @gas_check.periods == @settings.periods(@settings.gas_check_ms)
   claim @preflow.periods == @settings.periods(@settings.preflow_ms)
   claim @arc.recovery.periods == @settings.periods(@settings.recovery_ms)
   claim @arc.ride_through.periods == @settings.periods(@settings.ride_through_ms)
@@ -93,6 +95,7 @@ pub fn Welder.new(settings: Settings) -> Welder fails SettingsError {
     settings,
     phase: :checking_sensor,
     phase_timer: OnDelay.new(Phase.checking_sensor.time_limit(settings)),
+    gas_check: OnDelay.new(settings.periods(settings.gas_check_ms)),
     preflow: OnDelay.new(settings.periods(settings.preflow_ms)),
     arc: ArcMonitor.new(settings),
     weave: Weave.new(swing_samples),
@@ -228,8 +231,9 @@ fn Welder.watch_for_stall(edit self, position: Position) fails Fault {
 fn Welder.prepare(edit self, has_flow: Bool, is_gas_confirmed: Bool, position: Position)
     fails Fault {
   is_time_up = @phase.turn is :stop and @is_time_up()
+  is_sensor_checked = @phase is :checking_sensor and @gas_check.has_held(not has_flow)
   match @phase {
-    :checking_sensor if not has_flow => @enter(:purging)
+    :checking_sensor if is_sensor_checked => @enter(:purging)
     :checking_sensor if is_time_up => fail :gas_sensor_stuck
     :purging if is_gas_confirmed => @strike(position)
     :purging if is_time_up => fail :no_gas

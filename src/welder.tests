@@ -11,6 +11,7 @@ const quick = Settings {
   cooling_ms: 12,
   max_restarts: 2,
   stall_ms: 800,
+  gas_check_ms: 4,
   preflow_ms: 10,
   postflow_ms: 20,
   gas_timeout_ms: 30,
@@ -59,6 +60,7 @@ fn welder_in(phase: Phase, settings: Settings = quick) -> Welder {
 
 test "gas comes first, then the arc, and then the wire" {
   var welder = Welder.new(quick)
+  for _ in 0..4 { expect welder.step(dry) == Command {} }
   expect welder.step(dry) == Command { gas_valve_open: true }
   expect welder.hold(flowing) == 11
   expect welder.step(blown_out) == Command { gas_valve_open: true, arc: :igniting }
@@ -84,8 +86,9 @@ test "with no gas, the driver gives up" {
 }
 
 test "a flow sensor that's stuck on confirms nothing" {
-  var welder = Welder.new(quick)
-  expect welder.hold(flowing) == 31
+  gas_check_ms = each(0, 4)
+  var welder = Welder.new(Settings { ..quick, gas_check_ms })
+  expect welder.hold(flowing) == 31 + gas_check_ms
   expect welder.outcome() == :incomplete(:gas_sensor_stuck)
 }
 
@@ -101,6 +104,27 @@ test "a flow sensor that reads low and then sticks high never opens the valve" {
   }
 
   expect welder.outcome() == :incomplete(:gas_sensor_stuck)
+}
+
+test "the valve opens as soon as the flow has read low for the whole check" {
+  low = Reading { ..dry, gas_ml_per_min: each(0, 7999) }
+  var usual = Welder.new(Settings {}), unchecked = Welder.new(Settings { gas_check_ms: 0 })
+  expect usual.hold(low) == 2501 and usual.phase == :purging
+  expect unchecked.hold(low) == 1 and unchecked.phase == :purging
+}
+
+test "a sample of flow starts the sensor's check again" {
+  var welder = Welder.new(quick)
+  for reading in [dry, dry, dry, dry, flowing] { _ = welder.step(reading) }
+  expect welder.hold(dry) == 5 and welder.phase == :purging
+}
+
+test "the flow has the whole timeout to fall, and no longer" {
+  var welder = Welder.new(quick)
+  late = each(0, 1)
+  for _ in 0..30 + late { _ = welder.step(flowing) }
+  expect welder.hold(dry) == 5 - late
+  expect welder.phase == if late == 0 { :purging } else { :finished }
 }
 
 test "the arc stops on the first sample without gas" {
