@@ -83,3 +83,15 @@ test "a tank that jams for good has stalled, and the arc isn't struck again" {
   report = weld_tank(Tank {}, mishaps: [Mishap { after_steps: 9000, trouble: :jam }])
   expect report.outcome == :incomplete(:tank_stalled) and report.record.passes().size == 1
 }
+
+test "a restart welds over a crater that's past the end of the overlap" {
+  set_time_limit(120s)
+  mishaps = [Mishap { after_steps: 36_132, trouble: :arc_out }]
+  report = weld_tank(Tank { steps_per_second: 28.0 }, mishaps: mishaps)
+  expect report.outcome == :complete
+
+  [first, second] = report.record.passes() else panic("there should be one restart")
+  expect first.interruption == :arc_out
+  good = second.good else panic("the restart should be good")
+  expect good.from <= 36_132 < good.to
+}
