@@ -154,6 +154,35 @@ pub fn lost_arc_is_noticed(edit welder: Welder, readings: [Reading]) -> Bool {
   false
 }
 
+// Whatever a new welder is given, a seam that it calls complete has good weld beyond every position
+// that the encoder read while an earlier pass than the last had its arc on.
+pub fn craters_are_welded_over(settings: Settings, readings: [Reading]) -> ProofOnly<Bool>
+    fails SettingsError {
+  proved require settings.error() is none
+  claim succeeds and result
+
+  var welder = Welder.new(settings), is_arc_on = false
+
+  // The positions that were read under the arc, and how many of them came before the latest strike.
+  spec var heated: [Int] = []
+  spec var earlier = 0
+  for reading in readings {
+    invariant welder.settings == settings and is_arc_on == (welder.phase.arc is not :off)
+    invariant 0 <= earlier <= heated.size
+
+    was_arc_on = is_arc_on
+    is_arc_on = welder.step(reading).arc is not :off
+    spec heated = if was_arc_on and welder.position is some(at) { heated + [at] } else { heated }
+    spec earlier = if is_arc_on and not was_arc_on { heated.size } else { earlier }
+  }
+
+  proof_only(
+    welder.outcome() != :complete
+      or welder.record.covered is some(covered)
+        and every at in 0..earlier { heated[at] < covered.to }
+  )
+}
+
 // A stop request at any time before the postflow halts the arc, the wire and the tank for good, and
 // is the reason that the outcome gives.
 pub fn stop_is_final(edit welder: Welder, stop: Reading, later: [Reading]) -> ProofOnly<Bool> {
