@@ -15,9 +15,6 @@
 - **Should the torch retrace the seam as the tank backs up?** It stays where it was, and isn't lifted.
   On the default tank, an overlap of 2,000 steps still restarts, but one of 3,000 can run the tank into
   the torch, and use up the restarts. The alternative is to follow the sectors' centers back.
-- **Does a flaw on top of good weld spoil it?** Here it doesn't. If the arc goes out in the last swing
-  of the closing overlap, the restart may finish up to a swing short of that crater. The alternative is
-  to weld on past the furthest point that the arc reached.
 - **Should the burnback wait for a steady arc?** A short circuit or dropout in its last
   `ride_through_ms` isn't noticed, and that's all of a burnback that's no longer. The seam is complete,
   though the wire may have frozen in. The alternative is to restart, or to fail if no restart is left.
@@ -36,6 +33,7 @@
    the wire and the tank at once.
 8. No step is recorded as good from a swing in which the tank was too slow.
 9. The arc never starts unless the flow sensor has first read low for the whole check.
+10. A seam is complete only with every earlier pass's crater inside the good weld.
 
 ## Other rules
 - A weld begins with the valve shut, until the flow has read below `min_gas_ml_per_min` for
@@ -65,6 +63,9 @@
   starts a swing from there.
 - `max_restarts` counts all of a seam's interruptions, including strikes that fail.
 - The good weld has to run `overlap_steps` over its own start before the seam is complete.
+- The burnback also waits until the good weld includes the furthest position at which any earlier pass
+  had its arc on. That counts a strike, even one that failed, and an arc that was out but not yet
+  switched off.
 - A stop before the last postflow leaves a seam incomplete, even if every step is covered. A stop
   during it changes nothing, so a finished seam is still complete.
 - A loss of gas during the last postflow leaves a seam incomplete. Nothing cuts a postflow short.

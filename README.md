@@ -74,7 +74,7 @@ the one about a whole weld in [src/history.stet](src/history.stet).
 - **Position.** Until the postflow, the driver's position is the step that the encoder last read, and
   is within `max_steps_per_sample` of the one before.
 - **Coverage.** A seam is called complete only if every encoder step lies in one of the record's good
-  intervals.
+  intervals, and the good weld runs past every position at which an earlier pass had its arc on.
 - **Good weld.** A step is recorded as good only if the encoder went from before it to beyond it in
   one unbroken run of welding. All through that run the readings showed enough gas, the commands had
   the arc on and the wire feeding, and the arc was never out or shorted for longer than

@@ -169,6 +169,11 @@ pub fn craters_are_welded_over(settings: Settings, readings: [Reading]) -> Proof
   for reading in readings {
     invariant welder.settings == settings and is_arc_on == (welder.phase.arc is not :off)
     invariant 0 <= earlier <= heated.size
+    invariant welder.phase is :postflow | :finished
+      or every at in 0..heated.size { welder.arc_reach is some(reach) and heated[at] <= reach }
+    invariant every at in 0..earlier {
+      welder.furthest_crater is some(crater) and heated[at] <= crater
+    }
 
     was_arc_on = is_arc_on
     is_arc_on = welder.step(reading).arc is not :off

@@ -26,6 +26,9 @@ pub type Welder {
   // Where the tank is, and the furthest that it has got since it was last set turning.
   pub readonly position: Position? = none,
   furthest: Position = 0,
+  // The furthest that the tank has been with the arc on, and the furthest in any earlier pass.
+  internal readonly arc_reach: Position? = none,
+  internal readonly furthest_crater: Position? = none,
   // The point that the torch weaves about. Steering is what moves it.
   pub readonly center: Slides = Slides {},
   internal readonly weave: Weave,
@@ -46,7 +49,6 @@ pub type Welder {
 
 spec fn Welder.is_ready_for(self, phase: Phase) -> Bool {
   has_struck = @record.passes().size > 0
-  is_closed = @record.is_closed(@settings.overlap_steps)
   match phase {
     :checking_sensor => not has_struck and @record.has_room() and @record.covered is none
     :purging => @record.has_room()
@@ -56,8 +58,8 @@ spec fn Welder.is_ready_for(self, phase: Phase) -> Bool {
       and @filter.is_at_start()
       and @weave.is_at_start()
     :welding => has_struck
-    :burning_back => has_struck and is_closed
-    :postflow | :finished => @fault is not none or is_closed
+    :burning_back => has_struck and @is_bead_done()
+    :postflow | :finished => @fault is not none or @is_bead_done()
   }
 }
 
@@ -208,6 +210,7 @@ fn Welder.work(edit self, reading: Reading, has_flow: Bool) fails Fault {
 
   position = encoder.locate(reading.encoder_step, @position, @settings)
   @position = position
+  if @phase.arc is not :off { @arc_reach = max(@arc_reach else position, position) }
   if @phase.turn is not :stop { @watch_for_stall(position) }
 
   is_gas_confirmed = @preflow.has_held(has_flow and @phase.gas_valve_open)
@@ -255,6 +258,7 @@ fn Welder.strike(edit self, position: Position) {
   @weave.restart()
   @filter.restart()
   @was_last_swing_slow = false
+  @furthest_crater = @arc_reach
 }
 
 // Runs the phases in which the power source is on.
@@ -318,9 +322,16 @@ fn Welder.end_swing(edit self, swing: Swing, position: Position) fails Fault {
     @reject_swing(flaw, position)
   } else if not @record.add_good_swing(start, position, measured) {
     @interrupt(:missed_overlap)
-  } else if @record.is_closed(@settings.overlap_steps) and position >= @good_from() {
+  } else if @is_bead_done() and position >= @good_from() {
     @enter(:burning_back)
   }
+}
+
+// Whether the good weld has closed the seam, and has run over every earlier pass's crater.
+fn Welder.is_bead_done(self) -> Bool {
+  covered = @record.covered else return false
+  if @furthest_crater is some(crater) and crater >= covered.to { return false }
+  @record.is_closed(@settings.overlap_steps)
 }
 
 // A pass may begin with some bad swings, while the torch finds the seam.

@@ -624,6 +624,58 @@ test "an arc that's lost during the burnback is restarted, and finishes the seam
   expect welder.phase == :burning_back and welder.position == 132
 }
 
+// Leaves a crater this far past the end of the first pass's bead, which is at 128.
+fn restarted_after_crater(coasted: Int, rolled_back: Int = 0) -> Welder {
+  var welder = welder_in(:burning_back, Settings { ..quick, burnback_ms: 50 })
+  for step in 28..=28 + coasted {
+    _ = welder.step(Reading { ..burning, encoder_step: i32(step) })
+  }
+
+  for step in reverse 28 + coasted - rolled_back..28 + coasted {
+    _ = welder.step(Reading { ..burning, encoder_step: i32(step) })
+  }
+
+  _ = welder.hold(welder.in_place(blown_out))
+  welder.back_up()
+  welder.relight()
+  welder
+}
+
+test "the burnback waits for the swing that finishes the crater's step, and no longer" {
+  cases: [(Int, Int)] = [(3, 132), (4, 140), (11, 140), (12, 148)]
+  (coasted, end) = cases[each(0..4)]
+  var welder = restarted_after_crater(coasted, rolled_back: each(0, 3))
+  welder.weld_to(200)
+  expect welder.phase == :burning_back and welder.record.covered?.to == end
+}
+
+test "a crater is remembered through a later pass that stops short of it" {
+  var welder = restarted_after_crater(12)
+  welder.weld_to(118)
+  _ = welder.hold(welder.in_place(blown_out))
+  welder.back_up()
+  welder.relight()
+  welder.weld_to(200)
+  expect welder.phase == :burning_back and welder.record.covered?.to == 148
+}
+
+test "a tank that coasts on once the arc is off leaves no crater there" {
+  var welder = welder_in(:burning_back)
+  _ = welder.step(welder.in_place(dry))
+  for step in 29..=38 {
+    _ = welder.step(Reading { ..flowing, encoder_step: i32(step) })
+  }
+
+  while welder.phase != :backing_up { _ = welder.hold(welder.in_place(flowing)) }
+  for step in reverse 8..38 {
+    _ = welder.step(Reading { ..flowing, encoder_step: i32(step) })
+  }
+
+  welder.relight()
+  welder.weld_to(200)
+  expect welder.phase == :burning_back and welder.record.covered?.to == 132
+}
+
 test "a weld ends by itself, whatever the sensors freeze at" (reading: Reading) {
   phase: Phase = each(:checking_sensor, :purging, :striking, :settling, :welding)
   var welder = welder_in(phase, each(quick, any_speed))
