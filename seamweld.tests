@@ -19,16 +19,18 @@ fn Rig.step(edit self) {
   with Head = edit @head { Head.apply(@welder.step(Head.sense())) }
 }
 
-// Returns how many samples it took.
-fn Rig.run_to(edit self, phase: Phase) -> Int {
-  var samples = 0
+// A sample on which the driver reads a short circuit, whatever the head's arc is doing.
+fn Rig.step_shorted(edit self) {
+  with Head = edit @head {
+    Head.apply(@welder.step(Reading { ..Head.sense(), arc_mv: 1000 }))
+  }
+}
+
+fn Rig.run_to(edit self, phase: Phase) {
   while @welder.phase != phase {
     expect @welder.outcome() is none
     @step()
-    samples += 1
   }
-
-  samples
 }
 
 test "with no mishap, the seam is complete in one pass" {
@@ -53,7 +55,7 @@ test "flat plate gets no good weld, at any length of swing that's accepted" {
 
 test "a crawling tank has stalled after two swings" {
   var rig = Rig.new(Tank { steps_per_second: each(1.5, 10.0) })
-  _ = rig.run_to(:welding)
+  rig.run_to(:welding)
   for _ in 0..2 * 2500 {
     expect rig.welder.phase == :welding
     rig.step()
@@ -61,7 +63,7 @@ test "a crawling tank has stalled after two swings" {
 
   expect rig.welder.record.covered is none
   expect rig.welder.phase == :postflow
-  _ = rig.run_to(:finished)
+  rig.run_to(:finished)
   expect rig.welder.outcome() == :incomplete(:tank_stalled)
   expect rig.welder.record.passes() == [Pass { struck_at: 0 }]
 }
@@ -94,4 +96,44 @@ test "a restart welds over a crater that's past the end of the overlap" {
   expect first.interruption == :arc_out
   good = second.good else panic("the restart should be good")
   expect good.from <= 36_132 < good.to
+}
+
+const samples_per_ms = 5
+
+// A weld whose arc is shorted from 280 ms into its first burnback, until it's switched off.
+fn shorted_burnback(settings: Settings) -> Welder {
+  var rig = Rig.new(Tank {}, settings)
+  rig.run_to(:burning_back)
+  for _ in 0..280 * samples_per_ms { rig.step() }
+  while rig.welder.phase == :burning_back { rig.step_shorted() }
+  rig.run_to(:finished)
+  rig.welder
+}
+
+test "a burnback that ends shorted is welded again" {
+  set_time_limit(120s)
+  welder = shorted_burnback(Settings {})
+  expect welder.record.passes().map(pass => pass.interruption) == [:short_circuit, none]
+  expect welder.outcome() == :complete
+}
+
+test "a burnback that ends shorted fails the weld if no restart is left" {
+  set_time_limit(120s)
+  expect shorted_burnback(Settings { max_restarts: 0 }).outcome()
+    == :incomplete(:out_of_restarts(:short_circuit))
+}
+
+test "a burnback outlasts a brief short circuit, and ends on the first trusted sample" {
+  set_time_limit(120s)
+  var rig = Rig.new(Tank {})
+  rig.run_to(:burning_back)
+  for _ in 0..295 * samples_per_ms { rig.step() }
+  for _ in 0..10 * samples_per_ms { rig.step_shorted() }
+  for _ in 0..3 * samples_per_ms { rig.step() }
+  expect rig.welder.phase == :burning_back
+
+  rig.step()
+  expect rig.welder.phase == :postflow
+  rig.run_to(:finished)
+  expect rig.welder.outcome() == :complete and rig.welder.record.passes().size == 1
 }
