@@ -128,7 +128,7 @@ pub fn untrusted_voltage_is_ignored(
 }
 
 // An arc that's out or shorted for the whole ride-through time is switched off, and the weld then
-// either cools for a restart or has failed. That goes for the burnback too, unless it ends first.
+// either cools for a restart or has failed. That goes for the burnback too.
 pub fn lost_arc_is_noticed(edit welder: Welder, readings: [Reading]) -> Bool {
   spec before = old welder
   proved require welder.phase.arc is :on
@@ -136,15 +136,11 @@ pub fn lost_arc_is_noticed(edit welder: Welder, readings: [Reading]) -> Bool {
 
   proved require (readings.size - 1) * 1000
     >= welder.settings.ride_through_ms * welder.settings.sample_hz
-  proved require welder.phase is not :burning_back
-    or welder.phase_timer.periods_left >= readings.size - 1
   claim result
 
   for at, reading in readings {
     invariant welder.settings == before.settings and welder.phase == before.phase
     invariant welder.arc.ride_through.periods_left < readings.size - at
-    invariant welder.phase is not :burning_back
-      or welder.phase_timer.periods_left == before.phase_timer.periods_left - at
 
     if welder.step(reading).arc is :off {
       return welder.phase is :cooling or welder.fault is not none
@@ -186,6 +182,36 @@ pub fn craters_are_welded_over(settings: Settings, readings: [Reading]) -> Proof
       or welder.record.covered is some(covered)
         and every at in 0..earlier { heated[at] < covered.to }
   )
+}
+
+// Whatever a new welder is given, a seam that it calls complete had its arc last switched off in a
+// burnback, on a sample by which the arc had been burning for the whole recovery time.
+pub fn weld_ends_on_steady_arc(settings: Settings, readings: [Reading]) -> ProofOnly<Bool>
+    fails SettingsError {
+  proved require settings.error() is none
+  claim succeeds and result
+
+  var welder = Welder.new(settings)
+  spec var burning_for = 0
+  spec var ended_well = false
+  for reading in readings {
+    invariant welder.settings == settings and burning_for >= 0
+    invariant welder.phase.arc is :off
+      or burning_for >= welder.arc.recovery.periods - welder.arc.recovery.periods_left
+    invariant welder.phase is not :postflow | :finished or welder.fault is not none or ended_well
+
+    spec burning_for = if is_burning(reading, settings) { burning_for + 1 } else { 0 }
+    spec is_steady = burning_for > settings.periods(settings.recovery_ms)
+    spec ended_well = if welder.phase.arc is :off {
+      ended_well
+    } else {
+      welder.phase is :burning_back and is_steady
+    }
+
+    _ = welder.step(reading)
+  }
+
+  proof_only(welder.outcome() != :complete or ended_well)
 }
 
 // A stop request at any time before the postflow halts the arc, the wire and the tank for good, and
