@@ -15,9 +15,6 @@
 - **Should the torch retrace the seam as the tank backs up?** It stays where it was, and isn't lifted.
   On the default tank, an overlap of 2,000 steps still restarts, but one of 3,000 can run the tank into
   the torch, and use up the restarts. The alternative is to follow the sectors' centers back.
-- **Should the burnback wait for a steady arc?** A short circuit or dropout in its last
-  `ride_through_ms` isn't noticed, and that's all of a burnback that's no longer. The seam is complete,
-  though the wire may have frozen in. The alternative is to restart, or to fail if no restart is left.
 - **Should a long `ride_through_ms` be refused?** With one, a quarter of a good swing can have no arc,
   which breaks rule 4 below.
 
@@ -33,7 +30,8 @@
    the wire and the tank at once.
 8. No step is recorded as good from a swing in which the tank was too slow.
 9. The arc never starts unless the flow sensor has first read low for the whole check.
-10. A seam is complete only with every earlier pass's crater inside the good weld.
+10. A seam is complete only if its last burnback ended on a steady arc, with every earlier pass's
+    crater inside the good weld.
 
 ## Other rules
 - A weld begins with the valve shut, until the flow has read below `min_gas_ml_per_min` for
@@ -42,7 +40,8 @@
 - One sample of low flow puts the arc out. The weld restarts if the gas returns in time.
 - A short circuit or a dropout that outlasts `ride_through_ms` is an interruption. So is an arc that
   keeps flickering. The torch isn't lifted before the restart, since a short mustn't steer it.
-- An interruption during the burnback is restarted like any other.
+- A burnback whose time is up ends only on a trusted sample. An interruption during it, or while it
+  waits for one, is restarted like any other.
 - A pass may begin with bad swings, for up to one overlap, while the torch finds the seam. They steer
   it, but aren't recorded. Once a good swing has reached a new step, any bad one is an interruption.
 - Weld is judged a swing at a time, so a flaw that takes up only part of one can go unnoticed, even

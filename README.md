@@ -83,10 +83,11 @@ the one about a whole weld in [src/history.stet](src/history.stet).
   The tank advanced at least `min_steps_per_swing` in each, unless that's 0. The filter's voltages are
   only tested.
 - **Restarts.** Once it's lit, an arc that's out or shorted for longer than that is switched off, and
-  the weld then cools for a restart or fails, unless the burnback has ended first. The purge before a
-  restart doesn't begin until the tank is a whole overlap before the end of the good weld, or back at
-  the first strike if none is good yet. A tank that then creeps forward gets less overlap. Each pass
-  starts its weave from the center.
+  the weld then cools for a restart or fails. The purge before a restart doesn't begin until the tank
+  is a whole overlap before the end of the good weld, or back at the first strike if none is good yet.
+  A tank that then creeps forward gets less overlap. Each pass starts its weave from the center.
+- **Burnback.** A seam is called complete only if its arc was last switched off in a burnback, when it
+  had been burning without a break for at least `recovery_ms`.
 - **Outputs.** No command sends a slide past its travel. Wire only feeds with the arc on, and the tank
   only backs up with it off.
 - `Welder.step` never panics, allocates or loops forever.

@@ -59,7 +59,8 @@ pub data Settings {
   // How long the starter may run, and how long the new arc then stands still to form a pool.
   strike_timeout_ms: Milliseconds = 1000,
   settle_ms: Milliseconds = 500,
-  // How long the arc burns on at the end, once the wire and the tank have stopped.
+  // How long the arc burns on at the end, once the wire and the tank have stopped. If it's
+  // disturbed when the time is up, it stays on until it's trusted again or lost.
   burnback_ms: Milliseconds = 300,
   // After an interruption, the tank stands still for this long so that the pool freezes under gas.
   cooling_ms: Milliseconds = 1000,

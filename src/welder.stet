@@ -145,6 +145,14 @@ pub fn Welder.step(edit self, reading: Reading) -> Command {
     @fault is not none
   }
 
+  // Without a fault, the only way into the postflow is from a burnback, on a trusted sample.
+  claim if @phase is :postflow | :finished and old @phase is not :postflow | :finished {
+    @fault is not none
+      or old @phase is :burning_back
+        and @settings.short_mv < reading.arc_mv < @settings.open_mv
+        and old @arc.recovery.periods_left == 0
+  }
+
   // A sample from ignition or a short circuit neither moves the torch nor is kept for later.
   claim if old @phase is not :welding or reading.arc_mv <= @settings.short_mv {
     @ignored_sample(old self)
@@ -279,7 +287,7 @@ fn Welder.burn(edit self, arc: ArcState, position: Position) fails Fault {
       @end_swing(swing, position)
     }
     (:welding, :disturbed) => @filter.skip()
-    (:burning_back, _) if is_time_up => @enter(:postflow)
+    (:burning_back, :steady(_)) if is_time_up => @enter(:postflow)
     else => {}
   }
 

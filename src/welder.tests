@@ -614,8 +614,8 @@ test "an arc that's lost during the burnback is restarted, and finishes the seam
   ]
   (reading, samples, interruption) = cases[each(0..3)]
 
-  // The shorter burnback would end on the very sample that loses the arc.
-  var welder = welder_in(:burning_back, Settings { ..quick, burnback_ms: each(6, 50) })
+  // The first burnback's time is up before the arc is lost, and the second's on that very sample.
+  var welder = welder_in(:burning_back, Settings { ..quick, burnback_ms: each(0, 6, 50) })
   expect welder.hold(welder.in_place(reading)) == samples
   expect welder.record.latest_pass().interruption == interruption
   welder.back_up()
