@@ -1,29 +1,20 @@
 # Notes
 
 ## Open questions
-- SPEC.md doesn't say what makes an interval "good". Here it is a run of whole swings in which gas
-  flowed, the arc burned steadily, and the voltage showed the torch at the right height and centered
-  in a groove. A short circuit or dropout of a few milliseconds doesn't spoil a swing.
-- SPEC.md names no process. The defaults suit TIG with cold wire, and fit the simulated head only.
-  A real head needs its own thresholds and gains.
-- **Does a bead fill the groove?** The driver needs to feel a groove in every good swing, even over
-  an earlier bead or a tack weld. If those feel flat, no seam can be closed or restarted, and it ends
-  with `no_groove`. The alternative is to hold the torch's line there, and judge only its height.
-- **Is there a least overlap for a restart?** The tank backs up a whole overlap, but if it creeps
-  forward or the first swings are bad, the new good weld need only meet the old. The alternative is to
-  ask for part of the overlap to be good, which costs more restarts.
-- **Should the torch retrace the seam as the tank backs up?** It stays where it was, and isn't lifted.
-  On the default tank, an overlap of 2,000 steps still restarts, but one of 3,000 can run the tank into
-  the torch, and use up the restarts. The alternative is to follow the sectors' centers back.
-- **Should a long `ride_through_ms` be refused?** With one, a quarter of a good swing can have no arc,
-  which breaks rule 4 below.
+- **Should a low sample rate be refused, however long the swing?** Sampled at nearly its own frequency,
+  the rectifier's ripple becomes a slow wave that can look like a groove. The simulator's is 300 Hz, and
+  with `sample_hz` at 298 and `swing_ms` at 1000, flat plate is called complete, which breaks rule 4. The
+  driver isn't told the ripple's frequency. The alternative is a least `sample_hz`, or a setting for it.
+- **Are 200 samples a swing enough?** With 200 to 210, the simulator's noise still had some flat plate
+  recorded as good in 4 welds of 60,000, though none was complete. The alternative is a higher limit.
 
 ## Rules that must always hold
 1. The arc never starts without confirmed gas flow, and never stays on without flow.
 2. Samples taken during ignition or a short circuit never steer the torch.
 3. A seam is called complete only when recorded good intervals cover every encoder step around the
    tank.
-4. A step is recorded as good only if it really was welded, on the seam.
+4. A step is recorded as good only if it really was welded, on the seam. This relies on settings that
+   keep to the limits in README.md.
 5. After the arc goes out, the tank backs up, so that the new bead overlaps the old one.
 6. The slides are never sent past their travel.
 7. Whatever the sensors say, the driver doesn't crash, and a stop request puts the arc out and halts
@@ -34,12 +25,19 @@
     crater inside the good weld.
 
 ## Other rules
+- The defaults are for the simulated head, which is TIG with cold wire. A real head needs its own
+  thresholds and gains.
+- A good interval is a run of whole swings in which gas flowed, the arc burned steadily, the tank kept
+  its pace, and the voltage showed the torch at the right height and centered in a groove. A short
+  circuit or dropout of a few milliseconds doesn't spoil a swing.
+- For now, every good swing must feel a groove, even over a tack weld or an earlier bead.
 - A weld begins with the valve shut, until the flow has read below `min_gas_ml_per_min` for
   `gas_check_ms` without a break. At 0, one low sample is enough. If that takes longer than
   `gas_timeout_ms` plus `gas_check_ms`, it ends with `gas_sensor_stuck`. A restart doesn't check again.
 - One sample of low flow puts the arc out. The weld restarts if the gas returns in time.
 - A short circuit or a dropout that outlasts `ride_through_ms` is an interruption. So is an arc that
   keeps flickering. The torch isn't lifted before the restart, since a short mustn't steer it.
+- A long `ride_through_ms` is accepted, though a quarter of a good swing can then have no arc.
 - A burnback whose time is up ends only on a trusted sample. An interruption during it, or while it
   waits for one, is restarted like any other.
 - A pass may begin with bad swings, for up to one overlap, while the torch finds the seam. They steer
@@ -59,7 +57,9 @@
   the step that it ended in, once its pass has that step as good.
 - A restart backs up from the end of the good weld, and not from where the arc went out. If none is
   good yet, it goes back to the first strike. The weave's center stays where it was, and the new pass
-  starts a swing from there.
+  starts a swing from there. The torch doesn't retrace the seam as the tank backs up.
+- A restart's good weld need only meet the old. The tank backs up a whole overlap, but if it creeps
+  forward or the first swings are bad, it can be left with no good overlap.
 - `max_restarts` counts all of a seam's interruptions, including strikes that fail.
 - The good weld has to run `overlap_steps` over its own start before the seam is complete.
 - The burnback also waits until the good weld includes the furthest position at which any earlier pass

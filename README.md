@@ -48,7 +48,15 @@ simulator. The driver has never run a real head, and doesn't replace a hardware 
 ## Limits
 - A swing of fewer than 200 samples is refused, since noise could then pass for a groove. That suits
   the simulator's noise, and a noisier head needs more samples.
+- Keep `sample_hz` well above the frequency of the power source's ripple. Sampled at nearly its own
+  frequency, the ripple can pass for a groove, however many samples a swing has.
 - The flow sensor is checked once, before the valve first opens. One that sticks later goes unnoticed.
+- The torch doesn't retrace the seam as the tank backs up, so the seam must wander little within one
+  overlap. On the default tank, an overlap of 3,000 steps can run the tank into the torch.
+- A long `ride_through_ms` is accepted. It must be shorter than the time that the pool takes to freeze,
+  or unwelded steps can be recorded as good.
+- For now, every good swing must feel a groove, so a tack weld or a bead that fills it ends the weld,
+  with `out_of_restarts(no_groove)`.
 
 ## The demo and the benchmark
     stet build demo/main.stet -o tmp/demo && tmp/demo
@@ -102,11 +110,14 @@ wire has jammed.
 ## What's only tested
 - That a swing with good voltages really leaves a bead on the seam. Whole welds, with random tanks and
   mishaps, are compared with the simulator's own account. It has no tack welds, and its groove stays
-  the same once it's welded. [NOTES.md](NOTES.md) says why that matters on a real tank.
+  the same once it's welded. [Limits](#limits) says why that matters on a real tank.
 - That the torch follows the seam, by at most `max_correction_um` a swing.
 - That a weld with a short overlap is finished wherever it's interrupted, and that one which can't be
   finished ends with the right fault.
 - That two slow swings in a row end the weld.
+- That noise doesn't pass for a groove. It's random, and near 200 samples a swing it still does in
+  about one simulated weld of flat plate in 15,000.
+- That the burnback begins as soon as the craters are covered, and lasts for `burnback_ms`.
 - That the bead runs a whole overlap over its own start, and that the tank stands still while it cools.
 - That a tank which creeps forward between backing up and the strike is backed up again if it would
   leave a gap.
