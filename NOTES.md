@@ -2,9 +2,10 @@
 
 ## Open questions
 - **Should a low sample rate be refused, however long the swing?** Sampled at nearly its own frequency,
-  the rectifier's ripple becomes a slow wave that can look like a groove. The simulator's is 300 Hz, and
-  with `sample_hz` at 298 and `swing_ms` at 1000, flat plate is called complete, which breaks rule 4. The
-  driver isn't told the ripple's frequency. The alternative is a least `sample_hz`, or a setting for it.
+  the rectifier's ripple becomes a slow wave that can look like a groove. The simulator's is 300 Hz,
+  and with `sample_hz` at 298 and `swing_ms` at 1000, flat plate is called complete, which breaks
+  rule 4. The driver isn't told the ripple's frequency. The alternative is a least `sample_hz`, or a
+  setting for that frequency.
 - **Are 200 samples a swing enough?** With 200 to 210, the simulator's noise still had some flat plate
   recorded as good in 4 welds of 60,000, though none was complete. The alternative is a higher limit.
 

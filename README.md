@@ -69,7 +69,7 @@ On one x86-64 core, the driver took under 20 ns a sample.
 ## What's proved
 These hold of a `Welder`, for all settings and all readings. The claims about one sample are in
 [src/welder.stet](src/welder.stet), those about several in [src/proved.stet](src/proved.stet), and
-the one about a whole weld in [src/history.stet](src/history.stet).
+the one about good weld in [src/history.stet](src/history.stet).
 - **Gas.** The valve stays shut and the arc off until the flow has read low for all of `gas_check_ms`
   without a break. The arc is only on or igniting while the valve is open and the latest reading shows
   enough gas. After any sample with too little flow or a shut valve, it stays off for the whole preflow.
