@@ -1,13 +1,7 @@
 # Notes
 
 ## Open questions
-- **Should a low sample rate be refused, however long the swing?** Sampled at nearly its own frequency,
-  the rectifier's ripple becomes a slow wave that can look like a groove. The simulator's is 300 Hz,
-  and with `sample_hz` at 298 and `swing_ms` at 1000, flat plate is called complete, which breaks
-  rule 4. The driver isn't told the ripple's frequency. The alternative is a least `sample_hz`, or a
-  setting for that frequency.
-- **Are 200 samples a swing enough?** With 200 to 210, the simulator's noise still had some flat plate
-  recorded as good in 4 welds of 60,000, though none was complete. The alternative is a higher limit.
+None.
 
 ## Rules that must always hold
 1. The arc never starts without confirmed gas flow, and never stays on without flow.
@@ -24,14 +18,36 @@
 9. The arc never starts unless the flow sensor has first read low for the whole check.
 10. A seam is complete only if its last burnback ended on a steady arc, with every earlier pass's
     crater inside the good weld.
+11. A step welded blind is recorded as good only if its bridge had at most `max_bridge_steps` new
+    steps, and ended in a good swing or closed the seam.
+12. A blind swing never steers the torch.
+13. A bridged step meets every rule for good weld about gas, arc, wire and the tank's pace.
 
 ## Other rules
 - The defaults are for the simulated head, which is TIG with cold wire. A real head needs its own
   thresholds and gains.
 - A good interval is a run of whole swings in which gas flowed, the arc burned steadily, the tank kept
-  its pace, and the voltage showed the torch at the right height and centered in a groove. A short
-  circuit or dropout of a few milliseconds doesn't spoil a swing.
-- For now, every good swing must feel a groove, even over a tack weld or an earlier bead.
+  its pace, and the voltage showed the torch at the right height and centered in a groove, or else the
+  swing was part of a recorded bridge. A short circuit or dropout of a few milliseconds doesn't spoil a
+  swing.
+- A `sample_hz` under 400 is refused with `sampling_too_slow`, unless there's another reason to refuse
+  the settings. A `max_bridge_steps` over a tenth of `steps_per_turn` is refused with `bridge_too_long`.
+- With `max_bridge_steps` above 0, a swing is blind if its mean is at most `max_fill_mv` below the
+  target and at most `max_mean_error_mv` above it, and it would be named `no_groove`. So is one with
+  such a mean that would be named `off_center` or `wrong_height`, as a tack's edge can be, if the swing
+  just before it in the pass was good or a blind `no_groove`.
+- A blind swing interrupts nothing, even at the start of a pass. The weave, the wire and the tank carry
+  on. Below, a bad swing is one that's neither good nor blind.
+- A run of blind swings is a bridge. Its steps go from where its first swing began up to, but not
+  including, where its latest ended. It's recorded as one good swing would be, when a good swing comes
+  next, or at the end of a blind swing if that lets the burnback begin.
+- A bad swing, an interruption, a fault or a stop drops a bridge unrecorded. So a restart crosses the
+  whole tack again.
+- A blind swing that leaves its bridge with more than `max_bridge_steps` new steps ends the weld with
+  `groove_lost` and no restart, even if it would have closed the seam. A step is new unless `covered`
+  holds it or the step one turn before it.
+- Each sector that holds part of a recorded bridge has `is_bridged` set for good, and takes in the range
+  of the whole bridge's mean voltages. One that has no center yet takes the held one.
 - A weld begins with the valve shut, until the flow has read below `min_gas_ml_per_min` for
   `gas_check_ms` without a break. At 0, one low sample is enough. If that takes longer than
   `gas_timeout_ms` plus `gas_check_ms`, it ends with `gas_sensor_stuck`. A restart doesn't check again.
@@ -72,3 +88,5 @@
 - A stalled tank, an encoder that skips or reads out of range, and a seam beyond a slide's travel end
   the weld with no restart. So does a tank that gets four turns from the encoder's first zero.
 - An incomplete weld can't be resumed. A new `Welder` starts a new record.
+- A simulated tack comes around every turn, and `bead_fill_mm` fills each step once the tank has left it
+  with the arc lit and wire feeding. The surface is the highest of the groove's wall and the fills there.
