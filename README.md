@@ -49,7 +49,8 @@ simulator. The driver has never run a real head, and doesn't replace a hardware 
 - A swing of fewer than 200 samples is refused, since noise could then pass for a groove. That suits
   the simulator's noise, and a noisier head needs more samples.
 - Keep `sample_hz` well above the frequency of the power source's ripple. Sampled at nearly its own
-  frequency, the ripple can pass for a groove, however many samples a swing has.
+  frequency, the ripple can pass for a groove, however many samples a swing has. A rate under 400 is
+  refused, which suits the simulator's ripple of 300 Hz.
 - The flow sensor is checked once, before the valve first opens. One that sticks later goes unnoticed.
 - The torch doesn't retrace the seam as the tank backs up, so the seam must wander little within one
   overlap. On the default tank, an overlap of 3,000 steps can run the tank into the torch.

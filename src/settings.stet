@@ -5,6 +5,7 @@ pub const max_steps_per_turn = 1 << 30
 pub const max_sectors = 1_000_000
 pub const max_mv = 1_000_000
 pub const max_um = 1_000_000
+pub const min_sample_hz = 400
 pub const min_swing_samples = 200
 pub const max_swing_samples = 1 << 30
 
@@ -91,7 +92,7 @@ pub data Settings {
   sector_count: SectorCount = 360,
 }
 
-// Settings that are each in range, but that no weld could be finished with.
+// Settings that are each in range, but that no sound weld could be finished with.
 pub table SettingsError | advice: Str {
   voltages_out_of_order | "target_mv must be between short_mv and open_mv"
   strike_too_brief      | "strike_timeout_ms must be longer than recovery_ms"
@@ -100,6 +101,7 @@ pub table SettingsError | advice: Str {
   swing_too_brief       | "swing_ms must span at least 200 samples"
   weave_too_wide        | "weave_um must be within cross_travel_um"
   speeds_out_of_order   | "min_steps_per_swing must be at most max_steps_per_swing"
+  sampling_too_slow     | "sample_hz must be at least 400"
 }
 
 SettingsError is Shown {
@@ -114,6 +116,9 @@ pub fn Settings.error(self) -> SettingsError? {
   if @periods(@swing_ms) < min_swing_samples { return :swing_too_brief }
   if @weave_um > @cross_travel_um { return :weave_too_wide }
   if @min_steps_per_swing > @max_steps_per_swing { return :speeds_out_of_order }
+
+  // Sampled at nearly its own frequency, the rectifier's ripple can pass for a groove.
+  if @sample_hz < min_sample_hz { return :sampling_too_slow }
   none
 }
 

@@ -27,3 +27,15 @@ test "settings that only just agree are accepted" {
   expect Settings { max_steps_per_sample: 17_999 }.error() is none
   expect Settings { min_steps_per_swing: 30 }.error() is none
 }
+
+test "a low sample rate is refused, however long the swing" {
+  expect Settings { swing_ms: 1000, sample_hz: 400 }.error() is none
+  expect Settings { swing_ms: 1000, sample_hz: each(298, 399) }.error() == :sampling_too_slow
+  expect Settings { swing_ms: 600_000, sample_hz: 1 }.error() == :sampling_too_slow
+}
+
+test "any other reason to refuse comes before a low sample rate" {
+  slow = Settings { swing_ms: 1000, sample_hz: 399 }
+  expect Settings { ..slow, swing_ms: 400 }.error() == :swing_too_brief
+  expect Settings { ..slow, min_steps_per_swing: 31 }.error() == :speeds_out_of_order
+}
