@@ -20,7 +20,14 @@ pub data Tank {
   // How far the seam is to the right of the torch at the start.
   misalignment_mm: F64 = 0.0,
   groove_depth_mm: F64 = 2.5,
+  tacks: List<Tack> = [],
+  // How far the bead fills each step, once the tank has left it with the arc lit and wire feeding.
+  bead_fill_mm: F64 = 0.0,
 }
+
+// A stretch that's already filled, to this height above the bottom of the groove. Its first step is
+// counted from the tank's start, and it comes around every turn.
+pub data Tack { first_step: Size, length_steps: Size, fill_mm: F64 }
 
 // Something that goes wrong when the tank first gets this many steps past its start.
 pub data Mishap { after_steps: Size, trouble: Trouble }
@@ -60,9 +67,15 @@ pub type SimulatedHead {
   is_jammed: Bool = false,
   is_stop_pressed: Bool = false,
   is_step_sound: Bool = false,
-  // Each stretch of sound bead, as steps of travel from its first to just past its last.
-  beads: List<(Int, Int)> = [],
+  // Each stretch of sound bead, and each of any bead at all.
+  beads: List<Stretch> = [],
+  filled: List<Stretch> = [],
+  // How far the step under the torch is filled.
+  fill_mm: F64,
 }
+
+// Steps of travel, from the first to just past the last.
+type Stretch = (Int, Int)
 
 pub fn SimulatedHead.new(
   tank: Tank,
@@ -75,15 +88,32 @@ pub fn SimulatedHead.new(
     mishaps: mishaps.sorted_by(mishap => -mishap.after_steps),
     period: 1.0 / F64(sample_hz),
     rng: random.new(seed),
+    fill_mm: tank.fill_mm(0, []),
   }
 }
 
 // Whether the tank has ever crossed the whole of this step with a shielded, molten pool, wire
 // feeding, and the torch in the groove.
 pub fn SimulatedHead.is_welded(self, step: Int) -> Bool {
-  @beads.any(
-    ((from, to)) => (step - @tank.start_step - from).floor_mod(@tank.steps_per_turn) < to - from
-  )
+  @beads.any(bead => @tank.is_within(step - @tank.start_step, bead))
+}
+
+// Whether a step of travel is in a stretch, on this turn or any other.
+fn Tank.is_within(self, travel: Int, stretch: Stretch) -> Bool {
+  (from, to) = stretch
+  (travel - from).floor_mod(@steps_per_turn) < to - from
+}
+
+// The highest fill at a step of travel, from the tacks and from the stretches that have a bead.
+fn Tank.fill_mm(self, travel: Int, filled: [Stretch]) -> F64 {
+  var fill = if filled.any(bead => @is_within(travel, bead)) { @bead_fill_mm } else { 0.0 }
+  for tack in @tacks {
+    if @is_within(travel - tack.first_step, (0, tack.length_steps)) {
+      fill = max(fill, tack.fill_mm)
+    }
+  }
+
+  fill
 }
 
 // Where the seam is at a position on the tank, as millimeters to the right and outward.
@@ -101,7 +131,7 @@ pub SimulatedHead is Head {
     (seam_cross, seam_height) = @tank.seam_mm(F64(@tank.start_step) + @travel)
     off_seam = (@cross_mm - seam_cross).abs()
     wall = @tank.groove_depth_mm * min(off_seam / groove_half_width_mm, 1.0)
-    arc_length = start_height_mm + @height_mm - seam_height - wall
+    arc_length = start_height_mm + @height_mm - seam_height - max(wall, @fill_mm)
     volts = @arc_volts(arc_length)
 
     is_shielded = @flow >= shielding_flow_ml_per_min
@@ -156,15 +186,20 @@ fn SimulatedHead.move_parts(edit self) {
   before = whole(@travel)
   @travel += @speed * @period
   after = whole(@travel)
-  if after > before and @is_step_sound { @lay_bead(before, after) }
-  if after != before { @is_step_sound = after > before }
+  if after == before { return }
+
+  steps_left = if after > before { (before, after) } else { (after + 1, before + 1) }
+  if after > before and @is_step_sound { lay_bead(edit @beads, steps_left) }
+  if @lit_at is not none and @command.wire_feeding { lay_bead(edit @filled, steps_left) }
+  @is_step_sound = after > before
+  @fill_mm = @tank.fill_mm(after, @filled)
 }
 
-fn SimulatedHead.lay_bead(edit self, from: Int, to: Int) {
-  if edit @beads.last() is some(bead) and bead.1 == from {
-    bead.1 = to
+fn lay_bead(edit beads: List<Stretch>, stretch: Stretch) {
+  if edit beads.last() is some(bead) and bead.1 == stretch.0 {
+    bead.1 = stretch.1
   } else {
-    @beads.push((from, to))
+    beads.push(stretch)
   }
 }
 
