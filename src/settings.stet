@@ -88,6 +88,12 @@ pub data Settings {
   max_imbalance_mv: Millivolts = 800,
   min_groove_mv: Millivolts = 150,
 
+  // How many new steps the torch may weld blind, holding its line where a tack or a bead has filled
+  // the groove. Steps over the good weld aren't new. At 0, every swing has to feel a groove.
+  max_bridge_steps: StepCount = 0,
+  // How far a fill may bring a blind swing's mean below the target.
+  max_fill_mv: Millivolts = 2000,
+
   // How many equal parts of the turn the record keeps measurements for.
   sector_count: SectorCount = 360,
 }
@@ -101,6 +107,7 @@ pub table SettingsError | advice: Str {
   swing_too_brief       | "swing_ms must span at least 200 samples"
   weave_too_wide        | "weave_um must be within cross_travel_um"
   speeds_out_of_order   | "min_steps_per_swing must be at most max_steps_per_swing"
+  bridge_too_long       | "max_bridge_steps must be at most a tenth of steps_per_turn"
   sampling_too_slow     | "sample_hz must be at least 400"
 }
 
@@ -116,6 +123,7 @@ pub fn Settings.error(self) -> SettingsError? {
   if @periods(@swing_ms) < min_swing_samples { return :swing_too_brief }
   if @weave_um > @cross_travel_um { return :weave_too_wide }
   if @min_steps_per_swing > @max_steps_per_swing { return :speeds_out_of_order }
+  if 10 * @max_bridge_steps > @steps_per_turn { return :bridge_too_long }
 
   // Sampled at nearly its own frequency, the rectifier's ripple can pass for a groove.
   if @sample_hz < min_sample_hz { return :sampling_too_slow }

@@ -15,6 +15,7 @@ test "settings that contradict each other are named" {
   expect Settings { strike_timeout_ms: 3 }.error() == :strike_too_brief
   expect Settings { max_steps_per_sample: 18_000 }.error() == :encoder_too_coarse
   expect Settings { min_steps_per_swing: 31 }.error() == :speeds_out_of_order
+  expect Settings { max_bridge_steps: 3601 }.error() == :bridge_too_long
 }
 
 test "settings that only just agree are accepted" {
@@ -26,6 +27,7 @@ test "settings that only just agree are accepted" {
   expect Settings { strike_timeout_ms: 4 }.error() is none
   expect Settings { max_steps_per_sample: 17_999 }.error() is none
   expect Settings { min_steps_per_swing: 30 }.error() is none
+  expect Settings { max_bridge_steps: 3600 }.error() is none
 }
 
 test "a low sample rate is refused, however long the swing" {
@@ -38,4 +40,5 @@ test "any other reason to refuse comes before a low sample rate" {
   slow = Settings { swing_ms: 1000, sample_hz: 399 }
   expect Settings { ..slow, swing_ms: 400 }.error() == :swing_too_brief
   expect Settings { ..slow, min_steps_per_swing: 31 }.error() == :speeds_out_of_order
+  expect Settings { ..slow, max_bridge_steps: 3601 }.error() == :bridge_too_long
 }

@@ -60,6 +60,20 @@ pub fn flaw(profile: Profile, settings: Settings) -> Interruption? {
   none
 }
 
+// Whether a swing that has this flaw may only have been over a filled groove, where its voltages
+// say nothing about the seam. One that's partly on a fill can look off center, or too low.
+pub fn is_blind(
+  flaw: Interruption,
+  profile: Profile,
+  may_be_edge: Bool,
+  settings: Settings,
+) -> Bool {
+  error = height_error(profile, settings)
+  settings.max_bridge_steps > 0
+    and -settings.max_fill_mv * fine_per_mv <= error <= settings.max_mean_error_mv * fine_per_mv
+    and (flaw is :no_groove or may_be_edge and flaw is :off_center | :wrong_height)
+}
+
 fn height_error(profile: Profile, settings: Settings) -> Int {
   profile.mean() - settings.target_mv * fine_per_mv
 }

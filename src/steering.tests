@@ -50,3 +50,34 @@ test "a swing is good only if it's centered in a groove, at the right height" {
   expect flaw(millivolts(12_551, 13_051, 12_551), Settings {}) == :wrong_height
   expect flaw(millivolts(10_949, 11_449, 10_949), Settings {}) == :wrong_height
 }
+
+const bridging = Settings { max_bridge_steps: 240 }
+
+fn looks_blind(profile: Profile, may_be_edge: Bool, settings: Settings = bridging) -> Bool {
+  flaw(profile, settings) is some(found) and is_blind(found, profile, may_be_edge, settings)
+}
+
+test "a flat swing is blind if it's no lower than a fill, and no higher than a good swing" {
+  cases: [(Int, Bool)] = [(9999, false), (10_000, true), (12_800, true), (12_801, false)]
+  (mv, is_expected) = cases[each(0..4)]
+  expect looks_blind(millivolts(mv, mv, mv), each(false, true)) == is_expected
+}
+
+test "a swing that's off center or too low is only blind where an edge may be" {
+  edge = each(millivolts(11_500, 12_000, 12_500), millivolts(10_500, 11_000, 10_500))
+  expect looks_blind(edge, true) and not looks_blind(edge, false)
+}
+
+test "an edge has the same limits on its mean" {
+  expect not looks_blind(millivolts(9499, 9999, 10_499), true)
+  expect not looks_blind(millivolts(12_551, 13_051, 12_551), true)
+  expect not looks_blind(millivolts(10_500, 11_000, 10_500), true, Settings {
+    ..bridging,
+    max_fill_mv: 1249,
+  })
+}
+
+test "with bridging off, no swing is blind" {
+  profile = each(millivolts(12_000, 12_000, 12_000), millivolts(11_500, 12_000, 12_500))
+  expect not looks_blind(profile, true, Settings {})
+}
