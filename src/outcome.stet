@@ -12,6 +12,7 @@ pub type Fault =
   | tank_stalled
   | tank_ran_away
   | out_of_travel
+  | groove_lost
   | out_of_restarts(Interruption)
 
 // Why the arc was put out before the seam was done.
@@ -41,6 +42,7 @@ Fault is Shown {
       :tank_stalled => "the tank isn't turning as it was told to"
       :tank_ran_away => "the tank has turned much too far"
       :out_of_travel => "the seam has wandered beyond a slide's travel"
+      :groove_lost => "no groove was felt for longer than a bridge may be"
       :out_of_restarts(last) => "{last.description}, and no restarts were left"
     }
   }

@@ -3,6 +3,7 @@
 must not panic
 
 import ./arc_monitor { ArcMonitor, ArcState }
+import ./bridge { Bridge, extended }
 import ./encoder { Position }
 import ./on_delay { OnDelay }
 import ./outcome { Fault, Interruption, Outcome }
@@ -35,6 +36,10 @@ pub type Welder {
   internal readonly filter: SwingFilter,
   internal readonly swing_start: Position = 0,
   was_last_swing_slow: Bool = false,
+  // The blind swings just before this one, and whether this one may be over the edge of a fill.
+  // Like the rest of a swing's state, they only count until the pass ends.
+  internal readonly bridge: Bridge? = none,
+  internal readonly may_be_edge: Bool = false,
   pub readonly record: Record,
   internal readonly fault: Fault? = none,
 }
@@ -266,6 +271,8 @@ fn Welder.strike(edit self, position: Position) {
   @weave.restart()
   @filter.restart()
   @was_last_swing_slow = false
+  @bridge = none
+  @may_be_edge = false
   @furthest_crater = @arc_reach
 }
 
@@ -313,6 +320,8 @@ fn Welder.end_swing(edit self, swing: Swing, position: Position) fails Fault {
   }
 
   start = replace(edit @swing_start, position)
+  crossed = @bridge.take()
+  may_be_edge = replace(edit @may_be_edge, false)
   is_slow = @settings.is_too_slow(position - start)
   if is_slow and @was_last_swing_slow { fail :tank_stalled }
   @was_last_swing_slow = is_slow
@@ -320,19 +329,48 @@ fn Welder.end_swing(edit self, swing: Swing, position: Position) fails Fault {
   :measured(profile) = swing else return @reject_swing(:unsteady_arc, position)
   mean_mv = profile.mean() / fine_per_mv
   measured = Sector { low_mv: mean_mv, high_mv: mean_mv, center: @center }
-  @center = steering.steer(@center, profile, @settings)
-
-  if position - start > @settings.max_steps_per_swing {
-    @reject_swing(:tank_too_fast, position)
+  flaw: Interruption? = if position - start > @settings.max_steps_per_swing {
+    :tank_too_fast
   } else if is_slow {
-    @reject_swing(:tank_too_slow, position)
-  } else if steering.flaw(profile, @settings) is some(flaw) {
-    @reject_swing(flaw, position)
-  } else if not @record.add_good_swing(start, position, measured) {
+    :tank_too_slow
+  } else {
+    steering.flaw(profile, @settings)
+  }
+
+  if flaw is some(found) and steering.is_blind(found, profile, may_be_edge, @settings) {
+    @may_be_edge = found is :no_groove
+    return @hold_line(extended(crossed, start, position, measured))
+  }
+
+  @center = steering.steer(@center, profile, @settings)
+  if flaw is some(found) { return @reject_swing(found, position) }
+
+  @may_be_edge = true
+  is_joined = crossed is not some(bridge) or @record_bridge(bridge)
+  if not (is_joined and @record.add_good_swing(start, position, measured)) {
     @interrupt(:missed_overlap)
   } else if @is_bead_done() and position >= @good_from() {
     @enter(:burning_back)
   }
+}
+
+// Takes the bridge that a blind swing has just begun or added to.
+fn Welder.hold_line(edit self, bridge: Bridge) fails Fault {
+  proved require @phase is :welding
+
+  // A restart would be no use, since more bead would only fill more groove.
+  if bridge.new_steps(@record.covered, @settings.steps_per_turn) > @settings.max_bridge_steps {
+    fail :groove_lost
+  }
+
+  @bridge = bridge
+}
+
+// Returns false, and adds nothing, if the bridge would leave a gap behind it.
+fn Welder.record_bridge(edit self, bridge: Bridge) -> Bool {
+  proved require @phase is :welding
+
+  @record.add_good_swing(bridge.from, bridge.to, bridge.measured)
 }
 
 // Whether the good weld has closed the seam, and has run over every earlier pass's crater.

@@ -1,0 +1,238 @@
+// These feed a welder with the default settings whole swings by hand.
+
+import ./outcome { Interruption }
+import ./record { Pass }
+import ./settings { Settings }
+import ./signals { Reading }
+import ./steering { Slides }
+import ./welder { Welder }
+
+type Nearby = Int where -30 <= it <= 30
+type ShortTurn = Int where 1 <= it <= 20
+
+test "the new steps are those that a count of each finds" (
+  from: Nearby,
+  to: Nearby,
+  ends: (Nearby, Nearby)?,
+  turn: ShortTurn,
+) {
+  covered = ends.map(((a, b)) => Interval { from: min(a, b), to: max(a, b) })
+  var count = 0
+  for step in from..to {
+    is_old = covered is some(good) and [step, step - turn].any(at => good.from <= at < good.to)
+    count += Int(not is_old)
+  }
+
+  measured = Sector { low_mv: 0, high_mv: 0, center: Slides {} }
+  expect Bridge { from, to, measured }.new_steps(covered, turn) == count
+}
+
+const bridging = Settings { max_bridge_steps: 240 }
+
+// The millivolts in each zone of a swing.
+data Shape { left: i32, middle: i32, right: i32 }
+
+fn flat(mv: i32) -> Shape { Shape { left: mv, middle: mv, right: mv } }
+
+const groove = Shape { left: 11_750, middle: 12_250, right: 11_750 }
+const tack = flat(11_250)
+const lopsided = Shape { left: 11_500, middle: 12_000, right: 12_500 }
+const shallow = Shape { left: 10_750, middle: 11_250, right: 10_750 }
+
+fn Welder.reading(self, arc_mv: i32, position: Int) -> Reading {
+  encoder_step = i32(position.floor_mod(@settings.steps_per_turn))
+  Reading { arc_mv, gas_ml_per_min: if @phase.gas_valve_open { 9000 } else { 0 }, encoder_step }
+}
+
+// Runs up to the next pass's first swing, and backs the tank up when it's told to.
+fn Welder.light(edit self) {
+  while @phase != :welding {
+    expect @fault is none
+    _ = @step(@reading(12_000, (@position else 0) - Int(@phase == :backing_up)))
+  }
+}
+
+// Gives the welder one swing, and checks that the weave, the wire and the tank go on to its end.
+fn Welder.swing(edit self, shape: Shape, steps: Int = 15) {
+  start = @position else 0
+  samples = @filter.samples
+  for sample in 1..=samples {
+    expect @phase == :welding
+    in_zone = match @weave.zone() {
+      :left => shape.left
+      :middle => shape.middle
+      :right => shape.right
+    }
+
+    // The median drops a low and a high spike, and they keep this swing out of the next one's mean.
+    arc_mv: i32 = match samples - sample {
+      1 => 6000
+      0 => 29_000
+      else => in_zone
+    }
+
+    _ = @step(@reading(arc_mv, start + steps * sample / samples))
+  }
+}
+
+fn Welder.swings(edit self, count: Int, shape: Shape) {
+  for _ in 0..count { @swing(shape) }
+}
+
+// A welder whose first pass is good from 1 up to 150.
+fn under_way(settings: Settings = bridging) -> Welder {
+  var welder = Welder.new(settings)
+  welder.light()
+  welder.swings(10, groove)
+  welder
+}
+
+fn first_pass(to: Position, interruption: Interruption? = none) -> List<Pass> {
+  [Pass { struck_at: 0, good: Interval { from: 1, to }, interruption }]
+}
+
+test "a bridge holds the torch, and isn't good until a good swing follows" {
+  var welder = under_way()
+  center = welder.center
+  for _ in 0..16 {
+    welder.swing(tack)
+    expect welder.center == center and welder.record.passes() == first_pass(150)
+  }
+
+  welder.swing(groove)
+  expect welder.phase == :welding and welder.record.passes() == first_pass(405)
+}
+
+test "one new step too many ends the weld, with no restart" {
+  var welder = under_way()
+  welder.swings(15, tack)
+  welder.swing(tack, steps: 16)
+  expect welder.phase == :postflow and welder.fault == :groove_lost
+  expect welder.record.passes() == first_pass(150)
+}
+
+test "each bridge has the whole limit" {
+  var welder = under_way()
+  for _ in 0..2 {
+    welder.swings(16, tack)
+    welder.swing(groove)
+  }
+
+  expect welder.record.passes() == first_pass(660)
+}
+
+test "a swing at the wrong pace isn't blind, and drops the bridge" {
+  cases: [(Int, Interruption)] = [(6, :tank_too_slow), (31, :tank_too_fast)]
+  (steps, interruption) = cases[each(0..2)]
+  var welder = under_way()
+  welder.swings(7, tack)
+  center = welder.center
+  welder.swing(tack, steps)
+  expect welder.record.passes() == first_pass(150, interruption) and welder.center != center
+}
+
+test "one swing on an edge doesn't steer, and is recorded with the good one after it" {
+  var welder = under_way()
+  center = welder.center
+  welder.swing(each(lopsided, shallow))
+  expect welder.center == center and welder.record.passes() == first_pass(150)
+  welder.swing(groove)
+  expect welder.record.passes() == first_pass(180)
+}
+
+test "a second swing like an edge steers, and interrupts the pass" {
+  cases: [(Shape, Interruption)] = [(lopsided, :off_center), (shallow, :wrong_height)]
+  (shape, interruption) = cases[each(0..2)]
+  var welder = under_way()
+  center = welder.center
+  welder.swing(each(lopsided, shallow))
+  welder.swing(shape)
+  expect welder.center != center and welder.record.passes() == first_pass(150, interruption)
+}
+
+test "a tack may have an edge at each end" {
+  var welder = under_way()
+  for shape in [lopsided, tack, shallow, groove] { welder.swing(shape) }
+  expect welder.record.passes() == first_pass(210)
+}
+
+test "a flat swing is only blind within the limits of its mean" {
+  var within = under_way(), beyond = under_way()
+  within.swing(flat(each(10_000, 12_800)))
+  expect within.phase == :welding and within.record.passes() == first_pass(150)
+  beyond.swing(flat(each(9999, 12_801)))
+  expect beyond.record.passes() == first_pass(150, :no_groove)
+}
+
+test "a pass may begin with a bridge that's longer than its overlap" {
+  var welder = Welder.new(bridging)
+  welder.light()
+  welder.swings(16, tack)
+  expect welder.record.covered is none
+  welder.swing(groove)
+  expect welder.record.passes() == first_pass(255)
+}
+
+test "a bad swing at the start of a pass drops the bridge before it, and no edge follows it" {
+  var welder = Welder.new(bridging)
+  welder.light()
+  for shape in [tack, flat(9999), lopsided, groove] { welder.swing(shape) }
+  expect welder.record.passes() == [Pass { struck_at: 0, good: Interval { from: 46, to: 60 } }]
+}
+
+fn Welder.lose_arc(edit self) {
+  while @phase.arc != :off { _ = @step(@reading(70_000, @position else 0)) }
+}
+
+test "a restart has neither the last pass's bridge nor its last swing" {
+  var welder = under_way()
+  welder.swings(3, tack)
+  welder.lose_arc()
+  welder.light()
+  center = welder.center
+  welder.swing(lopsided)
+  expect welder.center != center
+
+  welder.swing(groove)
+  expect welder.record.passes()
+    == first_pass(150, :arc_out) + [Pass { struck_at: 30, good: Interval { from: 46, to: 60 } }]
+}
+
+test "a restart's steps over the good weld aren't new, and those of a dropped bridge are" {
+  var welder = under_way()
+  welder.swings(3, tack)
+  welder.lose_arc()
+  welder.light()
+  welder.swings(8 + 16, tack)
+  expect welder.phase == :welding and welder.position == 150 + 240
+  welder.swing(tack)
+  expect welder.fault == :groove_lost and welder.record.covered == Interval { from: 1, to: 150 }
+}
+
+// Lets the tank creep to this position between backing up and the first swing.
+fn Welder.creep_to(edit self, end: Int) {
+  while @phase != :settling {
+    _ = @step(@reading(12_000, (@position else 0) - Int(@phase == :backing_up)))
+  }
+
+  for position in (@position else 0)..=end { _ = @step(@reading(12_000, position)) }
+  @light()
+}
+
+test "a bridge that would leave a gap isn't recorded, and nor is the good swing after it" {
+  var welder = under_way()
+  welder.lose_arc()
+  welder.creep_to(150)
+  welder.swing(tack)
+  expect welder.phase == :welding
+  welder.swing(groove)
+  expect welder.record.passes()[1] == Pass { struck_at: 30, interruption: :missed_overlap }
+}
+
+test "a bridge ends where its latest swing did, if the tank rolls back" {
+  var welder = under_way(Settings { ..bridging, min_steps_per_swing: 0 })
+  welder.swing(tack)
+  welder.swing(tack, steps: -10)
+  welder.swing(groove, steps: -2)
+  expect welder.record.passes() == first_pass(155)
+}
