@@ -1,4 +1,4 @@
-// These feed a welder with the default settings whole swings by hand.
+// Most of these feed a welder whole swings by hand.
 
 import ./outcome { Interruption }
 import ./record { Pass }
@@ -235,4 +235,61 @@ test "a bridge ends where its latest swing did, if the tank rolls back" {
   welder.swing(tack, steps: -10)
   welder.swing(groove, steps: -2)
   expect welder.record.passes() == first_pass(155)
+}
+
+// The seam is closed once the good weld reaches 1,321.
+const short_seam = Settings { sample_hz: 400, steps_per_turn: 1200, max_bridge_steps: 120 }
+
+fn welded_to(end: Int) -> Welder {
+  var welder = under_way(short_seam)
+  welder.swings((end - 150) / 15, groove)
+  expect welder.position == end
+  welder
+}
+
+test "a bridge closes the seam over its own bead, as soon as it reaches the end of the overlap" {
+  var welder = welded_to(1200)
+  welder.swings(8, tack)
+  expect welder.record.passes() == first_pass(1200)
+  welder.swing(tack)
+  expect welder.phase == :burning_back and welder.record.passes() == first_pass(1335)
+
+  while welder.outcome() is none { _ = welder.step(welder.reading(12_000, 1335)) }
+  expect welder.outcome() == :complete
+}
+
+test "a bridge that closes the seam may have every new step that's allowed" {
+  var welder = welded_to(1065)
+  welder.swing(groove, steps: 16)
+  welder.swings(16, tack)
+  expect welder.phase == :burning_back and welder.record.passes() == first_pass(1321)
+}
+
+test "too many new steps end the weld, even on the swing that would close the seam" {
+  var welder = under_way(Settings { ..short_seam, max_bridge_steps: 20, overlap_steps: 5 })
+  welder.swings(68, groove)
+  welder.swing(tack)
+  welder.swing(tack, steps: 30)
+  expect welder.fault == :groove_lost and welder.record.passes() == first_pass(1170)
+}
+
+test "a bridge doesn't close the seam until it's past every crater" {
+  var welder = welded_to(1200)
+  welder.swings(8, tack)
+  for position in 1320..=1335 { _ = welder.step(welder.reading(11_250, position)) }
+  welder.lose_arc()
+  welder.light()
+  welder.swings(17, tack)
+  expect welder.position == 1335 and welder.record.covered?.to == 1200
+  welder.swing(tack)
+  expect welder.phase == :burning_back
+  expect welder.record.passes()[1].good == Interval { from: 1081, to: 1350 }
+}
+
+test "a bridge that would leave a gap doesn't close the seam" {
+  var welder = welded_to(1200)
+  welder.lose_arc()
+  welder.creep_to(1200)
+  welder.swings(10, tack)
+  expect welder.phase == :welding and welder.record.covered?.to == 1200
 }

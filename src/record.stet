@@ -86,7 +86,11 @@ fn Pass.covers(self, step: Int, steps_per_turn: Steps) -> Bool {
 
 // Whether the good weld goes all the way around, and this far over its own start.
 internal fn Record.is_closed(self, overlap: Steps) -> Bool {
-  @covered is some(covered) and covered.to - covered.from >= @steps_per_turn + overlap
+  @covered is some(covered) and covered.closes(@steps_per_turn, overlap)
+}
+
+internal fn Interval.closes(self, steps_per_turn: Steps, overlap: Steps) -> Bool {
+  @to - @from >= steps_per_turn + overlap
 }
 
 internal proof fn closed_covers_every_step(record: Record, overlap: Steps) {
@@ -178,4 +182,6 @@ fn Record.measure_within(edit self, step: Position, measured: Sector) {
   }
 }
 
-fn Interval.extended_to(self, end: Position) -> Interval { Interval { ..self, to: max(@to, end) } }
+internal fn Interval.extended_to(self, end: Position) -> Interval {
+  Interval { ..self, to: max(@to, end) }
+}

@@ -8,7 +8,7 @@ import ./encoder { Position }
 import ./on_delay { OnDelay }
 import ./outcome { Fault, Interruption, Outcome }
 import ./phase { Phase }
-import ./record { Record }
+import ./record { Interval, Record }
 import ./sectors { Sector }
 import ./settings { Settings, SettingsError, SwingSamples }
 import ./signals { Command, Reading }
@@ -363,7 +363,20 @@ fn Welder.hold_line(edit self, bridge: Bridge) fails Fault {
     fail :groove_lost
   }
 
-  @bridge = bridge
+  // No good swing will come if the seam ends over its own bead.
+  if @would_finish_bead(bridge) and @record_bridge(bridge) {
+    @enter(:burning_back)
+  } else {
+    @bridge = bridge
+  }
+}
+
+// Whether the burnback could begin, if this bridge were joined to the good weld.
+fn Welder.would_finish_bead(self, bridge: Bridge) -> Bool {
+  covered = @record.covered else return false
+  bridge.from < bridge.to
+    and covered.to <= bridge.to
+    and @is_whole_bead(covered.extended_to(bridge.to))
 }
 
 // Returns false, and adds nothing, if the bridge would leave a gap behind it.
@@ -373,11 +386,14 @@ fn Welder.record_bridge(edit self, bridge: Bridge) -> Bool {
   @record.add_good_swing(bridge.from, bridge.to, bridge.measured)
 }
 
-// Whether the good weld has closed the seam, and has run over every earlier pass's crater.
 fn Welder.is_bead_done(self) -> Bool {
-  covered = @record.covered else return false
-  if @furthest_crater is some(crater) and crater >= covered.to { return false }
-  @record.is_closed(@settings.overlap_steps)
+  @record.covered is some(covered) and @is_whole_bead(covered)
+}
+
+// Whether this much good weld closes the seam, and runs over every earlier pass's crater.
+fn Welder.is_whole_bead(self, good: Interval) -> Bool {
+  if @furthest_crater is some(crater) and crater >= good.to { return false }
+  good.closes(@settings.steps_per_turn, @settings.overlap_steps)
 }
 
 // A pass may begin with some bad swings, while the torch finds the seam.
