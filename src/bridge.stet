@@ -12,7 +12,11 @@ pub data Bridge { from: Position, to: Position, measured: Sector }
 
 // The bridge after one more blind swing, which began in the step `start` and ended in `end`.
 pub fn extended(so_far: Bridge?, start: Position, end: Position, measured: Sector) -> Bridge {
-  Bridge { from: so_far?.from else start, to: end, measured: combined(so_far?.measured, measured) }
+  Bridge {
+    from: so_far?.from else start,
+    to: end,
+    measured: combined(so_far?.measured, Sector { ..measured, is_bridged: true }),
+  }
 }
 
 // How many of its steps aren't over the good weld, on the turn that laid it or on the next.

@@ -253,6 +253,7 @@ test "a bridge closes the seam over its own bead, as soon as it reaches the end 
   expect welder.record.passes() == first_pass(1200)
   welder.swing(tack)
   expect welder.phase == :burning_back and welder.record.passes() == first_pass(1335)
+  expect welder.bridged_sectors() == List.filled_by(41, at => at)
 
   while welder.outcome() is none { _ = welder.step(welder.reading(12_000, 1335)) }
   expect welder.outcome() == :complete
@@ -292,4 +293,47 @@ test "a bridge that would leave a gap doesn't close the seam" {
   welder.creep_to(1200)
   welder.swings(10, tack)
   expect welder.phase == :welding and welder.record.covered?.to == 1200
+}
+
+fn Welder.bridged_sectors(self) -> List<Int> {
+  List
+    .filled_by(@record.sectors.size, at => at)
+    .filter(at => @record.sectors[at]?.is_bridged == true)
+}
+
+// Each sector is 100 steps, and the bridge is from 165 up to 300.
+test "each sector of a recorded bridge is marked, and has the whole bridge's range" {
+  var welder = under_way()
+  first_center = welder.record.sectors[1]?.center else panic("sector 1 should have good weld")
+  welder.swing(Shape { left: 12_150, middle: 12_650, right: 12_150 })
+  held = welder.center
+  expect held != first_center
+
+  welder.swing(flat(10_500))
+  welder.swings(7, tack)
+  welder.swing(flat(12_700))
+  expect welder.bridged_sectors() == [] and welder.record.sectors[2] is none
+
+  welder.swing(groove)
+  marked = Sector { low_mv: 10_500, high_mv: 12_700, center: held, is_bridged: true }
+  expect welder.bridged_sectors() == [1, 2]
+  expect welder.record.sectors[1..3] == [Sector { ..marked, center: first_center }, marked]
+}
+
+test "a dropped bridge leaves nothing in the sectors" {
+  var welder = under_way()
+  before = welder.record.sectors
+  welder.swings(8, tack)
+  welder.swing(flat(9999))
+  expect welder.record.sectors == before
+}
+
+test "a bridge within one step is marked once that step is good" {
+  coarse = Settings { ..bridging, min_steps_per_swing: 0, stall_ms: 5000, sector_count: 36_000 }
+  var welder = under_way(coarse)
+  welder.swing(tack, steps: 0)
+  welder.swing(groove, steps: 0)
+  expect welder.bridged_sectors() == []
+  welder.swing(groove)
+  expect welder.bridged_sectors() == [150]
 }

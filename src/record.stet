@@ -126,7 +126,8 @@ internal fn Record.interrupt_pass(edit self, interruption: Interruption) {
 }
 
 // Adds a good swing, which began in the step `start` and ended in `end`, to the latest pass. If
-// that would leave a gap behind it, this adds nothing and returns false.
+// that would leave a gap behind it, this adds nothing and returns false. A whole bridge is added as
+// one swing.
 internal fn Record.add_good_swing(
   edit self,
   start: Position,

@@ -5,8 +5,14 @@ import ./encoder { Position }
 import ./settings { Millivolts, Steps, max_sectors }
 import ./steering { Slides }
 
-// The lowest and highest mean voltage of the good swings in a sector, and the center of the first.
-pub data Sector { low_mv: Millivolts, high_mv: Millivolts, center: Slides }
+// The lowest and highest mean voltage of the good swings and the whole bridges in a sector, and the
+// center of the first. It's bridged if the torch was blind in any of its recorded weld.
+pub data Sector {
+  low_mv: Millivolts,
+  high_mv: Millivolts,
+  center: Slides,
+  is_bridged: Bool = false,
+}
 
 // Merges a measurement into each sector that holds part of the steps from `from` up to `to`.
 pub fn merge(
@@ -33,5 +39,6 @@ pub fn combined(so_far: Sector?, measured: Sector) -> Sector {
     low_mv: min(earlier.low_mv, measured.low_mv),
     high_mv: max(earlier.high_mv, measured.high_mv),
     center: earlier.center,
+    is_bridged: earlier.is_bridged or measured.is_bridged,
   }
 }

@@ -25,3 +25,9 @@ test "a sector keeps the range of its voltages, and the first center" {
 
   expect sectors[0] == Sector { low_mv: 11_900, high_mv: 12_200, center: Slides { cross_um: 1 } }
 }
+
+test "a sector that's bridged stays so" {
+  blind = Sector { ..swing(11_250), is_bridged: true }
+  expect combined(blind, swing(12_000)).is_bridged and combined(swing(12_000), blind).is_bridged
+  expect not combined(swing(12_000), swing(12_000)).is_bridged
+}
