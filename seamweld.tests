@@ -1,6 +1,6 @@
 // Whole welds on the simulated head, with the default settings and the full-size tank.
 
-import ./simulator { Mishap, SimulatedHead, Tank }
+import ./simulator { Mishap, SimulatedHead, Tack, Tank }
 
 const flat_plate = Tank { groove_depth_mm: 0.0 }
 
@@ -136,4 +136,77 @@ test "a burnback outlasts a brief short circuit, and ends on the first trusted s
   expect rig.welder.phase == :postflow
   rig.run_to(:finished)
   expect rig.welder.outcome() == :complete and rig.welder.record.passes().size == 1
+}
+
+const bridging = Settings { max_bridge_steps: 240 }
+const filling_tank = Tank { bead_fill_mm: 1.5 }
+const tacked_tank = Tank { ..filling_tank, tacks: List.filled_by(12, at => tack(1500 + 3000 * at)) }
+
+fn tack(first_step: Size, length_steps: Size = 172) -> Tack {
+  Tack { first_step, length_steps, fill_mm: 1.5 }
+}
+
+fn is_bridged(record: Record, sector: Int) -> Bool { record.sectors[sector]?.is_bridged == true }
+
+test "a tacked tank is welded in one pass, with the torch held across each tack" {
+  set_time_limit(120s)
+  var rig = Rig.new(tacked_tank, bridging)
+  while rig.welder.position != 1530 { rig.step() }
+  held = rig.welder.center
+  while rig.welder.position != 1661 {
+    expect rig.welder.center == held
+    rig.step()
+  }
+
+  rig.run_to(:finished)
+  expect rig.welder.outcome() == :complete and rig.welder.record.passes().size == 1
+  for step in 0..36_000 { expect rig.head.is_welded(step) }
+  expect [0, 10, 15, 16, 20].filter(sector => is_bridged(rig.welder.record, sector)) == [0, 15, 16]
+}
+
+test "with bridging off, the first tack uses up the restarts" {
+  report = weld_tank(tacked_tank)
+  expect report.outcome is :incomplete(:out_of_restarts(_)) and not report.record.is_good(1550)
+}
+
+test "after the arc goes out on a tack, the restart crosses the whole tack again" {
+  set_time_limit(120s)
+  report = weld_tank(tacked_tank, bridging, [Mishap { after_steps: 1600, trouble: :arc_out }])
+  expect report.outcome == :complete
+
+  [first, second] = report.record.passes() else panic("there should be one restart")
+  expect first.good is some(good) and good.to < 1520 and second.struck_at < 1400
+}
+
+test "a stop on a tack leaves its bridge unrecorded" {
+  report = weld_tank(tacked_tank, bridging, [Mishap { after_steps: 1600, trouble: :stop_button }])
+  expect report.outcome == :incomplete(:stop_requested)
+  expect not report.record.is_good(1550) and report.record.sectors[16] is none
+}
+
+test "a restart bridges the driver's own bead" {
+  set_time_limit(120s)
+  after_steps = each(9000, 36_060)
+  report = weld_tank(filling_tank, bridging, [Mishap { after_steps, trouble: :arc_out }])
+  expect report.outcome == :complete and report.record.passes().size == 2
+  expect is_bridged(report.record, 89) == (after_steps == 9000)
+}
+
+test "a weld may start on a tack" {
+  set_time_limit(120s)
+  report = weld_tank(Tank { ..filling_tank, tacks: [tack(35_950)] }, bridging)
+  expect report.outcome == :complete
+  expect report.record.passes() is [only] and only.good?.from == 1
+}
+
+test "a tack that's too long ends the weld after one strike" {
+  report = weld_tank(Tank { ..filling_tank, tacks: [tack(1500, 400)] }, bridging)
+  expect report.outcome == :incomplete(:groove_lost) and report.record.passes().size == 1
+  for step in 1520..36_000 { expect not report.record.is_good(step) }
+}
+
+test "flat plate isn't bridged" {
+  report = weld_tank(Tank { ..flat_plate, bead_fill_mm: 1.5 }, bridging)
+  expect report.outcome == :incomplete(:groove_lost)
+  expect report.record.passes() == [Pass { struck_at: 0 }]
 }

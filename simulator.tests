@@ -214,14 +214,20 @@ test "the simulator refuses an arc without gas" {
   }) fails tasks.StopReport { .. }
 }
 
-test "whatever goes wrong, only welded steps are recorded" (seed: u64) {
-  var rng = random.new(seed), mishaps = List<Mishap>()
+fn any_mishaps(edit rng: random.Rng) -> List<Mishap> {
+  var mishaps = List<Mishap>()
   for _ in 0..rng.below(6) {
     time = Duration.from_ms(rng.below(1 << rng.below(11)))
     troubles: [Trouble] = [:arc_out, :short_circuit(time), :short_circuit(time), :gas_cut(time)]
     mishaps.push(Mishap { after_steps: rng.below(1300), trouble: troubles[rng.below(4)] })
   }
 
+  mishaps
+}
+
+test "whatever goes wrong, only welded steps are recorded" (seed: u64) {
+  var rng = random.new(seed)
+  mishaps = any_mishaps(edit rng)
   tank = Tank {
     ..small_tank,
     start_step: rng.below(1200),
@@ -259,4 +265,87 @@ test "a gas cut that only shows after the burnback leaves a covered seam incompl
   report = checked_weld(Tank { ..small_tank, start_step: 673 }, mishaps, seed: 7)
   expect report.outcome == :incomplete(:postflow_lost)
   for step in 0..1200 { expect report.record.is_good(step) }
+}
+
+// A bridge is a tenth of this tank, so its seam has to wander less than the others'.
+const bridging = Settings { ..quick, max_bridge_steps: 120, overlap_steps: 40 }
+const gentle_tank = Tank { ..small_tank, wander_mm: 0.4, ovality_mm: 0.2 }
+
+fn any_tacked_tank(edit rng: random.Rng, max_fill_mm: F64, max_misalignment_mm: F64) -> Tank {
+  var tacks = List<Tack>()
+  for _ in 0..rng.below(5) {
+    fill_mm = max_fill_mm * rng.float()
+    tacks.push(Tack { first_step: rng.below(1200), length_steps: rng.below(140), fill_mm })
+  }
+
+  Tank {
+    ..gentle_tank,
+    start_step: rng.below(1200),
+    misalignment_mm: 2.0 * max_misalignment_mm * (rng.float() - 0.5),
+    tacks,
+    bead_fill_mm: max_fill_mm * rng.float(),
+  }
+}
+
+test "within README.md's limits, only welded steps of a tacked tank are recorded" (seed: u64) {
+  var rng = random.new(seed)
+  tank = any_tacked_tank(edit rng, max_fill_mm: 2.0, max_misalignment_mm: 1.0)
+  _ = checked_weld(tank, any_mishaps(edit rng), bridging, seed)
+}
+
+// The steps that are recorded as good, though the torch was too far off the seam or too near it.
+// This checks that each of those at least has a bead.
+fn misplaced_steps(tank: Tank, mishaps: [Mishap] = [], seed: u64 = 0) -> List<Int> {
+  var head = SimulatedHead.new(tank, bridging.sample_hz, mishaps, seed)
+  report = with Head = edit head { seamweld.weld(bridging) }
+  good = List.filled_by(1200, step => step).filter(step => report.record.is_good(step))
+  for step in good {
+    expect head.filled.any(bead => tank.is_within(step - tank.start_step, bead))
+  }
+
+  good.filter(step => not head.is_welded(step))
+}
+
+test "beyond those limits, each recorded step still has a bead" (seed: u64) {
+  var rng = random.new(seed)
+  tank = any_tacked_tank(edit rng, max_fill_mm: 3.0, max_misalignment_mm: 4.0)
+  _ = misplaced_steps(tank, any_mishaps(edit rng), seed)
+}
+
+// These two are why README.md has the limits. See the first question in NOTES.md.
+test "a fill's edge can make a torch that started off the seam look centered" {
+  tacks = [Tack { first_step: 0, length_steps: 106, fill_mm: 1.5 }]
+  expect not misplaced_steps(Tank { ..gentle_tank, misalignment_mm: 2.0, tacks }).is_empty()
+}
+
+test "a tack that's too tall goes unnoticed in a small part of a swing" {
+  tacks = [Tack { first_step: 569, length_steps: 6, fill_mm: 3.0 }]
+  expect misplaced_steps(Tank { ..gentle_tank, tacks }) == [569, 570, 571, 572, 573, 574]
+}
+
+test "a tacked seam is finished wherever it's interrupted, and every tack is marked" (seed: u64) {
+  var rng = random.new(seed)
+  tacks = List.filled_by(4, at => Tack {
+    first_step: 300 * at + rng.below(150),
+    length_steps: 45 + rng.below(15),
+    fill_mm: 1.5,
+  })
+
+  places = [
+    rng.below(40),
+    tacks[1].first_step + rng.below(60),
+    rng.below(1200),
+    1200 + rng.below(60),
+  ]
+  troubles: [Trouble] = [:arc_out, :short_circuit(100ms), :gas_cut(300ms)]
+  mishaps = [Mishap { after_steps: places[rng.below(4)], trouble: troubles[rng.below(3)] }]
+
+  tank = Tank { ..gentle_tank, start_step: rng.below(1200), tacks, bead_fill_mm: 1.5 }
+  settings = Settings { ..bridging, burnback_ms: 1000, sector_count: 1200 }
+  report = checked_weld(tank, mishaps, settings, seed)
+  expect report.outcome == :complete
+  for tack in tacks {
+    middle = (tank.start_step + tack.first_step + tack.length_steps / 2) % 1200
+    expect report.record.sectors[middle]?.is_bridged == true
+  }
 }
