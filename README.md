@@ -7,17 +7,27 @@ The torch swings across the groove, and a longer arc has a higher voltage. So af
 mean voltage corrects the height, and the difference between the two ends corrects the sideways
 position. The driver uses only integers, and has no clock but the samples that it's given.
 
+Where a tack or its own bead has filled the groove, the torch is blind. With `max_bridge_steps` set, it
+holds its line there. That bridge is recorded once the groove is felt again, or when it closes the seam.
+One that has too many steps beyond the good weld ends the weld with `groove_lost`.
+
 ## Welding a seam
-Add the package with `stet add PATH/TO/THIS/FOLDER shop/seamweld`. This welds a simulated tank:
+Add the package with `stet add PATH/TO/THIS/FOLDER shop/seamweld`. This welds a simulated tank, which
+has twelve tacks and a bead that fills its groove:
 
 ```stet
 import shop/seamweld { Head, Settings }
-import shop/seamweld/simulator { Mishap, SimulatedHead, Tank }
+import shop/seamweld/simulator { Mishap, SimulatedHead, Tack, Tank }
 
 fn main() {
-  settings = Settings {}
+  settings = Settings { max_bridge_steps: 240 }
+  tacks = List.filled_by(12, at => {
+    Tack { first_step: 1500 + 3000 * at, length_steps: 172, fill_mm: 1.5 }
+  })
+
+  tank = Tank { tacks, bead_fill_mm: 1.5 }
   mishaps = [Mishap { after_steps: 9000, trouble: :arc_out }]
-  var head = SimulatedHead.new(Tank {}, settings.sample_hz, mishaps)
+  var head = SimulatedHead.new(tank, settings.sample_hz, mishaps)
   report = with Head = edit head { seamweld.weld(settings) }
 
   match report.outcome {
@@ -42,7 +52,7 @@ simulator. The driver has never run a real head, and doesn't replace a hardware 
 | `passes()` | For each strike: where it was, its good interval, and what interrupted it |
 | `is_good(step)` | Whether an encoder step lies in a good interval |
 | `covered` | The unbroken stretch of good weld onward from the first step that was recorded |
-| `sectors` | For each degree (by default): the range of mean voltage, and where the torch was |
+| `sectors` | For each degree (by default): the range of mean voltage, where the torch was, and `is_bridged` if it was blind |
 | `millidegrees(position)` | The tank's angle at a position, which is a step that counts on past a whole turn |
 
 ## Limits
@@ -56,16 +66,24 @@ simulator. The driver has never run a real head, and doesn't replace a hardware 
   overlap. On the default tank, an overlap of 3,000 steps can run the tank into the torch.
 - A long `ride_through_ms` is accepted. It must be shorter than the time that the pool takes to freeze,
   or unwelded steps can be recorded as good.
-- For now, every good swing must feel a groove, so a tack weld or a bead that fills it ends the weld,
-  with `out_of_restarts(no_groove)`.
+- Bridging is off by default. A tack or a bead that fills the groove then ends the weld, with
+  `out_of_restarts`. To cross them, make `max_bridge_steps` a few swings longer than both the longest
+  tack and `overlap_steps`.
+- A tack can't be told from flat plate, so the seam must wander little within a bridge and an overlap.
+- A tall tack that's shorter than two swings can still interrupt the weld.
+- Where the groove has fills, start the torch well centered, within 1 mm on the simulator. At a fill's
+  edge, a torch that hasn't found the seam can look centered for one swing. That swing is then recorded,
+  and so is the whole bridge before it.
+- No fill should lower the voltage by more than `max_fill_mv`. A taller one can go unnoticed in part of
+  a swing, and be recorded as good though the arc was too short.
 
 ## The demo and the benchmark
     stet build demo/main.stet -o tmp/demo && tmp/demo
     stet build bench/main.stet -o tmp/bench && tmp/bench
 
-The demo welds a tank one meter across through a short circuit, a lost arc and a gas cut, and prints
-its record. The benchmark replays a 21-minute weld at 20,000 samples a second, and needs about 400 MB.
-On one x86-64 core, the driver took under 20 ns a sample.
+The demo welds a tacked tank one meter across, whose bead fills the groove, through a short circuit, a
+lost arc and a gas cut, and prints its record. The benchmark replays a 21-minute weld at 20,000 samples
+a second, and needs about 400 MB. On one x86-64 core, the driver took under 20 ns a sample.
 
 ## What's proved
 These hold of a `Welder`, for all settings and all readings. The claims about one sample are in

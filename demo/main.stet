@@ -1,17 +1,20 @@
-// Welds a simulated tank that's out of round, through three mishaps, and prints the record.
+// Welds a simulated tank that's tacked and out of round, through three mishaps, and prints the
+// record.
 
 import seamweld { Head, Record, Settings }
-import seamweld/simulator { Mishap, SimulatedHead, Tank }
+import seamweld/simulator { Mishap, SimulatedHead, Tack, Tank }
 
 fn main() -> u8 {
-  settings = Settings { sector_count: 24 }
+  settings = Settings { max_bridge_steps: 240, sector_count: 24 }
+  tacks =
+    List.filled_by(6, at => Tack { first_step: 2000 + 6000 * at, length_steps: 172, fill_mm: 1.5 })
   mishaps = [
     Mishap { after_steps: 5000, trouble: :short_circuit(8ms) },
     Mishap { after_steps: 14_000, trouble: :arc_out },
     Mishap { after_steps: 27_000, trouble: :gas_cut(2s) },
   ]
 
-  var head = SimulatedHead.new(Tank {}, settings.sample_hz, mishaps)
+  var head = SimulatedHead.new(Tank { tacks, bead_fill_mm: 1.5 }, settings.sample_hz, mishaps)
   report = with Head = edit head { seamweld.weld(settings) }
 
   print_sectors(report.record)
@@ -36,7 +39,8 @@ fn print_sectors(record: Record) {
     volts = "{thousandths(sector.low_mv)}-{thousandths(sector.high_mv)}"
     cross = thousandths(sector.center.cross_um).pad_start(8)
     height = thousandths(sector.center.height_um).pad_start(9)
-    Console.print("{angle}  {volts}  {cross}  {height}")
+    mark = if sector.is_bridged { "  bridged" } else { "" }
+    Console.print("{angle}  {volts}  {cross}  {height}{mark}")
   }
 }
 
