@@ -1,8 +1,8 @@
 // Welds a seam with the highest sample rate, the finest encoder and the largest record that the
-// settings allow.
+// settings allow, and then a tacked one with the longest bridge too.
 
 import seamweld { Head, Settings }
-import seamweld/simulator { Mishap, SimulatedHead, Tank }
+import seamweld/simulator { Mishap, SimulatedHead, Tack, Tank }
 
 const steps_per_turn = 1 << 30
 
@@ -28,15 +28,32 @@ fn main() -> u8 {
     ovality_mm: 0.8,
   }
 
+  tacked = Tank {
+    ..tank,
+    wander_mm: 0.4,
+    ovality_mm: 0.2,
+    tacks: [
+      Tack { first_step: steps_per_turn / 4, length_steps: steps_per_turn / 15, fill_mm: 1.5 },
+    ],
+    bead_fill_mm: 1.5,
+  }
+
+  bridging = Settings { ..settings, max_bridge_steps: steps_per_turn / 10 }
+  u8(
+    not (is_finished_after_restart(tank, settings) and is_finished_after_restart(tacked, bridging))
+  )
+}
+
+fn is_finished_after_restart(tank: Tank, settings: Settings) -> Bool {
   mishaps = [Mishap { after_steps: steps_per_turn / 2, trouble: :arc_out }]
   var head = SimulatedHead.new(tank, settings.sample_hz, mishaps)
   report = with Head = edit head { seamweld.weld(settings) }
   Console.print("{report.outcome} in {report.record.passes().size} passes")
 
   for step in 0..steps_per_turn by 1009 {
-    if not (report.record.is_good(step) and head.is_welded(step)) { return 1 }
+    if not (report.record.is_good(step) and head.is_welded(step)) { return false }
   }
 
   has_every_sector = report.record.sectors.all(sector => sector is not none)
-  u8(not (report.outcome == :complete and report.record.passes().size == 2 and has_every_sector))
+  report.outcome == :complete and report.record.passes().size == 2 and has_every_sector
 }
