@@ -106,9 +106,10 @@ the one about good weld in [src/history.stet](src/history.stet).
   one unbroken run of welding. All through that run the readings showed enough gas, the commands had
   the arc on and the wire feeding, and the arc was never out or shorted for longer than
   `ride_through_ms`, rounded up to whole samples. The arc burned for at least three quarters of each
-  of the run's swings, and the filter found each one centered, in a groove and at the right height.
-  The tank advanced at least `min_steps_per_swing` in each, unless that's 0. The filter's voltages are
-  only tested.
+  of the run's swings. The tank advanced at most `max_steps_per_swing` in each, and at least
+  `min_steps_per_swing` unless that's 0. All of that goes for bridged steps too. The filter found each
+  swing centered, in a groove and at the right height, or else bridging was on and its mean was within
+  a blind swing's limits. The filter's voltages are only tested.
 - **Restarts.** Once it's lit, an arc that's out or shorted for longer than that is switched off, and
   the weld then cools for a restart or fails. The purge before a restart doesn't begin until the tank
   is a whole overlap before the end of the good weld, or back at the first strike if none is good yet.

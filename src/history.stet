@@ -48,15 +48,21 @@ spec fn welded_between(sample: Sample, next: Sample, settings: Settings) -> Bool
     and sample.is_sound(settings)
     and next.is_sound(settings)
     and (next.position - sample.position).abs() <= settings.max_steps_per_sample
-    and (next.swing is none or next.ends_good_swing(settings))
+    and (next.swing is none or next.ends_sound_swing(settings))
 }
 
-spec fn Sample.ends_good_swing(self, settings: Settings) -> Bool {
-  is_good_swing(@swing, settings) and @tally.is_mostly_lit() and is_fast_enough(@advance, settings)
+spec fn Sample.ends_sound_swing(self, settings: Settings) -> Bool {
+  has_sound_voltages(@swing, settings) and @tally.is_mostly_lit() and is_at_pace(@advance, settings)
 }
 
-spec fn is_fast_enough(advance: Int, settings: Settings) -> Bool {
-  settings.min_steps_per_swing == 0 or advance >= settings.min_steps_per_swing
+// Bridging asks less of a swing's voltages, and of nothing else. With it off, they have to be good.
+spec fn has_sound_voltages(swing: Swing?, settings: Settings) -> Bool {
+  is_good_swing(swing, settings) or is_at_fill_height(swing, settings)
+}
+
+spec fn is_at_pace(advance: Int, settings: Settings) -> Bool {
+  advance <= settings.max_steps_per_swing
+    and (settings.min_steps_per_swing == 0 or advance >= settings.min_steps_per_swing)
 }
 
 spec fn is_welding(command: Command) -> Bool {
@@ -103,7 +109,7 @@ pub fn good_steps_were_welded(
 
     // This is the rule itself. The next invariant keeps it true when a swing is recorded.
     invariant every position: Int {
-      if welder.record.is_good_at(position) { was_welded(position, samples, settings) }
+      if is_counted(welder, position) { was_welded(position, samples, settings) }
     }
 
     invariant if welder.phase is :welding {
@@ -145,6 +151,12 @@ pub fn good_steps_were_welded(
   )
 }
 
+// Whether a position is good, or is in a bridge that may yet be recorded.
+spec fn is_counted(welder: Welder, position: Int) -> Bool {
+  welder.record.is_good_at(position)
+    or welder.phase is :welding and welder.is_bridging(position) and position >= welder.bead_start()
+}
+
 spec fn disturbed_for(welder: Welder) -> Int {
   welder.arc.ride_through.periods - welder.arc.ride_through.periods_left
 }
@@ -156,8 +168,7 @@ spec fn has_gas_and_position(welder: Welder, before: Welder, reading: Reading) -
 }
 
 spec fn has_kept_pace(welder: Welder, before: Welder) -> Bool {
-  welder.position is some(position)
-    and is_fast_enough(position - before.swing_start, welder.settings)
+  welder.position is some(position) and is_at_pace(position - before.swing_start, welder.settings)
 }
 
 // A step, with the facts about it that the loop above needs.
@@ -201,15 +212,15 @@ fn explained_step(edit welder: Welder, reading: Reading) -> Command {
   claim if welder.phase is :welding {
     welder.position is some(position) and position < welder.bead_start()
       or before.phase is :welding
-        and (swing is none or is_good_swing(swing, settings) and has_kept_pace(welder, before))
-        and welder.bead_start() == before.bead_start()
+        and (swing is none or has_sound_voltages(swing, settings) and has_kept_pace(welder, before))
+        and welder.bead_start() >= before.bead_start()
   }
 
-  // Only a good swing adds to the record, and only what its run has crossed.
+  // Only a sound swing adds to the record or to a bridge, and only what its run has crossed.
   claim every position: Int {
-    if welder.record.is_good_at(position) and not before.record.is_good_at(position) {
+    if is_counted(welder, position) and not is_counted(before, position) {
       before.phase is :welding
-        and is_good_swing(swing, settings)
+        and has_sound_voltages(swing, settings)
         and has_kept_pace(welder, before)
         and has_gas_and_position(welder, before, reading)
         and is_burning(reading, settings)

@@ -6,7 +6,7 @@ part history
 import ./encoder
 import ./settings { Settings, SettingsError }
 import ./signals { Command, Reading }
-import ./steering { is_good_swing }
+import ./steering { is_at_fill_height, is_good_swing }
 import ./swing_filter { Swing }
 import ./welder { Welder }
 

@@ -44,6 +44,22 @@ pub spec fn is_on_seam(profile: Profile, settings: Settings) -> Bool {
     and (mean - settings.target_mv * fine_per_mv).abs() <= settings.max_mean_error_mv * fine_per_mv
 }
 
+// Whether bridging is on, and the swing's mean is one that a fill may give.
+pub spec fn is_at_fill_height(swing: Swing?, settings: Settings) -> Bool {
+  some(:measured(Profile { left, middle, right })) = swing else return false
+  mean = (left + 2 * middle + right) / 4
+  settings.max_bridge_steps > 0
+    and mean >= (settings.target_mv - settings.max_fill_mv) * fine_per_mv
+    and mean <= (settings.target_mv + settings.max_mean_error_mv) * fine_per_mv
+}
+
+// Whether the ends agree, but no groove lies between them.
+pub spec fn is_flat(swing: Swing?, settings: Settings) -> Bool {
+  some(:measured(Profile { left, middle, right })) = swing else return false
+  (right - left).abs() <= settings.max_imbalance_mv * fine_per_mv
+    and middle < (left + right) / 2 + settings.min_groove_mv * fine_per_mv
+}
+
 // Why a swing doesn't count as good weld. The height comes last, since a torch that's off the seam
 // is at the wrong height too.
 pub fn flaw(profile: Profile, settings: Settings) -> Interruption? {

@@ -62,7 +62,9 @@ spec fn Welder.is_ready_for(self, phase: Phase) -> Bool {
       and @record.latest_pass().good is none
       and @filter.is_at_start()
       and @weave.is_at_start()
-    :welding => has_struck
+      and @bridge is none
+      and not @may_be_edge
+    :welding => has_struck and (@bridge is not some(bridge) or bridge.to == @swing_start)
     :burning_back => has_struck and @is_bead_done()
     :postflow | :finished => @fault is not none or @is_bead_done()
   }
@@ -81,7 +83,13 @@ internal spec fn Welder.has_backed_up(self) -> Bool {
 
 // The first position that the pass will have as good, if its current swing turns out well.
 internal spec fn Welder.bead_start(self) -> Int {
-  if @record.passes().last()?.good is some(good) { good.from } else { @swing_start + 1 }
+  if @record.passes().last()?.good is some(good) { return good.from }
+  min(@bridge?.from else @swing_start, @swing_start) + 1
+}
+
+// Whether a position is in the bridge that's waiting to be recorded.
+internal spec fn Welder.is_bridging(self, position: Int) -> Bool {
+  @bridge is some(bridge) and bridge.from <= position < bridge.to
 }
 
 internal spec fn Welder.ignored_sample(self, before: Welder) -> Bool {
@@ -303,20 +311,21 @@ fn Welder.burn(edit self, arc: ArcState, position: Position) fails Fault {
 
 fn Welder.end_swing(edit self, swing: Swing, position: Position) fails Fault {
   proved require @phase is :welding
-  spec is_good = steering.is_good_swing(swing, old @settings)
+  spec is_sound = (steering.is_good_swing(swing, old @settings)
+      or steering.is_at_fill_height(swing, old @settings))
     and position - old @swing_start <= old @settings.max_steps_per_swing
     and not (old @settings).is_too_slow(position - old @swing_start)
 
-  // Only a good swing adds to the record, and the bead starts afresh after a bad one, so that no
-  // later swing can add its steps either.
+  // Only a good or a blind swing adds to the record, and the bead starts afresh after a bad one, so
+  // that no later swing can add its steps either.
   claim every at: Int {
     if @record.is_good_at(at) and not (old @record).is_good_at(at) {
-      is_good and (old self).bead_start() <= at < position
+      is_sound and (old self).bead_start() <= at and (at < position or (old self).is_bridging(at))
     }
   }
 
   claim if succeeds and @phase is :welding {
-    position < @bead_start() or is_good and @bead_start() == (old self).bead_start()
+    position < @bead_start() or is_sound and @bead_start() >= (old self).bead_start()
   }
 
   start = replace(edit @swing_start, position)
@@ -356,7 +365,7 @@ fn Welder.end_swing(edit self, swing: Swing, position: Position) fails Fault {
 
 // Takes the bridge that a blind swing has just begun or added to.
 fn Welder.hold_line(edit self, bridge: Bridge) fails Fault {
-  proved require @phase is :welding
+  proved require @phase is :welding and bridge.to == @swing_start
 
   // A restart would be no use, since more bead would only fill more groove.
   if bridge.new_steps(@record.covered, @settings.steps_per_turn) > @settings.max_bridge_steps {
