@@ -87,8 +87,9 @@ a second, and needs about 400 MB. On one x86-64 core, the driver took under 20 n
 
 ## What's proved
 These hold of a `Welder`, for all settings and all readings. The claims about one sample are in
-[src/welder.stet](src/welder.stet), those about several in [src/proved.stet](src/proved.stet), and
-the one about good weld in [src/history.stet](src/history.stet).
+[src/welder.stet](src/welder.stet), those about several in [src/proved.stet](src/proved.stet), the
+one about good weld in [src/history.stet](src/history.stet), and the one about bridges in
+[src/blind.stet](src/blind.stet).
 - **Gas.** The valve stays shut and the arc off until the flow has read low for all of `gas_check_ms`
   without a break. The arc is only on or igniting while the valve is open and the latest reading shows
   enough gas. After any sample with too little flow or a shut valve, it stays off for the whole preflow.
@@ -110,6 +111,9 @@ the one about good weld in [src/history.stet](src/history.stet).
   `min_steps_per_swing` unless that's 0. All of that goes for bridged steps too. The filter found each
   swing centered, in a groove and at the right height, or else bridging was on and its mean was within
   a blind swing's limits. The filter's voltages are only tested.
+- **Bridges.** No blind swing moves the weave's center. A step only becomes good as part of a good
+  swing, or of a bridge that had at most `max_bridge_steps` new steps, and that either ended in a good
+  swing or closed the seam and began the burnback.
 - **Restarts.** Once it's lit, an arc that's out or shorted for longer than that is switched off, and
   the weld then cools for a restart or fails. The purge before a restart doesn't begin until the tank
   is a whole overlap before the end of the good weld, or back at the first strike if none is good yet.
@@ -129,18 +133,21 @@ wire has jammed.
 
 ## What's only tested
 - That a swing with good voltages really leaves a bead on the seam. Whole welds, with random tanks and
-  mishaps, are compared with the simulator's own account. It has no tack welds, and its groove stays
-  the same once it's welded. [Limits](#limits) says why that matters on a real tank.
+  mishaps, are compared with the simulator's own account. With tacks and a bead that fills the groove,
+  the two only agree within the [limits](#limits).
+- That a blind swing interrupts nothing, that a short bridge is recorded as soon as it may be, and that
+  a long one ends the weld with `groove_lost`.
 - That the torch follows the seam, by at most `max_correction_um` a swing.
 - That a weld with a short overlap is finished wherever it's interrupted, and that one which can't be
   finished ends with the right fault.
 - That two slow swings in a row end the weld.
 - That noise doesn't pass for a groove. It's random, and near 200 samples a swing it still does in
-  about one simulated weld of flat plate in 15,000.
+  about one simulated weld of flat plate in 15,000. With bridging on, such a swing has the bridge
+  before it recorded too.
 - That the burnback begins as soon as the craters are covered, and lasts for `burnback_ms`.
 - That the bead runs a whole overlap over its own start, and that the tank stands still while it cools.
 - That a tank which creeps forward between backing up and the strike is backed up again if it would
   leave a gap.
 - The filter (against a plain version in floats), that it drops lone spikes and needs half of each end
-  of a swing, the weave's shape and the sectors.
+  of a swing, the weave's shape and the sectors, with their marks for bridges.
 - That a flow sensor which works passes its check, and the timeouts.

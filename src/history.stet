@@ -60,11 +60,6 @@ spec fn has_sound_voltages(swing: Swing?, settings: Settings) -> Bool {
   is_good_swing(swing, settings) or is_at_fill_height(swing, settings)
 }
 
-spec fn is_at_pace(advance: Int, settings: Settings) -> Bool {
-  advance <= settings.max_steps_per_swing
-    and (settings.min_steps_per_swing == 0 or advance >= settings.min_steps_per_swing)
-}
-
 spec fn is_welding(command: Command) -> Bool {
   command is Command { gas_valve_open: true, arc: :on, wire_feeding: true, turn: :forward, .. }
 }

@@ -1,13 +1,14 @@
 // Laws about several samples in a row. This file is only here for its proofs, and each function
 // returns whether its law held.
 
-part history
+part blind, history
 
 import ./encoder
 import ./settings { Settings, SettingsError }
 import ./signals { Command, Reading }
 import ./steering { is_at_fill_height, is_good_swing }
 import ./swing_filter { Swing }
+import ./trail { Trail, is_at_pace }
 import ./welder { Welder }
 
 // Whatever a new welder is given, it turns nothing on, neither the gas nor the arc, until the flow

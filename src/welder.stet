@@ -14,6 +14,7 @@ import ./settings { Settings, SettingsError, SwingSamples }
 import ./signals { Command, Reading }
 import ./steering { Slides }
 import ./swing_filter { Swing, SwingFilter, fine_per_mv }
+import ./trail { Trail }
 import ./weave { Weave }
 
 // The driver for one seam.
@@ -90,6 +91,40 @@ internal spec fn Welder.bead_start(self) -> Int {
 // Whether a position is in the bridge that's waiting to be recorded.
 internal spec fn Welder.is_bridging(self, position: Int) -> Bool {
   @bridge is some(bridge) and bridge.from <= position < bridge.to
+}
+
+internal spec fn Welder.trail(self) -> Trail {
+  Trail { swing_start: @swing_start, allows_edge: @may_be_edge, blind_from: @bridge?.from }
+}
+
+internal spec fn Welder.has_short_bridge(self) -> Bool {
+  @trail().is_short(@record.covered, @settings)
+}
+
+// A blind swing doesn't steer. A step only becomes good in a good swing, in the bridge just before
+// one, or in a bridge that closes the seam, and neither bridge may have too many new steps.
+internal spec fn Welder.kept_blind_rules(
+  self,
+  before: Welder,
+  trail: Trail,
+  swing: Swing?,
+  end: Int,
+) -> Bool {
+  is_blind = trail.is_blind(swing, end, @settings)
+  next = trail.after(swing, end, @settings)
+  is_rejoined =
+    trail.is_good(swing, end, @settings) and trail.is_short(before.record.covered, @settings)
+  is_closed = is_blind
+    and next.is_short(before.record.covered, @settings)
+    and @phase is :burning_back
+    and @record.is_closed(@settings.overlap_steps)
+
+  (not is_blind or @center == before.center) and every at: Int {
+    if @record.is_good_at(at) and not before.record.is_good_at(at) {
+      is_rejoined and (trail.spans(at) or trail.swing_start <= at < end)
+        or is_closed and next.spans(at)
+    }
+  }
 }
 
 internal spec fn Welder.ignored_sample(self, before: Welder) -> Bool {
@@ -326,6 +361,14 @@ fn Welder.end_swing(edit self, swing: Swing, position: Position) fails Fault {
 
   claim if succeeds and @phase is :welding {
     position < @bead_start() or is_sound and @bead_start() >= (old self).bead_start()
+  }
+
+  claim if (old self).has_short_bridge() {
+    @kept_blind_rules(old self, (old self).trail(), swing, position)
+  }
+
+  claim if succeeds and @phase is :welding {
+    @trail() == (old self).trail().after(swing, position, @settings) and @has_short_bridge()
   }
 
   start = replace(edit @swing_start, position)

@@ -1,0 +1,79 @@
+// Proves what a blind swing may do, with the blind swings and the bridges of a whole weld worked
+// out afresh from the swings that the filter measured.
+
+part of proved
+
+// Whatever a new welder is given, no blind swing moves the weave's center. A step only becomes good
+// as part of a good swing, or of a short enough bridge that ended in one or closed the seam.
+pub fn blind_swings_keep_the_rules(settings: Settings, readings: [Reading]) -> ProofOnly<Bool>
+    fails SettingsError {
+  proved require settings.error() is none
+  claim succeeds and result
+
+  var welder = Welder.new(settings)
+  spec var trail = Trail { swing_start: 0 }
+  spec var has_held = true
+  for reading in readings {
+    invariant welder.settings == settings and has_held
+    invariant if welder.phase is :welding { trail == welder.trail() and welder.has_short_bridge() }
+
+    spec before = welder
+    spec swing = if welder.phase is :welding { swing_ended_by(welder, reading) } else { none }
+    traced_step(edit welder, reading)
+    spec end = welder.position else 0
+    spec has_held = has_held and welder.kept_blind_rules(before, trail, swing, end)
+    spec trail = if before.phase is :welding {
+      trail.after(swing, end, settings)
+    } else {
+      Trail { swing_start: end }
+    }
+  }
+
+  proof_only(has_held)
+}
+
+// A step, with the facts about it that the loop above needs.
+fn traced_step(edit welder: Welder, reading: Reading) {
+  spec before = old welder
+  spec settings = before.settings
+  spec swing = if before.phase is :welding { swing_ended_by(before, reading) } else { none }
+  proved require welder.phase is not :welding or welder.has_short_bridge()
+  claim welder.settings == settings
+  claim welder.kept_blind_rules(before, before.trail(), swing, welder.position else 0)
+  claim if welder.phase is :welding { welder.has_short_bridge() }
+  claim if welder.phase is :welding {
+    welder.position is some(end)
+      and welder.trail()
+        == if before.phase is :welding {
+          before.trail().after(swing, end, settings)
+        } else {
+          Trail { swing_start: end }
+        }
+  }
+
+  _ = welder.step(reading)
+  prove if swing is none { welder.center == before.center }
+  prove if swing is none { welder.record.covered == before.record.covered }
+  prove if swing is none {
+    every at: Int {
+      if welder.record.is_good_at(at) { before.record.is_good_at(at) }
+    }
+  }
+
+  prove if welder.phase is :welding and before.phase is not :welding {
+    welder.bridge is none and not welder.may_be_edge
+  }
+
+  prove if welder.phase is :welding and before.phase is :welding and swing is none {
+    welder.trail() == before.trail()
+  }
+
+  prove if welder.phase is :welding and swing is not none { welder.has_short_bridge() }
+  prove if welder.phase is :welding and swing is not none {
+    welder.trail() == before.trail().after(swing, welder.position else 0, settings)
+  }
+
+  prove if swing is not none {
+    welder.kept_blind_rules(before, before.trail(), swing, welder.position else 0)
+  }
+}
