@@ -14,7 +14,6 @@ pub fn blind_swings_keep_the_rules(settings: Settings, readings: [Reading]) -> P
   spec var trail = Trail { swing_start: 0 }
   spec var has_held = true
   for reading in readings {
-    invariant welder.settings == settings and has_held
     invariant if welder.phase is :welding { trail == welder.trail() and welder.has_short_bridge() }
 
     spec before = welder

@@ -23,7 +23,6 @@ pub fn extended(so_far: Bridge?, start: Position, end: Position, measured: Secto
 pub fn Bridge.new_steps(self, covered: Interval?, steps_per_turn: Steps) -> Int {
   claim result == count_new(@from, @to, covered, steps_per_turn)
 
-  proof counts_agree(@from, @to, covered, steps_per_turn)
   all = @steps_within(@from, @to)
   good = covered else return all
 
@@ -45,16 +44,4 @@ pub spec fn count_new(from: Int, to: Int, covered: Interval?, steps_per_turn: In
   is_old = covered is some(good)
     and (good.from <= step < good.to or good.from <= step - steps_per_turn < good.to)
   count_new(from, step, covered, steps_per_turn) + Int(not is_old)
-}
-
-proof fn counts_agree(from: Int, to: Int, covered: Interval?, turn: Steps) {
-  decreases max(to - from, 0)
-  claim count_new(from, to, covered, turn)
-    == max(to - from, 0) - match covered {
-      some(good) => max(min(to, good.to) - max(from, good.from), 0)
-        + max(min(to, good.to + turn) - max(from, max(good.from + turn, good.to)), 0)
-      none => 0
-    }
-
-  if from < to { counts_agree(from, to - 1, covered, turn) }
 }
