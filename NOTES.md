@@ -1,7 +1,19 @@
 # Notes
 
 ## Open questions
-None.
+- **Should one good swing be enough to record a bridge?** A swing that's partly on a fill can have a
+  good swing's voltages while the torch is off the seam. Start the default tank 2 mm off center on a
+  tack 140 steps long, and steps that were off the seam are recorded, which breaks rule 4. On a small
+  tank with an overlap of a third of a bridge, starts up to 4 mm off left such steps in 45 complete
+  seams of 20,000. The three means don't show it, so for now README.md asks for a start within 1 mm.
+  The alternative is to wait for two good swings in a row, which are less easily faked.
+- **Should a fill that's too tall be caught within a swing?** Only a swing's mean is held to
+  `max_fill_mv`, so a short tack of 3 mm can be recorded though the arc was too short over it, which
+  also breaks rule 4. For now it's a limit in README.md. The alternative is to hold each zone to it.
+- **Should a bridge that can't join the good weld be interrupted?** If the tank creeps forward a whole
+  overlap before a restart's first swing, the gap is only acted on at a good swing, since a blind one
+  interrupts nothing. Over the seam's own start, that can lay a second turn of bead before
+  `groove_lost`. The alternative is `missed_overlap` at the first blind swing.
 
 ## Rules that must always hold
 1. The arc never starts without confirmed gas flow, and never stays on without flow.
@@ -47,7 +59,8 @@ None.
   `groove_lost` and no restart, even if it would have closed the seam. A step is new unless `covered`
   holds it or the step one turn before it.
 - Each sector that holds part of a recorded bridge has `is_bridged` set for good, and takes in the range
-  of the whole bridge's mean voltages. One that has no center yet takes the held one.
+  of the whole bridge's mean voltages. One that has no center yet takes the held one. A bridge that
+  finished no step counts in the step that it ended in, as such a good swing does.
 - A weld begins with the valve shut, until the flow has read below `min_gas_ml_per_min` for
   `gas_check_ms` without a break. At 0, one low sample is enough. If that takes longer than
   `gas_timeout_ms` plus `gas_check_ms`, it ends with `gas_sensor_stuck`. A restart doesn't check again.

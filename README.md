@@ -146,8 +146,8 @@ wire has jammed.
   before it recorded too.
 - That the burnback begins as soon as the craters are covered, and lasts for `burnback_ms`.
 - That the bead runs a whole overlap over its own start, and that the tank stands still while it cools.
-- That a tank which creeps forward between backing up and the strike is backed up again if it would
-  leave a gap.
+- That a tank which creeps forward between backing up and the strike is backed up again, at its first
+  good swing, if it would leave a gap.
 - The filter (against a plain version in floats), that it drops lone spikes and needs half of each end
   of a swing, the weave's shape and the sectors, with their marks for bridges.
 - That a flow sensor which works passes its check, and the timeouts.
