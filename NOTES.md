@@ -1,19 +1,10 @@
 # Notes
 
 ## Open questions
-- **Should one good swing be enough to record a bridge?** A swing that's partly on a fill can have a
-  good swing's voltages while the torch is off the seam. Start the default tank 2 mm off center on a
-  tack 140 steps long, and steps that were off the seam are recorded, which breaks rule 4. On a small
-  tank with an overlap of a third of a bridge, starts up to 4 mm off left such steps in 45 complete
-  seams of 20,000. The three means don't show it, so for now README.md asks for a start within 1 mm.
-  The alternative is to wait for two good swings in a row, which are less easily faked.
-- **Should a fill that's too tall be caught within a swing?** Only a swing's mean is held to
-  `max_fill_mv`, so a short tack of 3 mm can be recorded though the arc was too short over it, which
-  also breaks rule 4. For now it's a limit in README.md. The alternative is to hold each zone to it.
-- **Should a bridge that can't join the good weld be interrupted?** If the tank creeps forward a whole
-  overlap before a restart's first swing, the gap is only acted on at a good swing, since a blind one
-  interrupts nothing. Over the seam's own start, that can lay a second turn of bead before
-  `groove_lost`. The alternative is `missed_overlap` at the first blind swing.
+- **What should a lift do when the height slide hasn't room for it?** Raising the torch by all of
+  `lift_um` would then break rule 6. So it stops at the end of the slide's travel, and the weld goes on,
+  with nothing in the record to say that the lift fell short. The alternative is to keep `lift_um` of the
+  travel in reserve, which would end some welds with `out_of_travel` though nothing interrupted them.
 
 ## Rules that must always hold
 1. The arc never starts without confirmed gas flow, and never stays on without flow.
@@ -34,6 +25,9 @@
     steps, and ended in a good swing or closed the seam.
 12. A blind swing never steers the torch.
 13. A bridged step meets every rule for good weld about gas, arc, wire and the tank's pace.
+14. After a lift, the arc stays off until the torch has been sent back down and `lower_ms` has passed.
+15. With `lift_um` at 0, or in a weld with no interruption, neither `lift_um` nor `lower_ms` changes any
+    command.
 
 ## Other rules
 - The defaults are for the simulated head, which is TIG with cold wire. A real head needs its own
@@ -48,7 +42,9 @@
   target and at most `max_mean_error_mv` above it, and it would be named `no_groove`. So is one with
   such a mean that would be named `off_center` or `wrong_height`, as a tack's edge can be, if the swing
   just before it in the pass was good or a blind `no_groove`.
-- A blind swing interrupts nothing, even at the start of a pass. The weave, the wire and the tank carry
+- If a pass with no good weld yet begins a bridge at or beyond the end of `covered`, that first blind
+  swing interrupts it with `missed_overlap`, even if it also has too many new steps.
+- No other blind swing interrupts a pass, even at its start. The weave, the wire and the tank carry
   on. Below, a bad swing is one that's neither good nor blind.
 - A run of blind swings is a bridge. Its steps go from where its first swing began up to, but not
   including, where its latest ended. It's recorded as one good swing would be, when a good swing comes
@@ -66,7 +62,17 @@
   `gas_timeout_ms` plus `gas_check_ms`, it ends with `gas_sensor_stuck`. A restart doesn't check again.
 - One sample of low flow puts the arc out. The weld restarts if the gas returns in time.
 - A short circuit or a dropout that outlasts `ride_through_ms` is an interruption. So is an arc that
-  keeps flickering. The torch isn't lifted before the restart, since a short mustn't steer it.
+  keeps flickering.
+- Every interruption lifts the torch, including a failed strike and one that leaves no restart. From the
+  command that switches the arc off, the height slide is `lift_um` above the weave's center, or at the
+  end of its travel if that's nearer. A lift isn't steering, and leaves the center where it was.
+- The torch stays up until the first command of the next purge, or through the last command if the weld
+  ends first. A stop or a fault doesn't itself lift it.
+- After a lift, even one that the travel cut short, the strike waits for `lower_ms` from the purge's
+  first command, and for the gas, side by side. A weld's first strike doesn't wait for the torch.
+- A purge ends with `no_gas` once the gas has gone unconfirmed for `gas_timeout_ms` plus `preflow_ms`
+  without a break, whatever `lower_ms` is. So gas that's confirmed, and then fails while the strike waits
+  for the torch, has that whole time to return.
 - A long `ride_through_ms` is accepted, though a quarter of a good swing can then have no arc.
 - A burnback whose time is up ends only on a trusted sample. An interruption during it, or while it
   waits for one, is restarted like any other.
