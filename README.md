@@ -135,8 +135,8 @@ wire has jammed.
 - That a swing with good voltages really leaves a bead on the seam. Whole welds, with random tanks and
   mishaps, are compared with the simulator's own account. With tacks and a bead that fills the groove,
   the two only agree within the [limits](#limits).
-- That a blind swing interrupts nothing, that a short bridge is recorded as soon as it may be, and that
-  a long one ends the weld with `groove_lost`.
+- That a blind swing only interrupts a pass whose bridge would leave a gap, that a short bridge is
+  recorded as soon as it may be, and that a long one ends the weld with `groove_lost`.
 - That the torch follows the seam, by at most `max_correction_um` a swing.
 - That a weld with a short overlap is finished wherever it's interrupted, and that one which can't be
   finished ends with the right fault.
@@ -147,7 +147,7 @@ wire has jammed.
 - That the burnback begins as soon as the craters are covered, and lasts for `burnback_ms`.
 - That the bead runs a whole overlap over its own start, and that the tank stands still while it cools.
 - That a tank which creeps forward between backing up and the strike is backed up again, at its first
-  good swing, if it would leave a gap.
+  good or blind swing, if it would leave a gap.
 - The filter (against a plain version in floats), that it drops lone spikes and needs half of each end
   of a swing, the weave's shape and the sectors, with their marks for bridges.
 - That a flow sensor which works passes its check, and the timeouts.

@@ -312,7 +312,7 @@ test "beyond those limits, each recorded step still has a bead" (seed: u64) {
   _ = misplaced_steps(tank, any_mishaps(edit rng), seed)
 }
 
-// These two are why README.md has the limits. See the first question in NOTES.md.
+// These two are why README.md has the limits.
 test "a fill's edge can make a torch that started off the seam look centered" {
   tacks = [Tack { first_step: 0, length_steps: 106, fill_mm: 1.5 }]
   expect not misplaced_steps(Tank { ..gentle_tank, misalignment_mm: 2.0, tacks }).is_empty()

@@ -219,14 +219,42 @@ fn Welder.creep_to(edit self, end: Int) {
   @light()
 }
 
-test "a bridge that would leave a gap isn't recorded, and nor is the good swing after it" {
-  var welder = under_way()
+// A welder whose first pass was good up to 301, and whose second is about to swing from `start`.
+fn restarted_from(start: Int, settings: Settings = bridging) -> Welder {
+  var welder = under_way(settings)
+  welder.swings(9, groove)
+  welder.swing(groove, steps: 16)
   welder.lose_arc()
-  welder.creep_to(150)
+  welder.creep_to(start)
+  welder
+}
+
+test "a bridge that would leave a gap is interrupted at its first swing, which doesn't steer" {
+  var welder = restarted_from(each(301, 302, 400))
+  center = welder.center
   welder.swing(tack)
-  expect welder.phase == :welding
+  expect welder.phase == :cooling and welder.center == center
+  expect welder.record.covered == Interval { from: 1, to: 301 }
+  expect welder.record.passes()
+    == first_pass(301, :arc_out) + [Pass { struck_at: 181, interruption: :missed_overlap }]
+
+  welder.light()
+  expect welder.position == 181
+}
+
+test "a restart's bridge may begin in the last step of the good weld" {
+  var welder = restarted_from(300)
+  welder.swing(tack)
+  expect welder.phase == :welding and welder.record.covered?.to == 301
   welder.swing(groove)
-  expect welder.record.passes()[1] == Pass { struck_at: 30, interruption: :missed_overlap }
+  expect welder.record.covered == Interval { from: 1, to: 330 }
+  expect welder.record.passes()[1] == Pass { struck_at: 181, good: Interval { from: 301, to: 330 } }
+}
+
+test "a swing that would leave a gap is restarted, even if it has too many new steps" {
+  var welder = restarted_from(301, Settings { ..bridging, max_bridge_steps: 14 })
+  welder.swing(tack)
+  expect welder.phase == :cooling and welder.record.latest_pass().interruption == :missed_overlap
 }
 
 test "a bridge ends where its latest swing did, if the tank rolls back" {
@@ -240,8 +268,8 @@ test "a bridge ends where its latest swing did, if the tank rolls back" {
 // The seam is closed once the good weld reaches 1,321.
 const short_seam = Settings { sample_hz: 400, steps_per_turn: 1200, max_bridge_steps: 120 }
 
-fn welded_to(end: Int) -> Welder {
-  var welder = under_way(short_seam)
+fn welded_to(end: Int, settings: Settings = short_seam) -> Welder {
+  var welder = under_way(settings)
   welder.swings((end - 150) / 15, groove)
   expect welder.position == end
   welder
@@ -288,11 +316,12 @@ test "a bridge doesn't close the seam until it's past every crater" {
 }
 
 test "a bridge that would leave a gap doesn't close the seam" {
-  var welder = welded_to(1200)
+  // The tank needs longer than usual to creep so far.
+  var welder = welded_to(1200, Settings { ..short_seam, settle_ms: 1000 })
   welder.lose_arc()
-  welder.creep_to(1200)
-  welder.swings(10, tack)
-  expect welder.phase == :welding and welder.record.covered?.to == 1200
+  welder.creep_to(each(1200, 1320))
+  welder.swing(tack)
+  expect welder.phase == :cooling and welder.record.covered?.to == 1200
 }
 
 fn Welder.bridged_sectors(self) -> List<Int> {

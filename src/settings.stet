@@ -67,6 +67,8 @@ pub data Settings {
   cooling_ms: Milliseconds = 1000,
   // How many interruptions one seam may have, counting strikes that fail.
   max_restarts: Restarts = 8,
+  // How far an interruption raises the torch until the next purge, if the slide has the travel.
+  lift_um: Micrometers = 0,
 
   // A swing goes to the right, to the left and back, weave_um to each side of its center.
   swing_ms: Milliseconds = 500,

@@ -12,7 +12,7 @@ import ./record { Interval, Record }
 import ./sectors { Sector }
 import ./settings { Settings, SettingsError, SwingSamples }
 import ./signals { Command, Reading }
-import ./steering { Slides }
+import ./steering { Offset, Slides }
 import ./swing_filter { Swing, SwingFilter, fine_per_mv }
 import ./trail { Trail }
 import ./weave { Weave }
@@ -33,6 +33,8 @@ pub type Welder {
   internal readonly furthest_crater: Position? = none,
   // The point that the torch weaves about. Steering is what moves it.
   pub readonly center: Slides = Slides {},
+  // Whether the torch is held above that point, after an interruption.
+  internal readonly is_lifted: Bool = false,
   internal readonly weave: Weave,
   internal readonly filter: SwingFilter,
   internal readonly swing_start: Position = 0,
@@ -206,9 +208,15 @@ pub fn Welder.step(edit self, reading: Reading) -> Command {
     @ignored_sample(old self)
   }
 
-  claim result.slides.height_um == @center.height_um
+  claim result.slides.height_um
+    == if @is_lifted {
+      min(@center.height_um + @settings.lift_um, @settings.height_travel_um)
+    } else {
+      @center.height_um
+    }
+
   claim (result.slides.cross_um - @center.cross_um).abs() <= @settings.weave_um
-  claim if @phase is not :welding { result.slides == @center }
+  claim if @phase is not :welding { result.slides.cross_um == @center.cross_um }
   claim result.slides.cross_um.abs() <= @settings.cross_travel_um
   claim result.slides.height_um.abs() <= @settings.height_travel_um
 
@@ -255,8 +263,14 @@ pub fn Welder.step(edit self, reading: Reading) -> Command {
     arc: @phase.arc,
     wire_feeding: @phase.wire_feeding,
     turn: @phase.turn,
-    slides: Slides { ..@center, cross_um: @center.cross_um + sideways },
+    slides: Slides { cross_um: @center.cross_um + sideways, height_um: @torch_height() },
   }
+}
+
+// Near the top of the slide, a lift takes what travel is left.
+fn Welder.torch_height(self) -> Offset {
+  if not @is_lifted { return @center.height_um }
+  min(@center.height_um + @settings.lift_um, @settings.height_travel_um)
 }
 
 fn Welder.work(edit self, reading: Reading, has_flow: Bool) fails Fault {
@@ -297,10 +311,17 @@ fn Welder.prepare(edit self, has_flow: Bool, is_gas_confirmed: Bool, position: P
     :purging if is_gas_confirmed => @strike(position)
     :purging if is_time_up => fail :no_gas
     :cooling if is_time_up and position > @restart_at() => @set_turning(:backing_up, position)
-    :cooling if is_time_up => @enter(:purging)
-    :backing_up if position <= @restart_at() => @enter(:purging)
+    :cooling if is_time_up => @purge_again()
+    :backing_up if position <= @restart_at() => @purge_again()
     else => {}
   }
+}
+
+fn Welder.purge_again(edit self) {
+  proved require @phase is :cooling | :backing_up
+
+  @is_lifted = false
+  @enter(:purging)
 }
 
 fn Welder.strike(edit self, position: Position) {
@@ -410,6 +431,9 @@ fn Welder.end_swing(edit self, swing: Swing, position: Position) fails Fault {
 fn Welder.hold_line(edit self, bridge: Bridge) fails Fault {
   proved require @phase is :welding and bridge.to == @swing_start
 
+  // This bridge could never be recorded, however far the torch went on.
+  if @would_leave_gap(bridge) { return @interrupt(:missed_overlap) }
+
   // A restart would be no use, since more bead would only fill more groove.
   if bridge.new_steps(@record.covered, @settings.steps_per_turn) > @settings.max_bridge_steps {
     fail :groove_lost
@@ -421,6 +445,14 @@ fn Welder.hold_line(edit self, bridge: Bridge) fails Fault {
   } else {
     @bridge = bridge
   }
+}
+
+// A pass's good weld starts in the step after the one that its first recorded swing began in.
+fn Welder.would_leave_gap(self, bridge: Bridge) -> Bool {
+  proved require @phase is :welding
+
+  covered = @record.covered else return false
+  @record.latest_pass().good is none and bridge.from >= covered.to
 }
 
 // Whether the burnback could begin, if this bridge were joined to the good weld.
@@ -475,6 +507,7 @@ fn Welder.interrupt(edit self, interruption: Interruption) {
 
   @record.interrupt_pass(interruption)
   if @record.has_room() { @enter(:cooling) } else { @give_up(:out_of_restarts(interruption)) }
+  @is_lifted = @settings.lift_um > 0
 }
 
 fn Welder.give_up(edit self, fault: Fault) {

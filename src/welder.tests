@@ -682,3 +682,79 @@ test "a weld ends by itself, whatever the sensors freeze at" (reading: Reading) 
   for _ in 0..8000 { _ = welder.step(reading) }
   expect welder.outcome() is some(:incomplete(_))
 }
+
+const lifting = Settings { ..quick, lift_um: 3000 }
+
+fn Slides.raised(self, lift_um: Int = 3000) -> Slides {
+  Slides { ..self, height_um: @height_um + lift_um }
+}
+
+// Repeats a reading until the arc is switched off, and returns the command that did that.
+fn Welder.put_out(edit self, reading: Reading) -> Command {
+  loop {
+    command = @step(@in_place(reading))
+    if command.arc == :off { return command }
+    expect command.slides.height_um == @center.height_um
+  }
+}
+
+test "an interruption lifts the torch as the arc is switched off, and leaves the center alone" {
+  var welder = welder_in(each(:settling, :welding, :burning_back), lifting)
+  welder.weld_to(45)
+  center = welder.center
+  expect welder.put_out(each(dry, flowing, blown_out))
+    == Command { gas_valve_open: true, slides: center.raised() }
+  expect welder.phase == :cooling and welder.center == center
+}
+
+test "a flawed swing lifts the torch from the center that it has just corrected" {
+  var welder = welder_in(:welding, lifting)
+  welder.weld_to(8)
+  welder.spoil_swing(flaws[each(0..flaws.size)])
+  expect welder.step(welder.in_place(flowing)).slides == welder.center.raised()
+}
+
+test "the torch stays up while the weld cools and the tank backs up, until the purge" {
+  var welder = welder_in(:cooling, lifting)
+  center = welder.center
+  while welder.phase != :purging {
+    encoder_step = i32((welder.position else 0) - Int(welder.phase == :backing_up))
+    slides = welder.step(Reading { ..flowing, encoder_step }).slides
+    expect slides == if welder.phase == :purging { center } else { center.raised() }
+  }
+
+  expect welder.position == 20
+}
+
+test "a failed strike lifts the torch to the end, if it leaves no restart" {
+  var welder = welder_in(:striking, Settings { ..lifting, max_restarts: 0 })
+  slides = Slides { height_um: 3000 }
+  expect welder.put_out(blown_out).slides == slides
+  while welder.outcome() is none { expect welder.step(flowing).slides == slides }
+  expect welder.outcome() == :incomplete(:out_of_restarts(:no_ignition))
+}
+
+test "a stop or a fault neither lifts the torch nor lowers it" {
+  phase: Phase =
+    each(:purging, :striking, :settling, :welding, :cooling, :backing_up, :burning_back)
+  var welder = welder_in(phase, lifting)
+  slides = if phase is :cooling | :backing_up { welder.center.raised() } else { welder.center }
+  stop = welder.in_place(Reading { ..burning, stop_requested: true })
+  ending = each(stop, Reading { ..burning, encoder_step: -1 })
+  while welder.outcome() is none { expect welder.step(ending).slides == slides }
+}
+
+test "a lift stops at the end of the slide's travel" {
+  lift_um = each(4999, 5000, 5001, 1_000_000)
+  var welder = welder_in(:welding, Settings { ..quick, lift_um, height_travel_um: 5400 })
+
+  // An arc that's too short moves the center up by 400.
+  for sample in 1..=256 {
+    _ = welder.step(Reading { ..burning, arc_mv: 11_000, encoder_step: i32(sample / 32) })
+  }
+
+  expect welder.put_out(flowing).slides.height_um == if lift_um == 4999 { 5399 } else { 5400 }
+  welder.back_up()
+  welder.relight()
+  expect welder.step(welder.in_place(burning)).slides.height_um == 400
+}
