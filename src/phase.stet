@@ -19,7 +19,8 @@ pub table Phase   | gas_valve_open: Bool | arc: Arc  | wire_feeding: Bool | turn
   finished        | false                | :off      | false              | :stop
 }
 
-// How long a phase may last. While the tank turns, the time starts again at each new step.
+// How long a phase may last. While the tank turns, the time starts again at each new step, and
+// in a purge it starts again whenever the gas is confirmed.
 internal fn Phase.time_limit(self, settings: Settings) -> Size {
   match self {
     :checking_sensor =>

@@ -68,7 +68,10 @@ pub data Settings {
   // How many interruptions one seam may have, counting strikes that fail.
   max_restarts: Restarts = 8,
   // How far an interruption raises the torch until the next purge, if the slide has the travel.
+  // At 0, there's neither a lift nor a wait for the torch to come down.
   lift_um: Micrometers = 0,
+  // How long the strike after a lift waits, from the command that sends the torch back down.
+  lower_ms: Milliseconds = 200,
 
   // A swing goes to the right, to the left and back, weave_um to each side of its center.
   swing_ms: Milliseconds = 500,

@@ -33,8 +33,10 @@ pub type Welder {
   internal readonly furthest_crater: Position? = none,
   // The point that the torch weaves about. Steering is what moves it.
   pub readonly center: Slides = Slides {},
-  // Whether the torch is held above that point, after an interruption.
+  // Whether the torch is held above that point after an interruption, and the time that it then
+  // needs to come down. There's no time to wait until it has been lifted.
   internal readonly is_lifted: Bool = false,
+  internal readonly lowering: OnDelay = OnDelay.new(0),
   internal readonly weave: Weave,
   internal readonly filter: SwingFilter,
   internal readonly swing_start: Position = 0,
@@ -303,12 +305,15 @@ fn Welder.watch_for_stall(edit self, position: Position) fails Fault {
 // Runs the phases that lead up to a strike.
 fn Welder.prepare(edit self, has_flow: Bool, is_gas_confirmed: Bool, position: Position)
     fails Fault {
-  is_time_up = @phase.turn is :stop and @is_time_up()
+  // A purge's time is for the gas alone, so it starts again while only the torch is awaited.
+  has_purged = @phase is :purging and is_gas_confirmed
+  is_time_up = @phase.turn is :stop and @phase_timer.has_held(not has_purged)
   is_sensor_checked = @phase is :checking_sensor and @gas_check.has_held(not has_flow)
+  is_torch_down = @phase is :purging and @lowering.has_held(true)
   match @phase {
     :checking_sensor if is_sensor_checked => @enter(:purging)
     :checking_sensor if is_time_up => fail :gas_sensor_stuck
-    :purging if is_gas_confirmed => @strike(position)
+    :purging if has_purged and is_torch_down => @strike(position)
     :purging if is_time_up => fail :no_gas
     :cooling if is_time_up and position > @restart_at() => @set_turning(:backing_up, position)
     :cooling if is_time_up => @purge_again()
@@ -507,7 +512,10 @@ fn Welder.interrupt(edit self, interruption: Interruption) {
 
   @record.interrupt_pass(interruption)
   if @record.has_room() { @enter(:cooling) } else { @give_up(:out_of_restarts(interruption)) }
-  @is_lifted = @settings.lift_um > 0
+  if @settings.lift_um > 0 {
+    @is_lifted = true
+    @lowering = OnDelay.new(@settings.periods(@settings.lower_ms))
+  }
 }
 
 fn Welder.give_up(edit self, fault: Fault) {

@@ -758,3 +758,59 @@ test "a lift stops at the end of the slide's travel" {
   welder.relight()
   expect welder.step(welder.in_place(burning)).slides.height_um == 400
 }
+
+// A welder that has just sent the torch down, with the gas still confirmed. Its purge has 40 ms.
+fn lowering(lower_ms: Int, settings: Settings = lifting) -> Welder {
+  var welder = welder_in(:striking, Settings { ..settings, lower_ms })
+  _ = welder.put_out(blown_out)
+  expect welder.hold(flowing) == 13 and welder.phase == :purging
+  welder
+}
+
+test "after each lift, the strike waits for the torch, even for longer than the gas may take" {
+  lower_ms = each(0, 1, 39, 40, 41, 1000)
+  var welder = lowering(lower_ms)
+  expect welder.hold(flowing) == lower_ms + 1 and welder.phase == :striking
+
+  _ = welder.put_out(blown_out)
+  _ = welder.hold(flowing)
+  expect welder.hold(flowing) == lower_ms + 1 and welder.phase == :striking
+}
+
+test "neither the first strike nor a restart with no lift waits for the torch" {
+  var first = welder_in(:purging, lifting), unlifted = lowering(1000, quick)
+  expect first.hold(flowing) == 11 and first.phase == :striking
+  expect unlifted.hold(flowing) == 1 and unlifted.phase == :striking
+}
+
+test "the waits for the torch and for the gas run side by side" {
+  lower_ms = each(5, 30, 31, 100)
+  var welder = lowering(lower_ms)
+  for _ in 0..20 { _ = welder.step(dry) }
+  expect 20 + welder.hold(flowing) == max(31, lower_ms + 1) and welder.phase == :striking
+}
+
+test "a dip in the flow, late in the wait for the torch, only starts the preflow again" {
+  var welder = lowering(100)
+  dip_at = each(1..=101)
+  for sample in 1..=dip_at {
+    _ = welder.step(if sample == dip_at { dry } else { flowing })
+  }
+
+  expect welder.phase == :purging
+  expect dip_at + welder.hold(flowing) == max(101, dip_at + 11) and welder.phase == :striking
+}
+
+test "gas that fails during the wait for the torch has its usual time to return" {
+  var welder = lowering(100)
+  for _ in 0..each(0, 30, 100) { _ = welder.step(flowing) }
+  expect welder.hold(dry) == 41 and welder.fault == :no_gas
+  expect welder.step(dry).slides == Slides {}
+}
+
+test "a stop during the wait for the torch leaves it down" {
+  var welder = lowering(100)
+  stop = Reading { ..flowing, stop_requested: true }
+  while welder.outcome() is none { expect welder.step(stop).slides == Slides {} }
+  expect welder.outcome() == :incomplete(:stop_requested)
+}
