@@ -1,6 +1,6 @@
 // Whole welds on the simulated head, with the default settings and the full-size tank.
 
-import ./simulator { Mishap, SimulatedHead, Tack, Tank }
+import ./simulator { Mishap, SimulatedHead, Tack, Tank, Trouble }
 
 const flat_plate = Tank { groove_depth_mm: 0.0 }
 
@@ -9,22 +9,25 @@ fn weld_tank(tank: Tank, settings: Settings = Settings {}, mishaps: [Mishap] = [
 }
 
 // A weld that a test steps through itself, to time it or to interfere with it.
-type Rig { head: SimulatedHead, welder: Welder }
+type Rig { head: SimulatedHead, welder: Welder, command: Command = Command {}, samples: Int = 0 }
 
-fn Rig.new(tank: Tank, settings: Settings = Settings {}) -> Rig {
-  Rig { head: SimulatedHead.new(tank, settings.sample_hz), welder: Welder.new(settings) }
+fn Rig.new(tank: Tank, settings: Settings = Settings {}, mishaps: [Mishap] = []) -> Rig {
+  Rig { head: SimulatedHead.new(tank, settings.sample_hz, mishaps), welder: Welder.new(settings) }
 }
 
-fn Rig.step(edit self) {
-  with Head = edit @head { Head.apply(@welder.step(Head.sense())) }
+fn Rig.step(edit self) { @step_with(reading => reading) }
+
+fn Rig.step_with(edit self, interfere: fn(Reading) -> Reading) {
+  with Head = edit @head {
+    @command = @welder.step(interfere(Head.sense()))
+    Head.apply(@command)
+  }
+
+  @samples += 1
 }
 
 // A sample on which the driver reads a short circuit, whatever the head's arc is doing.
-fn Rig.step_shorted(edit self) {
-  with Head = edit @head {
-    Head.apply(@welder.step(Reading { ..Head.sense(), arc_mv: 1000 }))
-  }
-}
+fn Rig.step_shorted(edit self) { @step_with(reading => Reading { ..reading, arc_mv: 1000 }) }
 
 fn Rig.run_to(edit self, phase: Phase) {
   while @welder.phase != phase {
@@ -209,4 +212,163 @@ test "flat plate isn't bridged" {
   report = weld_tank(Tank { ..flat_plate, bead_fill_mm: 1.5 }, bridging)
   expect report.outcome == :incomplete(:groove_lost)
   expect report.record.passes() == [Pass { struck_at: 0 }]
+}
+
+const lifting = Settings { lift_um: 3000 }
+
+fn at_9000(trouble: Trouble) -> List<Mishap> { [Mishap { after_steps: 9000, trouble }] }
+
+// How far the latest command has the torch above the weave's center.
+fn Rig.lift_um(self) -> Int { @command.slides.height_um - @welder.center.height_um }
+
+// Runs to a phase, and checks that every command before it has the torch this far up.
+fn Rig.hold_lift(edit self, lift_um: Int, until: Phase) {
+  while @welder.phase != until {
+    expect @welder.outcome() is none and @lift_um() == lift_um
+    @step()
+  }
+}
+
+// Runs through the first interruption, up to the command that sends the torch back down.
+fn Rig.lift_and_lower(edit self) {
+  @hold_lift(0, until: :cooling)
+  @hold_lift(3000, until: :purging)
+  expect @lift_um() == 0
+}
+
+fn Rig.expect_strike_after(edit self, ms: Int) {
+  start = @samples
+  @hold_lift(0, until: :striking)
+  expect ms * samples_per_ms <= @samples - start <= (ms + 1) * samples_per_ms
+}
+
+fn Rig.expect_complete(edit self, passes: Int) {
+  @hold_lift(0, until: :finished)
+  expect @welder.outcome() == :complete and @welder.record.passes().size == passes
+  for step in 0..36_000 { expect @head.is_welded(step) }
+}
+
+test "the torch is up from the lost arc until the tank has backed up, and the strike waits for it" {
+  set_time_limit(120s)
+  var rig = Rig.new(Tank {}, lifting, at_9000(:arc_out)), center = Slides {}
+  while rig.welder.phase != :cooling {
+    center = rig.welder.center
+    rig.step()
+  }
+
+  expect rig.command.arc == :off
+  rig.hold_lift(3000, until: :backing_up)
+  while rig.command.turn == :back {
+    expect rig.command.slides == Slides { ..center, height_um: center.height_um + 3000 }
+    rig.step()
+  }
+
+  expect rig.command.slides == center
+  rig.expect_strike_after(200)
+  rig.expect_complete(passes: 2)
+}
+
+test "a long wait for the torch delays only the second strike" {
+  set_time_limit(120s)
+  var rig = Rig.new(Tank {}, Settings { ..lifting, lower_ms: 10_000 }, at_9000(:arc_out))
+  var unlifted = Rig.new(Tank {})
+  rig.run_to(:striking)
+  unlifted.run_to(:striking)
+  expect rig.samples == unlifted.samples
+
+  rig.lift_and_lower()
+  rig.expect_strike_after(10_000)
+  rig.expect_complete(passes: 2)
+}
+
+test "with no lift, the time to lower the torch changes no command" {
+  set_time_limit(120s)
+  var rig = Rig.new(Tank {}, Settings { lower_ms: 10_000 }, at_9000(:arc_out))
+  var usual = Rig.new(Tank {}, mishaps: at_9000(:arc_out))
+  while usual.welder.outcome() is none {
+    rig.step()
+    usual.step()
+    expect rig.command == usual.command and rig.lift_um() == 0
+  }
+
+  rig.expect_complete(passes: 2)
+}
+
+test "a torch that's down before the gas is confirmed doesn't delay the strike" {
+  set_time_limit(120s)
+  var rig = Rig.new(Tank {}, lifting, at_9000(:gas_cut(6s)))
+  var unlifted = Rig.new(Tank {}, mishaps: at_9000(:gas_cut(6s)))
+  rig.lift_and_lower()
+  rig.hold_lift(0, until: :striking)
+  unlifted.run_to(:cooling)
+  unlifted.run_to(:striking)
+  expect rig.samples == unlifted.samples
+}
+
+test "a weld whose gas doesn't return ends with the torch down" {
+  set_time_limit(120s)
+  var rig = Rig.new(Tank {}, lifting, at_9000(:gas_cut(60s)))
+  rig.lift_and_lower()
+  rig.hold_lift(0, until: :finished)
+  expect rig.welder.outcome() == :incomplete(:no_gas) and rig.lift_um() == 0
+}
+
+test "a short circuit that leaves no restart has the torch up through the last command" {
+  set_time_limit(120s)
+  settings = Settings { ..lifting, max_restarts: 0 }
+  var rig = Rig.new(Tank {}, settings, at_9000(:short_circuit(300ms)))
+  rig.hold_lift(0, until: :postflow)
+  rig.hold_lift(3000, until: :finished)
+  expect rig.welder.outcome() == :incomplete(:out_of_restarts(:short_circuit))
+  expect rig.lift_um() == 3000
+}
+
+test "a short circuit that's ridden through lifts nothing" {
+  set_time_limit(120s)
+  var rig = Rig.new(Tank {}, Settings { ..lifting, max_restarts: 0 }, at_9000(:short_circuit(5ms)))
+  rig.expect_complete(passes: 1)
+}
+
+test "a stop while the tank backs up halts it at once, and leaves the torch up" {
+  set_time_limit(120s)
+  var rig = Rig.new(Tank {}, lifting, at_9000(:arc_out))
+  rig.run_to(:backing_up)
+  for _ in 0..1000 * samples_per_ms { rig.step() }
+  expect rig.command.turn == :back
+
+  rig.step_with(reading => Reading { ..reading, stop_requested: true })
+  expect rig.command.turn == :stop
+  rig.hold_lift(3000, until: :finished)
+  expect rig.welder.outcome() == :incomplete(:stop_requested) and rig.lift_um() == 3000
+}
+
+test "a stop alone never lifts the torch" {
+  set_time_limit(120s)
+  var rig = Rig.new(Tank {}, lifting, at_9000(:stop_button))
+  rig.hold_lift(0, until: :finished)
+  expect rig.welder.outcome() == :incomplete(:stop_requested) and rig.lift_um() == 0
+}
+
+test "a failed strike lifts the torch for the cooling time, though the tank needn't back up" {
+  var rig = Rig.new(Tank {}, lifting)
+  while rig.welder.phase != :cooling {
+    rig.step_with(reading => Reading { ..reading, arc_mv: 70_000 })
+  }
+
+  expect rig.welder.record.passes() == [Pass { struck_at: 0, interruption: :no_ignition }]
+  for _ in 0..=1000 * samples_per_ms {
+    expect rig.command == Command { gas_valve_open: true, slides: Slides { height_um: 3000 } }
+    rig.step()
+  }
+
+  expect rig.command == Command { gas_valve_open: true }
+  rig.expect_strike_after(200)
+}
+
+test "the torch lifts off a tack, and the restart crosses the whole tack again" {
+  set_time_limit(120s)
+  mishaps = [Mishap { after_steps: 1600, trouble: :arc_out }]
+  var rig = Rig.new(tacked_tank, Settings { ..bridging, lift_um: 3000 }, mishaps)
+  rig.lift_and_lower()
+  rig.expect_complete(passes: 2)
 }

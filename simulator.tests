@@ -239,10 +239,19 @@ test "whatever goes wrong, only welded steps are recorded" (seed: u64) {
   _ = checked_weld(tank, mishaps, seed: seed)
 }
 
-// The test above would pass a driver that gave up at every mishap.
+// The lift may be more than the slide's travel, and the torch may still be coming down at the
+// strike.
+test "however the torch is lifted and lowered, only welded steps are recorded" (seed: u64) {
+  var rng = random.new(seed)
+  settings = Settings { ..quick, lift_um: rng.below(30_000), lower_ms: rng.below(500) }
+  _ = checked_weld(small_tank, any_mishaps(edit rng), settings, seed)
+}
+
+// The tests above would pass a driver that gave up at every mishap.
 test "a seam is finished wherever it's interrupted, so long as there are restarts left" (
   seed: u64,
 ) {
+  set_time_limit(120s)
   var rng = random.new(seed), mishaps = List<Mishap>()
   troubles: [Trouble] = [:arc_out, :short_circuit(100ms), :gas_cut(300ms)]
   for _ in 0..quick.max_restarts {
@@ -252,7 +261,7 @@ test "a seam is finished wherever it's interrupted, so long as there are restart
   }
 
   // The burnback outlasts the tank's coasting, so that no mishap falls in the postflow.
-  settings = Settings { ..quick, burnback_ms: 1000 }
+  settings = Settings { ..quick, burnback_ms: 1000, lift_um: each(0, 3000) }
   report = checked_weld(Tank { ..small_tank, start_step: rng.below(1200) }, mishaps, settings, seed)
   expect report.outcome == :complete
 }

@@ -221,7 +221,7 @@ fn Welder.creep_to(edit self, end: Int) {
 
 // A welder whose first pass was good up to 301, and whose second is about to swing from `start`.
 fn restarted_from(start: Int, settings: Settings = bridging) -> Welder {
-  var welder = under_way(settings)
+  var welder = under_way(Settings { ..settings, lift_um: each(0, 3000) })
   welder.swings(9, groove)
   welder.swing(groove, steps: 16)
   welder.lose_arc()
