@@ -1,7 +1,8 @@
 # seamweld
 A driver for a welding head that stands beside a turning tank. It sequences the gas, the arc, the
 filler wire and two slides, and follows a wandering seam by the arc's own voltage. If the arc goes
-out, it backs the tank up and overlaps the bead. It returns a weld record by tank angle.
+out, it can lift the torch clear, and it backs the tank up and overlaps the bead. It returns a weld
+record by tank angle.
 
 The torch swings across the groove, and a longer arc has a higher voltage. So after each swing, the
 mean voltage corrects the height, and the difference between the two ends corrects the sideways
@@ -55,6 +56,23 @@ simulator. The driver has never run a real head, and doesn't replace a hardware 
 | `sectors` | For each degree (by default): the range of mean voltage, where the torch was, and `is_bridged` if it was blind |
 | `millidegrees(position)` | The tank's angle at a position, which is a step that counts on past a whole turn |
 
+## Lifting the torch
+A tungsten that has dipped into the pool freezes there, unless it's lifted. The lift is off by default.
+To turn it on, say how far to raise the torch, and how long it needs to come back down:
+
+    Settings { lift_um: 3000, lower_ms: 200 }
+
+Every interruption then raises the height slide by `lift_um` from the weave's center, in the command that
+switches the arc off. That includes a failed strike, but not a stop or a fault. The torch stays up while
+the weld cools and the tank backs up, and is sent down as the next purge begins. The strike waits for
+`lower_ms` from then, side by side with its wait for the gas. A weld that ends with the torch up leaves
+it up.
+
+- The driver can't sense the slide, so make `lower_ms` long enough for it to come down and settle. The
+  simulator's takes 50 ms for 3 mm.
+- A lift stops at `height_travel_um`. To get all of it, leave `lift_um` of travel above the seam's
+  highest point.
+
 ## Limits
 - A swing of fewer than 200 samples is refused, since noise could then pass for a groove. That suits
   the simulator's noise, and a noisier head needs more samples.
@@ -82,8 +100,9 @@ simulator. The driver has never run a real head, and doesn't replace a hardware 
     stet build bench/main.stet -o tmp/bench && tmp/bench
 
 The demo welds a tacked tank one meter across, whose bead fills the groove, through a short circuit, a
-lost arc and a gas cut, and prints its record. The benchmark replays a 21-minute weld at 20,000 samples
-a second, and needs about 400 MB. On one x86-64 core, the driver took under 20 ns a sample.
+lost arc and a gas cut, with a lift of 3 mm, and prints its record. The benchmark replays a 21-minute
+weld at 20,000 samples a second, and needs about 400 MB. On one x86-64 core, the driver took under 20 ns
+a sample.
 
 ## What's proved
 These hold of a `Welder`, for all settings and all readings. The claims about one sample are in

@@ -5,7 +5,7 @@ import seamweld { Head, Record, Settings }
 import seamweld/simulator { Mishap, SimulatedHead, Tack, Tank }
 
 fn main() -> u8 {
-  settings = Settings { max_bridge_steps: 240, sector_count: 24 }
+  settings = Settings { lift_um: 3000, max_bridge_steps: 240, sector_count: 24 }
   tacks =
     List.filled_by(6, at => Tack { first_step: 2000 + 6000 * at, length_steps: 172, fill_mm: 1.5 })
   mishaps = [

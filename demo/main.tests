@@ -14,6 +14,6 @@ test "a full-size tank is finished in three passes" {
     "Pass 1: good for 13998 steps from 0.01 degrees, until the arc went out.",
     "Pass 2: good for 13111 steps from 138.80 degrees, until the gas flow fell.",
     "Pass 3: good for 9250 steps from 268.72 degrees.",
-    "Complete after 1291 s.",
+    "Complete after 1292 s.",
   ]
 }

@@ -1,5 +1,5 @@
 // Welds a seam with the highest sample rate, the finest encoder and the largest record that the
-// settings allow, and then a tacked one with the longest bridge too.
+// settings allow, and then a tacked one with the longest bridge and the highest lift too.
 
 import seamweld { Head, Settings }
 import seamweld/simulator { Mishap, SimulatedHead, Tack, Tank }
@@ -38,7 +38,13 @@ fn main() -> u8 {
     bead_fill_mm: 1.5,
   }
 
-  bridging = Settings { ..settings, max_bridge_steps: steps_per_turn / 10 }
+  bridging = Settings {
+    ..settings,
+    max_bridge_steps: steps_per_turn / 10,
+    lift_um: 1_000_000,
+    lower_ms: 5000,
+  }
+
   u8(
     not (is_finished_after_restart(tank, settings) and is_finished_after_restart(tacked, bridging))
   )
