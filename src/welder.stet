@@ -12,7 +12,7 @@ import ./record { Interval, Record }
 import ./sectors { Sector }
 import ./settings { Settings, SettingsError, SwingSamples }
 import ./signals { Command, Reading }
-import ./steering { Offset, Slides }
+import ./steering { Slides }
 import ./swing_filter { Swing, SwingFilter, fine_per_mv }
 import ./trail { Trail }
 import ./weave { Weave }
@@ -259,20 +259,25 @@ pub fn Welder.step(edit self, reading: Reading) -> Command {
     else => @work(reading, has_flow) catch fault { @give_up(fault) }
   }
 
-  sideways = if @phase is :welding { @weave.offset(@settings.weave_um) } else { 0 }
   Command {
     gas_valve_open: @phase.gas_valve_open,
     arc: @phase.arc,
     wire_feeding: @phase.wire_feeding,
     turn: @phase.turn,
-    slides: Slides { cross_um: @center.cross_um + sideways, height_um: @torch_height() },
+    slides: @slides(),
   }
 }
 
-// Near the top of the slide, a lift takes what travel is left.
-fn Welder.torch_height(self) -> Offset {
-  if not @is_lifted { return @center.height_um }
-  min(@center.height_um + @settings.lift_um, @settings.height_travel_um)
+fn Welder.slides(self) -> Slides {
+  if @phase is :welding {
+    Slides { ..@center, cross_um: @center.cross_um + @weave.offset(@settings.weave_um) }
+  } else if @is_lifted {
+    // Near the top of the slide, a lift takes what travel is left.
+    height_um = min(@center.height_um + @settings.lift_um, @settings.height_travel_um)
+    Slides { ..@center, height_um }
+  } else {
+    @center
+  }
 }
 
 fn Welder.work(edit self, reading: Reading, has_flow: Bool) fails Fault {
