@@ -1,7 +1,7 @@
 // Laws about several samples in a row. This file is only here for its proofs, and each function
 // returns whether its law held.
 
-part blind, history
+part blind, history, lift
 
 import ./encoder
 import ./settings { Settings, SettingsError }

@@ -105,6 +105,10 @@ internal proof fn closed_covers_every_step(record: Record, overlap: Steps) {
 
 internal fn Record.has_room(self) -> Bool { @pass_count < @slots.size }
 
+internal spec fn Record.is_interrupted(self) -> Bool {
+  @pass_count > 0 and @slots[@pass_count - 1].interruption is not none
+}
+
 internal fn Record.latest_pass(self) -> Pass {
   require @pass_count > 0
 
@@ -137,7 +141,7 @@ internal fn Record.add_good_swing(
   require @pass_count > 0
 
   // Nothing but the swing's own steps becomes good, and nothing stops being good.
-  claim @pass_count == old @pass_count
+  claim @pass_count == old @pass_count and @is_interrupted() == (old self).is_interrupted()
   claim every at in 0..@pass_count {
     every position: Int {
       if (old @slots)[at].is_good_at(position) {

@@ -58,6 +58,8 @@ pub type Welder {
   claim @is_ready_for(@phase)
 
 spec fn Welder.is_ready_for(self, phase: Phase) -> Bool {
+  if @is_lifted and phase is not :cooling | :backing_up | :postflow | :finished { return false }
+
   has_struck = @record.passes().size > 0
   match phase {
     :checking_sensor => not has_struck and @record.has_room() and @record.covered is none
@@ -129,6 +131,20 @@ internal spec fn Welder.kept_blind_rules(
         or is_closed and next.spans(at)
     }
   }
+}
+
+// Of a sample taken with the arc on. An interruption, and nothing else, lifts the torch, which then
+// needs its whole time to come down.
+internal spec fn Welder.kept_lift_rules(self, before: Welder) -> Bool {
+  wait = if @is_lifted {
+    OnDelay.new(@settings.periods(@settings.lower_ms))
+  } else {
+    before.lowering
+  }
+
+  @is_lifted == (@record.is_interrupted() and @settings.lift_um > 0)
+    and @lowering == wait
+    and (@phase.arc is :off or not @record.is_interrupted())
 }
 
 internal spec fn Welder.ignored_sample(self, before: Welder) -> Bool {
@@ -401,6 +417,8 @@ fn Welder.end_swing(edit self, swing: Swing, position: Position) fails Fault {
   claim if succeeds and @phase is :welding {
     @trail() == (old self).trail().after(swing, position, @settings) and @has_short_bridge()
   }
+
+  claim if not (old @record).is_interrupted() { @kept_lift_rules(old self) }
 
   start = replace(edit @swing_start, position)
   crossed = @bridge.take()
