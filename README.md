@@ -107,8 +107,8 @@ a sample.
 ## What's proved
 These hold of a `Welder`, for all settings and all readings. The claims about one sample are in
 [src/welder.stet](src/welder.stet), those about several in [src/proved.stet](src/proved.stet), the
-one about good weld in [src/history.stet](src/history.stet), and the one about bridges in
-[src/blind.stet](src/blind.stet).
+one about good weld in [src/history.stet](src/history.stet), the one about bridges in
+[src/blind.stet](src/blind.stet), and those about the lift in [src/lift.stet](src/lift.stet).
 - **Gas.** The valve stays shut and the arc off until the flow has read low for all of `gas_check_ms`
   without a break. The arc is only on or igniting while the valve is open and the latest reading shows
   enough gas. After any sample with too little flow or a shut valve, it stays off for the whole preflow.
@@ -137,6 +137,11 @@ one about good weld in [src/history.stet](src/history.stet), and the one about b
   the weld then cools for a restart or fails. The purge before a restart doesn't begin until the tank
   is a whole overlap before the end of the good weld, or back at the first strike if none is good yet.
   A tank that then creeps forward gets less overlap. Each pass starts its weave from the center.
+- **Lift.** From the command that switches the arc off for an interruption until the next purge, the
+  torch is `lift_um` above the weave's center, or at the end of its travel if that's nearer. At all other
+  times it's at the center's height. After a lift, the arc stays off until the torch has been sent back
+  down and `lower_ms` has passed. A purge only goes on while the gas is unconfirmed or that time is
+  running, so with no lift the strike waits for the gas alone.
 - **Burnback.** A seam is called complete only if its arc was last switched off in a burnback, when it
   had been burning without a break for at least `recovery_ms`.
 - **Outputs.** No command sends a slide past its travel. Wire only feeds with the arc on, and the tank
@@ -159,6 +164,9 @@ wire has jammed.
 - That the torch follows the seam, by at most `max_correction_um` a swing.
 - That a weld with a short overlap is finished wherever it's interrupted, and that one which can't be
   finished ends with the right fault.
+- That with `lift_um` at 0, or in a weld with no interruption, the lift's settings change nothing else
+  in any command. Random welds are run side by side, with and without them.
+- That the wait for the torch never causes `no_gas`.
 - That two slow swings in a row end the weld.
 - That noise doesn't pass for a groove. It's random, and near 200 samples a swing it still does in
   about one simulated weld of flat plate in 15,000. With bridging on, such a swing has the bridge

@@ -2,7 +2,7 @@
 
 import sim
 import tasks
-import ./seamweld { Report, Settings }
+import ./seamweld { Report, Settings, Welder }
 
 const small_tank = Tank {
   steps_per_turn: 1200,
@@ -357,4 +357,24 @@ test "a tacked seam is finished wherever it's interrupted, and every tack is mar
     middle = (tank.start_step + tack.first_step + tack.length_steps / 2) % 1200
     expect report.record.sectors[middle]?.is_bridged == true
   }
+}
+
+test "the lift's settings change no command until the torch is lifted" (seed: u64) {
+  set_time_limit(120s)
+  var rng = random.new(seed)
+  lift_um = rng.below(2) * rng.below(30_000)
+  var welder = Welder.new(Settings { ..bridging, lift_um, lower_ms: rng.below(10_000) })
+  var plain = Welder.new(bridging)
+  tank = any_tacked_tank(edit rng, max_fill_mm: 2.0, max_misalignment_mm: 1.0)
+  with Head = SimulatedHead.new(tank, bridging.sample_hz, any_mishaps(edit rng), seed) {
+    while plain.outcome() is none {
+      reading = Head.sense()
+      command = plain.step(reading)
+      if lift_um > 0 and plain.record.passes().last()?.interruption is not none { return }
+      expect welder.step(reading) == command
+      Head.apply(command)
+    }
+  }
+
+  expect welder.outcome() == plain.outcome()
 }

@@ -60,10 +60,52 @@ pub fn only_interruptions_lift(settings: Settings, readings: [Reading]) -> Proof
   proof_only(has_held)
 }
 
+// Whatever a new welder is given, a purge only goes on while the gas is unconfirmed, or while it's
+// within the lowering time of its start and there has been a lift.
+pub fn strike_waits_no_longer(settings: Settings, readings: [Reading]) -> ProofOnly<Bool>
+    fails SettingsError {
+  proved require settings.error() is none
+  claim succeeds and result
+
+  var welder = Welder.new(settings)
+  spec lowering_time = settings.periods(settings.lower_ms)
+  spec preflow_time = settings.periods(settings.preflow_ms)
+  spec var has_lifted = false
+  spec var has_held = true
+
+  // How many samples in a row have had flow through an open valve, and have been taken in a purge.
+  spec var flowing_for = 0
+  spec var purging_for = 0
+  for reading in readings {
+    invariant welder.settings == settings and has_held and flowing_for >= 0 and purging_for >= 0
+    invariant welder.phase.arc is :off or not welder.record.is_interrupted()
+    invariant has_lifted or welder.lowering.periods_left == 0
+    invariant welder.lowering.periods_left <= lowering_time
+    invariant welder.phase is :purging or purging_for == 0
+    invariant welder.lowering.periods_left <= max(lowering_time - purging_for, 0)
+    invariant welder.phase is :postflow | :finished
+      or welder.preflow.periods_left <= max(preflow_time - flowing_for, 0)
+
+    spec before = welder.phase
+    _ = lifting_step(edit welder, reading)
+    spec has_flow = before.gas_valve_open and reading.gas_ml_per_min >= settings.min_gas_ml_per_min
+    spec goes_on = before is :purging and welder.phase is :purging
+    spec flowing_for = if has_flow { flowing_for + 1 } else { 0 }
+    spec purging_for = if goes_on { purging_for + 1 } else { 0 }
+    spec has_lifted = has_lifted or settings.lift_um > 0 and welder.record.is_interrupted()
+    spec must_wait = flowing_for <= preflow_time or has_lifted and purging_for <= lowering_time
+    spec has_held = has_held and (must_wait or not goes_on)
+  }
+
+  proof_only(has_held)
+}
+
 // A step, with the facts about it that the loops above need.
 fn lifting_step(edit welder: Welder, reading: Reading) -> Command {
   spec before = old welder
   spec settings = before.settings
+  spec has_flow =
+    before.phase.gas_valve_open and reading.gas_ml_per_min >= settings.min_gas_ml_per_min
   proved require welder.phase.arc is :off or not welder.record.is_interrupted()
   claim welder.settings == settings and result.arc == welder.phase.arc
   claim result.slides.height_um == min(
@@ -77,7 +119,7 @@ fn lifting_step(edit welder: Welder, reading: Reading) -> Command {
   }
 
   claim if before.phase is :purging {
-    welder.lowering.periods_left >= before.lowering.periods_left - 1
+    before.lowering.periods_left - 1 <= welder.lowering.periods_left <= before.lowering.periods_left
   } else if before.phase.arc is :off {
     welder.lowering == before.lowering
   }
@@ -86,6 +128,16 @@ fn lifting_step(edit welder: Welder, reading: Reading) -> Command {
     before.lowering.periods_left == 0
       and welder.lowering.periods_left == 0
       and not welder.record.is_interrupted()
+  }
+
+  claim if before.phase is :purging and welder.phase is :purging {
+    welder.lowering.periods_left == max(before.lowering.periods_left - 1, 0)
+      and (before.lowering.periods_left > 0 or before.preflow.periods_left > 0 or not has_flow)
+  }
+
+  claim if welder.phase is not :postflow | :finished {
+    before.phase is not :postflow | :finished
+      and (not has_flow or welder.preflow.periods_left == max(before.preflow.periods_left - 1, 0))
   }
 
   welder.step(reading)
