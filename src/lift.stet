@@ -17,9 +17,7 @@ pub fn arc_waits_for_the_torch(settings: Settings, readings: [Reading]) -> Proof
   // How many commands in a row have had the torch down.
   spec var down_for = 0
   for reading in readings {
-    invariant welder.settings == settings and has_held and down_for >= 0
     invariant welder.phase.arc is :off or welder.lowering.periods_left == 0
-    invariant welder.phase.arc is :off or not welder.record.is_interrupted()
     invariant not welder.is_lifted or welder.lowering.periods_left == lowering_time
     invariant not was_ever_up or down_for + welder.lowering.periods_left >= lowering_time
 
@@ -45,9 +43,7 @@ pub fn only_interruptions_lift(settings: Settings, readings: [Reading]) -> Proof
   spec var is_up = false
   spec var has_held = true
   for reading in readings {
-    invariant welder.settings == settings and has_held
     invariant welder.is_lifted == (is_up and settings.lift_um > 0)
-    invariant welder.phase.arc is :off or not welder.record.is_interrupted()
 
     spec was_arc_on = welder.phase.arc is not :off
     command = lifting_step(edit welder, reading)
@@ -78,10 +74,7 @@ pub fn strike_waits_no_longer(settings: Settings, readings: [Reading]) -> ProofO
   spec var purging_for = 0
   for reading in readings {
     invariant welder.settings == settings and has_held and flowing_for >= 0 and purging_for >= 0
-    invariant welder.phase.arc is :off or not welder.record.is_interrupted()
     invariant has_lifted or welder.lowering.periods_left == 0
-    invariant welder.lowering.periods_left <= lowering_time
-    invariant welder.phase is :purging or purging_for == 0
     invariant welder.lowering.periods_left <= max(lowering_time - purging_for, 0)
     invariant welder.phase is :postflow | :finished
       or welder.preflow.periods_left <= max(preflow_time - flowing_for, 0)
