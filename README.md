@@ -105,55 +105,65 @@ weld at 20,000 samples a second, and needs about 400 MB. On one x86-64 core, the
 a sample.
 
 ## What's proved
-These hold of a `Welder`, for all settings and all readings. The claims about one sample are in
-[src/welder.stet](src/welder.stet), those about several in [src/proved.stet](src/proved.stet), the
-one about good weld in [src/history.stet](src/history.stet), the one about bridges in
-[src/blind.stet](src/blind.stet), and those about the lift in [src/lift.stet](src/lift.stet).
+These rules hold of a `Welder`, for all settings and all readings.
+
 - **Gas.** The valve stays shut and the arc off until the flow has read low for all of `gas_check_ms`
   without a break. The arc is only on or igniting while the valve is open and the latest reading shows
   enough gas. After any sample with too little flow or a shut valve, it stays off for the whole preflow.
   However the arc ends, the valve stays open for the whole postflow.
 - **Stopping.** A stop request before the postflow halts the arc, the wire and the tank on that sample
   and for good, and the seam is then never called complete. A later one changes nothing.
-- **Steering.** No sample from the strike or the settling time, from a short circuit (a reading at or
-  below `short_mv`) or from the recovery time after one moves the weave's center or enters the filter
-  that steers it.
+- **Steering.** No sample steers the torch, then or later, if it's taken during the strike or the
+  `settle_ms` after it, or during a short circuit (a reading at or below `short_mv`) or the `recovery_ms`
+  after it. An ignition that outlasts `settle_ms` does steer.
 - **Position.** Until the postflow, the driver's position is the step that the encoder last read, and
   is within `max_steps_per_sample` of the one before.
 - **Coverage.** A seam is called complete only if every encoder step lies in one of the record's good
   intervals, and the good weld runs past every position at which an earlier pass had its arc on.
-- **Good weld.** A step is recorded as good only if the encoder went from before it to beyond it in
-  one unbroken run of welding. All through that run the readings showed enough gas, the commands had
-  the arc on and the wire feeding, and the arc was never out or shorted for longer than
-  `ride_through_ms`, rounded up to whole samples. The arc burned for at least three quarters of each
-  of the run's swings. The tank advanced at most `max_steps_per_swing` in each, and at least
-  `min_steps_per_swing` unless that's 0. All of that goes for bridged steps too. The filter found each
-  swing centered, in a groove and at the right height, or else bridging was on and its mean was within
-  a blind swing's limits. The filter's voltages are only tested.
-- **Bridges.** No blind swing moves the weave's center. A step only becomes good as part of a good
-  swing, or of a bridge that had at most `max_bridge_steps` new steps, and that either ended in a good
-  swing or closed the seam and began the burnback.
-- **Restarts.** Once it's lit, an arc that's out or shorted for longer than that is switched off, and
-  the weld then cools for a restart or fails. The purge before a restart doesn't begin until the tank
-  is a whole overlap before the end of the good weld, or back at the first strike if none is good yet.
-  A tank that then creeps forward gets less overlap. Each pass starts its weave from the center.
-- **Lift.** From the command that switches the arc off for an interruption until the next purge, the
-  torch is `lift_um` above the weave's center, or at the end of its travel if that's nearer. At all other
-  times it's at the center's height. After a lift, the arc stays off until the torch has been sent back
-  down and `lower_ms` has passed. A purge only goes on while the gas is unconfirmed or that time is
-  running, so with no lift the strike waits for the gas alone.
+- **Good weld.** A step, bridged or not, is recorded as good only if the encoder went from before it to
+  beyond it in one unbroken run of welding. In that run:
+  - The readings showed enough gas, and the commands had the arc on and the wire feeding.
+  - The arc was never out or shorted for longer than `ride_through_ms`, rounded up to whole samples, and
+    it burned for at least three quarters of each swing.
+  - In each swing the tank advanced at most `max_steps_per_swing`, and at least `min_steps_per_swing`
+    unless that's 0.
+  - Each swing measured as centered, in a groove and at the right height. With bridging on, it's enough
+    that its mean was at most `max_fill_mv` below the target and `max_mean_error_mv` above it.
+- **Bridges.** A swing that the driver takes for blind never steers. It goes by the voltages, so a swing
+  that's partly on a fill can pass for good or bad, and steer. A bridge is recorded only if it ended in
+  a good swing or closed the seam, and had at most `max_bridge_steps` steps that `covered` didn't
+  already hold, on that turn or the one before.
+- **Restarts.** Once it's lit, an arc that's out or shorted for longer than `ride_through_ms` is switched
+  off, and the weld then cools for a restart or fails. The purge before a restart doesn't begin until the
+  tank is a whole overlap before the end of the good weld, or back at the first strike if none is good
+  yet. A tank that then creeps forward gets less overlap. Each pass starts its weave from the center.
+- **Lift.** When the record gives a pass an interruption, the torch is up from the command that switches
+  the arc off until the next purge. It's then `lift_um` above the weave's center, or at the end of its
+  travel if that's nearer. At all other times it's at the center's height. That every lost arc, gas cut
+  and failed strike is recorded as an interruption, and so lifts the torch, is only tested.
+- **Lowering.** After a lift, the arc stays off until the torch has been sent back down and `lower_ms`
+  has passed. A purge waits for nothing but that and the gas.
 - **Burnback.** A seam is called complete only if its arc was last switched off in a burnback, when it
   had been burning without a break for at least `recovery_ms`.
 - **Outputs.** No command sends a slide past its travel. Wire only feeds with the arc on, and the tank
   only backs up with it off.
 - `Welder.step` never panics, allocates or loops forever.
 
-`weld` has claims of its own about what reaches the `Head`: each reading is answered, no command has
-an arc without gas, ignores a stop or passes a slide's travel, and the last one turns everything off.
-Its report is complete only if every step is good. That it passes the rest on unchanged is only tested.
+Less is proved of `weld`, which runs a `Welder` on a `Head`. It answers each reading with a command. No
+command has the arc on when the reading shows too little gas, ignores a stop or passes a slide's travel,
+and the last one turns everything off. Its report is complete only if every step is good. That it keeps
+the other rules, by passing everything on unchanged, is only tested.
 
-The proofs stop at the readings and the commands. They can't tell that a sensor is wrong, or that the
-wire has jammed.
+The proofs leave three things out:
+- They stop at the readings and the commands. They can't tell that a sensor is wrong, or that the wire
+  has jammed.
+- They take each swing as the filter measured it. Its voltages, and that it lasts `swing_ms`, are only
+  tested.
+- They don't say that a seam is ever finished. That's only tested too.
+
+The claims about one sample are in [src/welder.stet](src/welder.stet), and those about several in
+[src/proved.stet](src/proved.stet). Good weld is in [src/history.stet](src/history.stet), bridges in
+[src/blind.stet](src/blind.stet), and the lift in [src/lift.stet](src/lift.stet).
 
 ## What's only tested
 - That a swing with good voltages really leaves a bead on the seam. Whole welds, with random tanks and
