@@ -71,3 +71,63 @@ limits.
     187 steps.
 - **A start 2.5 mm off center, on a 1.5 mm tack of 172 steps,** records 13 unwelded steps as good, with
   `max_bridge_steps: 240`.
+
+## 2027-01-09, a second look, of 32cf836
+The code hasn't changed since the review above, so its three bugs stand. From another project, I
+compared the record with the simulator's own account on:
+- other grooves, weaves, tank speeds and wanders, one at a time and on 3,000 random tanks.
+  The random welds, here and in the next line, ran at 1,000 samples a second.
+- 6,000 welds with several mishaps close together, mostly near the end of the seam. Some
+  mishaps were set by the clock, to fall in a restart or the burnback. All were complete and right.
+- a lost arc at 120 places, with each of five beads from 1.5 to 2.6 mm. All were complete and right.
+- tacks of every length up to 44 steps at each point of a swing, and pairs of tacks close together.
+- flat plate with very short swings, a late or frozen voltage, a jittery encoder, a tank that pauses,
+  a seized slide, a jammed wire, and a second weld on the same head.
+
+I saw no panic. The benchmark took 15 ns a sample and about 400 MB, as README.md says. Below, whatever
+isn't named has its default, and the simulator's seed is 0.
+
+### Bugs
+Both break rule 4 while keeping to every limit in README.md. Neither needs a mishap.
+
+**4. A wide weave gives a complete seam, two thirds of which wasn't welded.**
+- Input: `Settings { weave_um: 4000 }` and `Tank {}`. The groove is 5 mm to each side.
+- Right answer: each good step was welded, or the seam is incomplete, or the weave is refused. No limit
+  is given for it but `cross_travel_um`, which is 25,000.
+- What it did: complete in one pass, though `is_welded` is false for 24,245 of the 36,000 steps.
+- It's right at 3,450. At 3,500, 11,508 steps are wrong, and at 6,000 the seam is still called complete.
+
+**5. With the default settings, a deep groove gives a complete seam with thousands of unwelded steps.**
+- Input: `Settings {}` and `Tank { groove_depth_mm: 7.0 }`.
+- Right answer: each good step was welded, or the seam is incomplete. README.md says that the defaults
+  fit the simulator, and gives no limit for the groove.
+- What it did: complete in one pass, though `is_welded` is false for 5,629 steps, all around the tank.
+  The sector at 90 degrees looks sound, at 12.02 to 12.04 V.
+- It's right at 6.5 mm. Tacks or a wider weave bring it on sooner: README.md's tacked tank has 19 wrong
+  steps at 6 mm, and `weave_um: 3000` gives 6,516 at 5 mm.
+
+### For the owner to decide
+These follow the rules as they're written, or fall in a gap that README.md names, but could hurt a user.
+- **The wait for the torch can turn a gas cut into `no_gas`.** With `lift_um: 3000` and `lower_ms: 10_000`,
+  the arc goes out at step 9,000, and the gas is cut for 3.5 s from 325 s, during the wait. The weld ends
+  with `no_gas` at 25%. With no lift, or with `lower_ms` at 200, the same cut is restarted and the seam
+  is complete. NOTES.md allows this, but the ticket and README.md say that the wait never causes
+  `no_gas`. NOTES.md also says that the gas has 4 s to return, though the preflow has to fit in them too.
+- **Trying again runs a lifted torch into the tank.** With `lift_um: 3000` and `max_restarts: 0`, a short
+  circuit of 300 ms at step 4,500 ends the weld with the height slide at 6,002. A new `Welder` on that
+  head sends it to 0 in its first command, and then strikes into a dead short. A caller has to zero the
+  slides again between welds, which the simulator can't do.
+- **One short tack can use up every restart.** With `max_bridge_steps: 240`, a tack of 17 steps at 503
+  that fills 2 mm ends the weld with `out_of_restarts(wrong_height)`, even with 40 restarts. README.md
+  only says that such a tack can interrupt it. Of 720 tacks of that fill, 7 did so, all 17 to 20 steps long.
+- **Two tacks close together count as one.** With `max_bridge_steps: 240`, 1.5 mm tacks of 172 steps at
+  508 and 692 end the weld with `groove_lost`, though README.md's advice about the longest tack was
+  followed. I saw it with gaps of up to 12 steps.
+- **Ripple can pass for a groove at a high sample rate too,** if the swing is very short. With
+  `sample_hz: 20_000`, `swing_ms: 20` and `min_steps_per_swing: 0`, flat plate had one or two good steps
+  in 3 welds of 200. They ended as incomplete.
+- **These each give a complete seam with unwelded steps:**
+  - `target_mv: 13_500`: 9,486 steps. At 10,000: 27,447.
+  - `max_bridge_steps: 240`, a voltage reading that freezes at step 35,770, and the arc out at 35,790:
+    211 steps, since a reading that never changes passes for a bridge.
+  - A wire that jams at step 100: 35,901 steps.
