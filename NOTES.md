@@ -1,10 +1,7 @@
 # Notes
 
 ## Open questions
-- **What should a lift do when the height slide hasn't room for it?** Raising the torch by all of
-  `lift_um` would then break rule 6. So it stops at the end of the slide's travel, and the weld goes on,
-  with nothing in the record to say that the lift fell short. The alternative is to keep `lift_um` of the
-  travel in reserve, which would end some welds with `out_of_travel` though nothing interrupted them.
+None.
 
 ## Rules that must always hold
 1. The arc never starts without confirmed gas flow, and never stays on without flow.
@@ -66,6 +63,7 @@
 - Every interruption lifts the torch, including a failed strike and one that leaves no restart. From the
   command that switches the arc off, the height slide is `lift_um` above the weave's center, or at the
   end of its travel if that's nearer. A lift isn't steering, and leaves the center where it was.
+  Nothing in the record says that a lift fell short.
 - The torch stays up until the first command of the next purge, or through the last command if the weld
   ends first. A stop or a fault doesn't itself lift it.
 - After a lift, even one that the travel cut short, the strike waits for `lower_ms` from the purge's
