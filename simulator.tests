@@ -378,3 +378,38 @@ test "the lift's settings change no command until the torch is lifted" (seed: u6
 
   expect welder.outcome() == plain.outcome()
 }
+
+// Sums up every command of a random weld with bridging off, whose groove and weave suit the
+// defaults.
+fn checksum_of_weld(seed: u64) -> u32 {
+  var rng = random.new(seed), checksum: u32 = 0
+  tank = Tank {
+    ..small_tank,
+    groove_depth_mm: 1.5 + 1.5 * rng.float(),
+    misalignment_mm: 3.0 * (rng.float() - 0.5),
+    bead_fill_mm: 0.8 * rng.float(),
+  }
+
+  var welder = Welder.new(Settings { ..quick, weave_um: 1500 + rng.below(1001), lift_um: 3000 })
+  with Head = SimulatedHead.new(tank, quick.sample_hz, any_mishaps(edit rng), seed) {
+    while welder.outcome() is none {
+      command = welder.step(Head.sense())
+      Command { gas_valve_open, arc, wire_feeding, turn, slides } = command
+      switches = Int(gas_valve_open) + 2 * Int(wire_feeding) + 4 * Int(arc) + 16 * Int(turn)
+      for part in [switches, slides.cross_um, slides.height_um] {
+        checksum = checksum *% 31 +% u32.wrap(part)
+      }
+
+      Head.apply(command)
+    }
+  }
+
+  checksum
+}
+
+test "with bridging off, the commands are those that were recorded for these welds" {
+  expect List.filled_by(12, seed => checksum_of_weld(u64(seed))) == [
+    175_128_377, 4_293_831_889, 2_824_590_766, 2_783_608_568, 2_974_071_015, 3_588_180_399,
+    2_118_844_259, 871_100_135, 1_251_786_034, 2_000_724_066, 502_186_225, 676_359_814,
+  ]
+}
