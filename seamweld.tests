@@ -372,3 +372,9 @@ test "the torch lifts off a tack, and the restart crosses the whole tack again" 
   rig.lift_and_lower()
   rig.expect_complete(passes: 2)
 }
+
+test "a deep groove gets no good weld" {
+  set_time_limit(120s)
+  report = weld_tank(Tank { groove_depth_mm: 7.0 })
+  expect report.outcome != :complete and report.record.covered is none
+}
