@@ -239,6 +239,17 @@ test "whatever goes wrong, only welded steps are recorded" (seed: u64) {
   _ = checked_weld(tank, mishaps, seed: seed)
 }
 
+test "however deep the groove, only welded steps are recorded" (seed: u64) {
+  var rng = random.new(seed)
+  tank = Tank {
+    ..small_tank,
+    groove_depth_mm: 10.0 * rng.float(),
+    misalignment_mm: 2.0 * (rng.float() - 0.5),
+  }
+
+  _ = checked_weld(tank, any_mishaps(edit rng), seed: seed)
+}
+
 // The lift may be more than the slide's travel, and the torch may still be coming down at the
 // strike.
 test "however the torch is lifted and lowered, only welded steps are recorded" (seed: u64) {
