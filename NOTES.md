@@ -35,6 +35,9 @@ None.
   swing.
 - A `sample_hz` under 400 is refused with `sampling_too_slow`, unless there's another reason to refuse
   the settings. A `max_bridge_steps` over a tenth of `steps_per_turn` is refused with `bridge_too_long`.
+- A swing that would otherwise be good is bad if its middle is more than `max_groove_mv` above the mean of
+  its ends. It's named `groove_too_deep`, is never blind, and steers and interrupts as other bad swings
+  do. A `max_groove_mv` below `min_groove_mv` is refused with `grooves_out_of_order`.
 - With `max_bridge_steps` above 0, a swing is blind if its mean is at most `max_fill_mv` below the
   target and at most `max_mean_error_mv` above it, and it would be named `no_groove`. So is one with
   such a mean that would be named `off_center` or `wrong_height`, as a tack's edge can be, if the swing

@@ -79,6 +79,9 @@ it up.
 - Keep `sample_hz` well above the frequency of the power source's ripple. Sampled at nearly its own
   frequency, the ripple can pass for a groove, however many samples a swing has. A rate under 400 is
   refused, which suits the simulator's ripple of 300 Hz.
+- The defaults suit a groove from 1 to 3.5 mm deep on the simulator. From about 4 mm, its swings are over
+  `max_groove_mv`, and the weld ends with `out_of_restarts(groove_too_deep)`. Raising that setting can let
+  unwelded steps be recorded, and so can a fill in such a groove, which makes it feel shallower.
 - The flow sensor is checked once, before the valve first opens. One that sticks later goes unnoticed.
 - The torch doesn't retrace the seam as the tank backs up, so the seam must wander little within one
   overlap. On the default tank, an overlap of 3,000 steps can run the tank into the torch.
@@ -127,8 +130,9 @@ These rules hold of a `Welder`, for all settings and all readings.
     it burned for at least three quarters of each swing.
   - In each swing the tank advanced at most `max_steps_per_swing`, and at least `min_steps_per_swing`
     unless that's 0.
-  - Each swing measured as centered, in a groove and at the right height. With bridging on, it's enough
-    that its mean was at most `max_fill_mv` below the target and `max_mean_error_mv` above it.
+  - Each swing measured as centered, at the right height, and in a groove no deeper than `max_groove_mv`.
+    With bridging on, it's enough that its mean was at most `max_fill_mv` below the target and
+    `max_mean_error_mv` above it.
 - **Bridges.** A swing that the driver takes for blind never steers. It goes by the voltages, so a swing
   that's partly on a fill can pass for good or bad, and steer. A bridge is recorded only if it ended in
   a good swing or closed the seam, and had at most `max_bridge_steps` steps that `covered` didn't

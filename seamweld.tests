@@ -375,6 +375,19 @@ test "the torch lifts off a tack, and the restart crosses the whole tack again" 
 
 test "a deep groove gets no good weld" {
   set_time_limit(120s)
-  report = weld_tank(Tank { groove_depth_mm: 7.0 })
-  expect report.outcome != :complete and report.record.covered is none
+  report = weld_tank(Tank { groove_depth_mm: each(4.5, 7.0) })
+  expect report.outcome == :incomplete(:out_of_restarts(:groove_too_deep))
+  expect report.record.passes().all(pass => pass.good is none)
+}
+
+test "a groove of 3.5 mm is welded in one pass" {
+  set_time_limit(120s)
+  var rig = Rig.new(Tank { groove_depth_mm: 3.5 })
+  rig.expect_complete(passes: 1)
+}
+
+test "a deeper groove is welded if the settings allow it" {
+  set_time_limit(120s)
+  var rig = Rig.new(Tank { groove_depth_mm: 6.0 }, Settings { max_groove_mv: 1300 })
+  rig.expect_complete(passes: 1)
 }

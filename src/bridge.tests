@@ -150,6 +150,14 @@ test "a second swing like an edge steers, and interrupts the pass" {
   expect welder.center != center and welder.record.passes() == first_pass(150, interruption)
 }
 
+test "a groove that's too deep steers and interrupts, even where an edge may be" {
+  var welder = under_way()
+  welder.swings(each(0, 3), tack)
+  center = welder.center
+  welder.swing(Shape { left: 11_500, middle: 12_500, right: 11_700 })
+  expect welder.center != center and welder.record.passes() == first_pass(150, :groove_too_deep)
+}
+
 test "a tack may have an edge at each end" {
   var welder = under_way()
   for shape in [lopsided, tack, shallow, groove] { welder.swing(shape) }

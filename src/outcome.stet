@@ -25,6 +25,7 @@ pub table Interruption | description: Str {
   off_center           | "the torch was off the seam's center"
   no_groove            | "no groove was felt"
   wrong_height         | "the torch was at the wrong height"
+  groove_too_deep      | "the groove was too deep"
   tank_too_fast        | "the tank turned too fast"
   tank_too_slow        | "the tank turned too slowly"
   missed_overlap       | "the good weld didn't join the bead before it"

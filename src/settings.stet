@@ -88,10 +88,12 @@ pub data Settings {
   max_correction_um: Micrometers = 400,
 
   // In a good swing, the mean is this near the target, the ends are this near each other, and the
-  // middle is at least this far above the ends.
+  // middle is from min_groove_mv to max_groove_mv above the ends. In a deeper groove, the arc can
+  // be too short at the ends or too long in the middle, though its mean is right.
   max_mean_error_mv: Millivolts = 800,
   max_imbalance_mv: Millivolts = 800,
   min_groove_mv: Millivolts = 150,
+  max_groove_mv: Millivolts = 800,
 
   // How many new steps the torch may weld blind, holding its line where a tack or a bead has filled
   // the groove. Steps over the good weld aren't new. At 0, every swing has to feel a groove.
@@ -113,6 +115,7 @@ pub table SettingsError | advice: Str {
   weave_too_wide        | "weave_um must be within cross_travel_um"
   speeds_out_of_order   | "min_steps_per_swing must be at most max_steps_per_swing"
   bridge_too_long       | "max_bridge_steps must be at most a tenth of steps_per_turn"
+  grooves_out_of_order  | "min_groove_mv must be at most max_groove_mv"
   sampling_too_slow     | "sample_hz must be at least 400"
 }
 
@@ -129,6 +132,7 @@ pub fn Settings.error(self) -> SettingsError? {
   if @weave_um > @cross_travel_um { return :weave_too_wide }
   if @min_steps_per_swing > @max_steps_per_swing { return :speeds_out_of_order }
   if 10 * @max_bridge_steps > @steps_per_turn { return :bridge_too_long }
+  if @min_groove_mv > @max_groove_mv { return :grooves_out_of_order }
 
   // Sampled at nearly its own frequency, the rectifier's ripple can pass for a groove.
   if @sample_hz < min_sample_hz { return :sampling_too_slow }

@@ -16,6 +16,7 @@ test "settings that contradict each other are named" {
   expect Settings { max_steps_per_sample: 18_000 }.error() == :encoder_too_coarse
   expect Settings { min_steps_per_swing: 31 }.error() == :speeds_out_of_order
   expect Settings { max_bridge_steps: 3601 }.error() == :bridge_too_long
+  expect Settings { max_groove_mv: 149 }.error() == :grooves_out_of_order
 }
 
 test "settings that only just agree are accepted" {
@@ -28,6 +29,7 @@ test "settings that only just agree are accepted" {
   expect Settings { max_steps_per_sample: 17_999 }.error() is none
   expect Settings { min_steps_per_swing: 30 }.error() is none
   expect Settings { max_bridge_steps: 3600 }.error() is none
+  expect Settings { max_groove_mv: 150 }.error() is none
 }
 
 test "a low sample rate is refused, however long the swing" {
@@ -41,4 +43,5 @@ test "any other reason to refuse comes before a low sample rate" {
   expect Settings { ..slow, swing_ms: 400 }.error() == :swing_too_brief
   expect Settings { ..slow, min_steps_per_swing: 31 }.error() == :speeds_out_of_order
   expect Settings { ..slow, max_bridge_steps: 3601 }.error() == :bridge_too_long
+  expect Settings { ..slow, max_groove_mv: 149 }.error() == :grooves_out_of_order
 }

@@ -32,10 +32,16 @@ pub fn steer(center: Slides, profile: Profile, settings: Settings) -> Slides fai
 }
 
 pub spec fn is_good_swing(swing: Swing?, settings: Settings) -> Bool {
-  swing is some(:measured(profile)) and is_on_seam(profile, settings)
+  swing is some(:measured(profile))
+    and is_on_seam(profile, settings)
+    and not is_too_deep(profile, settings)
 }
 
-// What the settings ask of a good swing, in terms of the three zones' voltages alone.
+spec fn is_too_deep(profile: Profile, settings: Settings) -> Bool {
+  profile.middle > (profile.left + profile.right) / 2 + settings.max_groove_mv * fine_per_mv
+}
+
+// Whether the three zones' voltages show the torch centered in a groove, at the right height.
 pub spec fn is_on_seam(profile: Profile, settings: Settings) -> Bool {
   Profile { left, middle, right } = profile
   mean = (left + 2 * middle + right) / 4
@@ -60,10 +66,12 @@ pub spec fn is_flat(swing: Swing?, settings: Settings) -> Bool {
     and middle < (left + right) / 2 + settings.min_groove_mv * fine_per_mv
 }
 
-// Why a swing doesn't count as good weld. The height comes last, since a torch that's off the seam
-// is at the wrong height too.
+// Why a swing doesn't count as good weld. The height comes after the center and the groove, since
+// a torch that's off the seam is at the wrong height too.
 pub fn flaw(profile: Profile, settings: Settings) -> Interruption? {
-  claim (result is none) == is_on_seam(profile, settings)
+  claim (result is none) == is_good_swing(:measured(profile), settings)
+  claim (result == :groove_too_deep)
+    == (is_on_seam(profile, settings) and is_too_deep(profile, settings))
 
   if profile.imbalance().abs() > settings.max_imbalance_mv * fine_per_mv { return :off_center }
 
@@ -73,6 +81,7 @@ pub fn flaw(profile: Profile, settings: Settings) -> Interruption? {
     return :wrong_height
   }
 
+  if profile.depth() > settings.max_groove_mv * fine_per_mv { return :groove_too_deep }
   none
 }
 

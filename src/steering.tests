@@ -51,6 +51,14 @@ test "a swing is good only if it's centered in a groove, at the right height" {
   expect flaw(millivolts(10_949, 11_449, 10_949), Settings {}) == :wrong_height
 }
 
+test "a groove is only too deep in a swing that has no other flaw" {
+  expect flaw(millivolts(11_600, 12_400, 11_600), Settings {}) is none
+  expect flaw(millivolts(11_600, 12_401, 11_600), Settings {}) == :groove_too_deep
+  expect flaw(millivolts(11_300, 12_401, 11_900), Settings {}) == :groove_too_deep
+  expect flaw(millivolts(10_000, 11_000, 10_000), Settings {}) == :wrong_height
+  expect flaw(millivolts(11_000, 12_500, 12_000), Settings {}) == :off_center
+}
+
 const bridging = Settings { max_bridge_steps: 240 }
 
 fn looks_blind(profile: Profile, may_be_edge: Bool, settings: Settings = bridging) -> Bool {
@@ -75,6 +83,10 @@ test "an edge has the same limits on its mean" {
     ..bridging,
     max_fill_mv: 1249,
   })
+}
+
+test "a swing whose groove is too deep is never blind" {
+  expect not looks_blind(millivolts(11_600, 12_401, 11_600), each(false, true))
 }
 
 test "with bridging off, no swing is blind" {

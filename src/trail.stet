@@ -4,7 +4,7 @@
 import ./bridge { count_new }
 import ./record { Interval }
 import ./settings { Settings }
-import ./steering { is_at_fill_height, is_flat, is_good_swing }
+import ./steering { is_at_fill_height, is_flat, is_good_swing, is_on_seam }
 import ./swing_filter { Swing }
 
 // What the swings of a pass so far leave for the next one.
@@ -26,9 +26,10 @@ pub spec fn Trail.is_good(self, swing: Swing?, end: Int, settings: Settings) -> 
 }
 
 pub spec fn Trail.is_blind(self, swing: Swing?, end: Int, settings: Settings) -> Bool {
+  some(:measured(profile)) = swing else return false
   is_at_pace(end - @swing_start, settings)
     and is_at_fill_height(swing, settings)
-    and (is_flat(swing, settings) or @allows_edge and not is_good_swing(swing, settings))
+    and (is_flat(swing, settings) or @allows_edge and not is_on_seam(profile, settings))
 }
 
 pub spec fn Trail.after(self, swing: Swing?, end: Int, settings: Settings) -> Trail {
