@@ -391,3 +391,7 @@ test "a deeper groove is welded if the settings allow it" {
   var rig = Rig.new(Tank { groove_depth_mm: 6.0 }, Settings { max_groove_mv: 1300 })
   rig.expect_complete(passes: 1)
 }
+
+test "a weave that can't weld is refused" {
+  expect Welder.new(Settings { weave_um: each(4000, 0) }) fails
+}
