@@ -250,6 +250,15 @@ test "however deep the groove, only welded steps are recorded" (seed: u64) {
   _ = checked_weld(tank, any_mishaps(edit rng), seed: seed)
 }
 
+test "with any weave that's accepted, only welded steps are recorded" (seed: u64) {
+  var rng = random.new(seed)
+  settings = Settings { ..quick, weave_um: rng.below(6000) }
+  tank = Tank { ..small_tank, groove_depth_mm: 1.0 + 2.5 * rng.float() }
+  if settings.error() is none {
+    _ = checked_weld(tank, any_mishaps(edit rng), settings, seed)
+  }
+}
+
 // The lift may be more than the slide's travel, and the torch may still be coming down at the
 // strike.
 test "however the torch is lifted and lowered, only welded steps are recorded" (seed: u64) {
