@@ -35,6 +35,8 @@ None.
   swing.
 - A `sample_hz` under 400 is refused with `sampling_too_slow`, unless there's another reason to refuse
   the settings. A `max_bridge_steps` over a tenth of `steps_per_turn` is refused with `bridge_too_long`.
+- A `weave_um` over `max_weave_um` or `cross_travel_um` is refused with `weave_too_wide`. One of 0 is
+  refused with `no_weave`, unless `min_groove_mv` is 0 too.
 - A swing that would otherwise be good is bad if its middle is more than `max_groove_mv` above the mean of
   its ends. It's named `groove_too_deep`, is never blind, and steers and interrupts as other bad swings
   do. A `max_groove_mv` below `min_groove_mv` is refused with `grooves_out_of_order`.

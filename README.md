@@ -82,6 +82,10 @@ it up.
 - The defaults suit a groove from 1 to 3.5 mm deep on the simulator. From about 4 mm, its swings are over
   `max_groove_mv`, and the weld ends with `out_of_restarts(groove_too_deep)`. Raising that setting can let
   unwelded steps be recorded, and so can a fill in such a groove, which makes it feel shallower.
+- The defaults suit a weave from 1 to 2.5 mm in the simulator's default groove. The driver can't sense how
+  wide the joint is, so it refuses a weave over `max_weave_um`. Raising that setting can let unwelded steps
+  be recorded. A weave of 0 is refused too, but one that's just too narrow to feel the groove uses up the
+  restarts.
 - The flow sensor is checked once, before the valve first opens. One that sticks later goes unnoticed.
 - The torch doesn't retrace the seam as the tank backs up, so the seam must wander little within one
   overlap. On the default tank, an overlap of 3,000 steps can run the tank into the torch.
@@ -149,8 +153,8 @@ These rules hold of a `Welder`, for all settings and all readings.
   has passed. A purge waits for nothing but that and the gas.
 - **Burnback.** A seam is called complete only if its arc was last switched off in a burnback, when it
   had been burning without a break for at least `recovery_ms`.
-- **Outputs.** No command sends a slide past its travel. Wire only feeds with the arc on, and the tank
-  only backs up with it off.
+- **Outputs.** No command sends a slide past its travel, or the torch more than `max_weave_um` to either
+  side of the weave's center. Wire only feeds with the arc on, and the tank only backs up with it off.
 - `Welder.step` never panics, allocates or loops forever.
 
 Less is proved of `weld`, which runs a `Welder` on a `Head`. It answers each reading with a command. No

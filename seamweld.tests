@@ -393,5 +393,13 @@ test "a deeper groove is welded if the settings allow it" {
 }
 
 test "a weave that can't weld is refused" {
-  expect Welder.new(Settings { weave_um: each(4000, 0) }) fails
+  expect weld_tank(Tank {}, Settings { weave_um: each(2501, 4000) }) fails :weave_too_wide
+  expect weld_tank(Tank {}, Settings { weave_um: 0 }) fails :no_weave
+}
+
+test "the widest weave that the settings allow is welded in one pass" {
+  set_time_limit(120s)
+  settings = each(Settings { weave_um: 2500 }, Settings { weave_um: 3000, max_weave_um: 3000 })
+  var rig = Rig.new(Tank {}, settings)
+  rig.expect_complete(passes: 1)
 }

@@ -76,6 +76,8 @@ pub data Settings {
   // A swing goes to the right, to the left and back, weave_um to each side of its center.
   swing_ms: Milliseconds = 500,
   weave_um: Micrometers = 2000,
+  // The widest weave that stays within the joint, which the driver can't sense.
+  max_weave_um: Micrometers = 2500,
   // How far each slide can go, in either direction, from where it starts.
   cross_travel_um: Micrometers = 25_000,
   height_travel_um: Micrometers = 25_000,
@@ -112,10 +114,11 @@ pub table SettingsError | advice: Str {
   encoder_too_coarse    | "max_steps_per_sample must be less than half of steps_per_turn"
   overlap_too_long      | "overlap_steps must be at most half of steps_per_turn"
   swing_too_brief       | "swing_ms must span at least 200 samples"
-  weave_too_wide        | "weave_um must be within cross_travel_um"
+  weave_too_wide        | "weave_um must be within max_weave_um and cross_travel_um"
   speeds_out_of_order   | "min_steps_per_swing must be at most max_steps_per_swing"
   bridge_too_long       | "max_bridge_steps must be at most a tenth of steps_per_turn"
   grooves_out_of_order  | "min_groove_mv must be at most max_groove_mv"
+  no_weave              | "weave_um must be above 0, unless min_groove_mv is 0"
   sampling_too_slow     | "sample_hz must be at least 400"
 }
 
@@ -129,10 +132,11 @@ pub fn Settings.error(self) -> SettingsError? {
   if 2 * @max_steps_per_sample >= @steps_per_turn { return :encoder_too_coarse }
   if 2 * @overlap_steps > @steps_per_turn { return :overlap_too_long }
   if @periods(@swing_ms) < min_swing_samples { return :swing_too_brief }
-  if @weave_um > @cross_travel_um { return :weave_too_wide }
+  if @weave_um > min(@max_weave_um, @cross_travel_um) { return :weave_too_wide }
   if @min_steps_per_swing > @max_steps_per_swing { return :speeds_out_of_order }
   if 10 * @max_bridge_steps > @steps_per_turn { return :bridge_too_long }
   if @min_groove_mv > @max_groove_mv { return :grooves_out_of_order }
+  if @weave_um == 0 and @min_groove_mv > 0 { return :no_weave }
 
   // Sampled at nearly its own frequency, the rectifier's ripple can pass for a groove.
   if @sample_hz < min_sample_hz { return :sampling_too_slow }

@@ -11,7 +11,9 @@ test "settings that contradict each other are named" {
   expect Settings { overlap_steps: 18_001 }.error() == :overlap_too_long
   expect Settings { swing_ms: 3 }.error() == :swing_too_brief
   expect Settings { sample_hz: 398 }.error() == :swing_too_brief
-  expect Settings { weave_um: 25_001 }.error() == :weave_too_wide
+  expect Settings { weave_um: 25_001, max_weave_um: 30_000 }.error() == :weave_too_wide
+  expect Settings { weave_um: 2501 }.error() == :weave_too_wide
+  expect Settings { weave_um: 0, min_groove_mv: 1 }.error() == :no_weave
   expect Settings { strike_timeout_ms: 3 }.error() == :strike_too_brief
   expect Settings { max_steps_per_sample: 18_000 }.error() == :encoder_too_coarse
   expect Settings { min_steps_per_swing: 31 }.error() == :speeds_out_of_order
@@ -24,7 +26,9 @@ test "settings that only just agree are accepted" {
   expect Settings { overlap_steps: 18_000 }.error() is none
   expect Settings { sample_hz: 1000, swing_ms: 200 }.error() is none
   expect Settings { sample_hz: 400 }.error() is none
-  expect Settings { weave_um: 25_000 }.error() is none
+  expect Settings { weave_um: 25_000, max_weave_um: 30_000 }.error() is none
+  expect Settings { weave_um: each(1, 2500) }.error() is none
+  expect Settings { weave_um: 0, min_groove_mv: 0 }.error() is none
   expect Settings { strike_timeout_ms: 4 }.error() is none
   expect Settings { max_steps_per_sample: 17_999 }.error() is none
   expect Settings { min_steps_per_swing: 30 }.error() is none
@@ -44,4 +48,5 @@ test "any other reason to refuse comes before a low sample rate" {
   expect Settings { ..slow, min_steps_per_swing: 31 }.error() == :speeds_out_of_order
   expect Settings { ..slow, max_bridge_steps: 3601 }.error() == :bridge_too_long
   expect Settings { ..slow, max_groove_mv: 149 }.error() == :grooves_out_of_order
+  expect Settings { ..slow, weave_um: 0 }.error() == :no_weave
 }

@@ -234,6 +234,7 @@ pub fn Welder.step(edit self, reading: Reading) -> Command {
     }
 
   claim (result.slides.cross_um - @center.cross_um).abs() <= @settings.weave_um
+  claim (result.slides.cross_um - @center.cross_um).abs() <= @settings.max_weave_um
   claim if @phase is not :welding { result.slides.cross_um == @center.cross_um }
   claim result.slides.cross_um.abs() <= @settings.cross_travel_um
   claim result.slides.height_um.abs() <= @settings.height_travel_um
