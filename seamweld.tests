@@ -403,3 +403,15 @@ test "the widest weave that the settings allow is welded in one pass" {
   var rig = Rig.new(Tank {}, settings)
   rig.expect_complete(passes: 1)
 }
+
+fn with_tall_tack(fill_mm: F64) -> Tank {
+  Tank { ..filling_tank, tacks: [Tack { ..tack(17_850), fill_mm }] }
+}
+
+test "a tack about level with the plate is welded, with a restart" {
+  set_time_limit(120s)
+  var rig = Rig.new(with_tall_tack(2.55), bridging)
+  rig.run_to(:finished)
+  for step in 0..36_000 { expect rig.head.is_welded(step) }
+  expect rig.welder.outcome() == :complete and rig.welder.record.passes().size == 2
+}
