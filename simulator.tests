@@ -433,3 +433,27 @@ test "with bridging off, the commands are those that were recorded for these wel
     2_118_844_259, 871_100_135, 1_251_786_034, 2_000_724_066, 502_186_225, 676_359_814,
   ]
 }
+
+// A fifteenth of the default tank, at its speed, and with a seam that slopes as steeply.
+const short_tank = Tank {
+  steps_per_turn: 2400,
+  wander_mm: 0.27,
+  ovality_mm: 0.2,
+  bead_fill_mm: 1.5,
+}
+
+const usual_bridging = Settings { sample_hz: 1000, steps_per_turn: 2400, max_bridge_steps: 240 }
+
+// The seam rises toward the torch at the first and the third tack, and falls away at the others.
+test "long tacks about level with the plate are welded all along" (seed: u64) {
+  set_time_limit(120s)
+  var rng = random.new(seed)
+  tacks = List.filled_by(4, at => Tack {
+    first_step: 600 * at + rng.below(100),
+    length_steps: 172,
+    fill_mm: 2.4 + 0.25 * rng.float(),
+  })
+
+  report = checked_weld(Tank { ..short_tank, tacks }, settings: usual_bridging, seed: seed)
+  expect report.outcome == :complete
+}
