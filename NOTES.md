@@ -1,7 +1,10 @@
 # Notes
 
 ## Open questions
-None.
+- **Should a tall fill be caught in part of a swing?** Only a swing's mean is held to `max_fill_mv`, so
+  README.md limits a fill to 2.4 mm. Of 600 tanks with twelve tacks of 2.4 to 2.75 mm, 6 are still wrongly
+  complete, each by the first 3 or 4 steps of a tack over 2.7 mm. Catching those would take a limit on
+  something shorter than a swing, which would cost more restarts.
 
 ## Rules that must always hold
 1. The arc never starts without confirmed gas flow, and never stays on without flow.

@@ -99,8 +99,11 @@ it up.
 - Where the groove has fills, start the torch well centered, within 1 mm on the simulator. At a fill's
   edge, a torch that hasn't found the seam can look centered for one swing. That swing is then recorded,
   and so is the whole bridge before it.
-- No fill should lower the voltage by more than `max_fill_mv`. A taller one can go unnoticed in part of
-  a swing, and be recorded as good though the arc was too short.
+- The defaults suit a fill of up to 2.4 mm on the default tank, with `max_bridge_steps` up to 240. A
+  shallower groove or a narrower weave holds the torch lower, and needs lower fills. A tack about level with
+  the plate can cost a restart. Only a swing's mean is held to `max_fill_mv`, so a taller fill can go
+  unnoticed in part of a swing, and be recorded as good though the arc was too short. Raising `max_fill_mv`
+  can let unwelded steps be recorded too.
 
 ## The demo and the benchmark
     stet build demo/main.stet -o tmp/demo && tmp/demo

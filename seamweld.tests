@@ -411,7 +411,11 @@ fn with_tall_tack(fill_mm: F64) -> Tank {
 test "a tack about level with the plate is welded, with a restart" {
   set_time_limit(120s)
   var rig = Rig.new(with_tall_tack(2.55), bridging)
-  rig.run_to(:finished)
-  for step in 0..36_000 { expect rig.head.is_welded(step) }
-  expect rig.welder.outcome() == :complete and rig.welder.record.passes().size == 2
+  rig.expect_complete(passes: 2)
+}
+
+test "a tack just below the plate is welded in one pass" {
+  set_time_limit(120s)
+  var rig = Rig.new(with_tall_tack(2.4), bridging)
+  rig.expect_complete(passes: 1)
 }

@@ -445,8 +445,7 @@ const short_tank = Tank {
 const usual_bridging = Settings { sample_hz: 1000, steps_per_turn: 2400, max_bridge_steps: 240 }
 
 // The seam rises toward the torch at the first and the third tack, and falls away at the others.
-test "long tacks about level with the plate are welded all along" (seed: u64) {
-  set_time_limit(120s)
+fn weld_level_tacks(seed: u64) -> Report {
   var rng = random.new(seed)
   tacks = List.filled_by(4, at => Tack {
     first_step: 600 * at + rng.below(100),
@@ -454,6 +453,41 @@ test "long tacks about level with the plate are welded all along" (seed: u64) {
     fill_mm: 2.4 + 0.25 * rng.float(),
   })
 
-  report = checked_weld(Tank { ..short_tank, tacks }, settings: usual_bridging, seed: seed)
+  checked_weld(Tank { ..short_tank, tacks }, settings: usual_bridging, seed: seed)
+}
+
+test "long tacks about level with the plate are welded all along" (seed: u64) {
+  set_time_limit(120s)
+  report = weld_level_tacks(seed)
+  has_two_early_restarts = report.record.passes().count(pass => pass.struck_at < 0) >= 2
   expect report.outcome == :complete
+    or has_two_early_restarts and report.outcome == :incomplete(:groove_lost)
+}
+
+test "a second early restart counts the first one's bead as new, along with the tack after it" {
+  report = weld_level_tacks(331_700_921_151_416_285)
+  expect report.outcome == :incomplete(:groove_lost)
+  expect report.record.passes() is [_, second, _] and second.good is some(good) and good.to < 1
+}
+
+// These two are why README.md's limit on a fill is below the plate.
+test "a tack that stands above the plate can go unwelded in its first steps" {
+  tacks = [Tack { first_step: 1555, length_steps: 172, fill_mm: 2.75 }]
+  expect wrongly_good_steps(Tank { ..short_tank, tacks }) == [1555, 1556, 1557, 1558]
+}
+
+test "a short tack level with the plate can go unwelded at the end of a long bridge" {
+  tacks = [
+    Tack { first_step: 1060, length_steps: 200, fill_mm: 1.0 },
+    Tack { first_step: 1257, length_steps: 3, fill_mm: 2.55 },
+  ]
+  expect wrongly_good_steps(Tank { ..short_tank, tacks }) == [1257, 1258, 1259]
+}
+
+fn wrongly_good_steps(tank: Tank) -> List<Int> {
+  var head = SimulatedHead.new(tank, usual_bridging.sample_hz)
+  report = with Head = edit head { seamweld.weld(usual_bridging) }
+  List
+    .filled_by(tank.steps_per_turn, step => step)
+    .filter(step => report.record.is_good(step) and not head.is_welded(step))
 }

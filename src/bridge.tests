@@ -166,9 +166,9 @@ test "a tack may have an edge at each end" {
 
 test "a flat swing is only blind within the limits of its mean" {
   var within = under_way(), beyond = under_way()
-  within.swing(flat(each(10_000, 12_800)))
+  within.swing(flat(each(10_100, 12_800)))
   expect within.phase == :welding and within.record.passes() == first_pass(150)
-  beyond.swing(flat(each(9999, 12_801)))
+  beyond.swing(flat(each(10_099, 12_801)))
   expect beyond.record.passes() == first_pass(150, :no_groove)
 }
 

@@ -100,8 +100,9 @@ pub data Settings {
   // How many new steps the torch may weld blind, holding its line where a tack or a bead has filled
   // the groove. Steps over the good weld aren't new. At 0, every swing has to feel a groove.
   max_bridge_steps: StepCount = 0,
-  // How far a fill may bring a blind swing's mean below the target.
-  max_fill_mv: Millivolts = 2000,
+  // How far a fill may bring a blind swing's mean below the target. Part of a swing can be lower
+  // than its mean, so this has to stop short of the shortest arc that welds.
+  max_fill_mv: Millivolts = 1900,
 
   // How many equal parts of the turn the record keeps measurements for.
   sector_count: SectorCount = 360,

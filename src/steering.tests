@@ -66,7 +66,7 @@ fn looks_blind(profile: Profile, may_be_edge: Bool, settings: Settings = bridgin
 }
 
 test "a flat swing is blind if it's no lower than a fill, and no higher than a good swing" {
-  cases: [(Int, Bool)] = [(9999, false), (10_000, true), (12_800, true), (12_801, false)]
+  cases: [(Int, Bool)] = [(10_099, false), (10_100, true), (12_800, true), (12_801, false)]
   (mv, is_expected) = cases[each(0..4)]
   expect looks_blind(millivolts(mv, mv, mv), each(false, true)) == is_expected
 }
@@ -77,7 +77,7 @@ test "a swing that's off center or too low is only blind where an edge may be" {
 }
 
 test "an edge has the same limits on its mean" {
-  expect not looks_blind(millivolts(9499, 9999, 10_499), true)
+  expect not looks_blind(millivolts(9599, 10_099, 10_599), true)
   expect not looks_blind(millivolts(12_551, 13_051, 12_551), true)
   expect not looks_blind(millivolts(10_500, 11_000, 10_500), true, Settings {
     ..bridging,
