@@ -419,3 +419,10 @@ test "a tack just below the plate is welded in one pass" {
   var rig = Rig.new(with_tall_tack(2.4), bridging)
   rig.expect_complete(passes: 1)
 }
+
+test "a seam that starts off center on a tack is finished in two passes" {
+  set_time_limit(120s)
+  tank = Tank { misalignment_mm: 0.8, bead_fill_mm: 2.0, tacks: [tack(0, 120)] }
+  var rig = Rig.new(tank, bridging)
+  rig.expect_complete(passes: 2)
+}
