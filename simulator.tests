@@ -470,6 +470,21 @@ test "a second early restart counts the first one's bead as new, along with the 
   expect report.record.passes() is [_, second, _] and second.good is some(good) and good.to < 1
 }
 
+test "a seam that starts off center on a tack is finished" (seed: u64) {
+  set_time_limit(120s)
+  var rng = random.new(seed)
+  tank = Tank {
+    ..short_tank,
+    misalignment_mm: each(-1.0, 1.0) * (0.6 + 0.4 * rng.float()),
+    tacks: [
+      Tack { first_step: 0, length_steps: 100 + rng.below(73), fill_mm: 1.5 + 0.4 * rng.float() },
+    ],
+    bead_fill_mm: 1.9 + 0.2 * rng.float(),
+  }
+
+  expect checked_weld(tank, settings: usual_bridging, seed: seed).outcome == :complete
+}
+
 // These two are why README.md's limit on a fill is below the plate.
 test "a tack that stands above the plate can go unwelded in its first steps" {
   tacks = [Tack { first_step: 1555, length_steps: 172, fill_mm: 2.75 }]

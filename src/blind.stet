@@ -3,8 +3,9 @@
 
 part of proved
 
-// Whatever a new welder is given, no blind swing moves the weave's center. A step only becomes good
-// as part of a good swing, or of a short enough bridge that ended in one or closed the seam.
+// Whatever a new welder is given, no blind swing moves the weave's center, and nor does the good
+// swing that ends a bridge. A step only becomes good as part of a good swing, or of a short enough
+// bridge that ended in one or closed the seam.
 pub fn blind_swings_keep_the_rules(settings: Settings, readings: [Reading]) -> ProofOnly<Bool>
     fails SettingsError {
   proved require settings.error() is none

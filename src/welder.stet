@@ -107,8 +107,9 @@ internal spec fn Welder.has_short_bridge(self) -> Bool {
   @trail().is_short(@record.covered, @settings)
 }
 
-// A blind swing doesn't steer. A step only becomes good in a good swing, in the bridge just before
-// one, or in a bridge that closes the seam, and neither bridge may have too many new steps.
+// A blind swing doesn't steer, and nor does the good swing that ends a bridge. A step only becomes
+// good in a good swing, in the bridge just before one, or in a bridge that closes the seam, and
+// neither bridge may have too many new steps.
 internal spec fn Welder.kept_blind_rules(
   self,
   before: Welder,
@@ -117,6 +118,7 @@ internal spec fn Welder.kept_blind_rules(
   end: Int,
 ) -> Bool {
   is_blind = trail.is_blind(swing, end, @settings)
+  ends_bridge = trail.blind_from is not none and trail.is_good(swing, end, @settings)
   next = trail.after(swing, end, @settings)
   is_rejoined =
     trail.is_good(swing, end, @settings) and trail.is_short(before.record.covered, @settings)
@@ -125,7 +127,7 @@ internal spec fn Welder.kept_blind_rules(
     and @phase is :burning_back
     and @record.is_closed(@settings.overlap_steps)
 
-  (not is_blind or @center == before.center) and every at: Int {
+  (not (is_blind or ends_bridge) or @center == before.center) and every at: Int {
     if @record.is_good_at(at) and not before.record.is_good_at(at) {
       is_rejoined and (trail.spans(at) or trail.swing_start <= at < end)
         or is_closed and next.spans(at)
