@@ -23,7 +23,7 @@
     crater inside the good weld.
 11. A step welded blind is recorded as good only if its bridge had at most `max_bridge_steps` new
     steps, and ended in a good swing or closed the seam.
-12. A blind swing never steers the torch.
+12. A blind swing never steers the torch, and nor does the good swing that ends a bridge.
 13. A bridged step meets every rule for good weld about gas, arc, wire and the tank's pace.
 14. After a lift, the arc stays off until the torch has been sent back down and `lower_ms` has passed.
 15. With `lift_um` at 0, or in a weld with no interruption, neither `lift_um` nor `lower_ms` changes any
@@ -55,7 +55,7 @@
   including, where its latest ended. It's recorded as one good swing would be, when a good swing comes
   next, or at the end of a blind swing if that lets the burnback begin.
 - A bad swing, an interruption, a fault or a stop drops a bridge unrecorded. So a restart crosses the
-  whole tack again.
+  whole tack again. The bad swing steers as it would anywhere else.
 - A blind swing that leaves its bridge with more than `max_bridge_steps` new steps ends the weld with
   `groove_lost` and no restart, even if it would have closed the seam. A step is new unless `covered`
   holds it or the step one turn before it.

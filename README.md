@@ -140,10 +140,10 @@ These rules hold of a `Welder`, for all settings and all readings.
   - Each swing measured as centered, at the right height, and in a groove no deeper than `max_groove_mv`.
     With bridging on, it's enough that its mean was at most `max_fill_mv` below the target and
     `max_mean_error_mv` above it.
-- **Bridges.** A swing that the driver takes for blind never steers. It goes by the voltages, so a swing
-  that's partly on a fill can pass for good or bad, and steer. A bridge is recorded only if it ended in
-  a good swing or closed the seam, and had at most `max_bridge_steps` steps that `covered` didn't
-  already hold, on that turn or the one before.
+- **Bridges.** A swing that the driver takes for blind never steers, and nor does the good swing that
+  ends a bridge. It goes by the voltages, so any other swing that's partly on a fill can pass for good or
+  bad, and steer. A bridge is recorded only if it ended in a good swing or closed the seam, and had at
+  most `max_bridge_steps` steps that `covered` didn't already hold, on that turn or the one before.
 - **Restarts.** Once it's lit, an arc that's out or shorted for longer than `ride_through_ms` is switched
   off, and the weld then cools for a restart or fails. The purge before a restart doesn't begin until the
   tank is a whole overlap before the end of the good weld, or back at the first strike if none is good

@@ -58,7 +58,12 @@ fn Welder.swing(edit self, shape: Shape, steps: Int = 15) {
   samples = @filter.samples
   for sample in 1..=samples {
     expect @phase == :welding
-    in_zone = match @weave.zone() {
+
+    // The median lags by a sample, so the voltage leads by one, and the swing measures as its
+    // shape.
+    var ahead = copy @weave
+    ahead.advance()
+    in_zone = match ahead.zone() {
       :left => shape.left
       :middle => shape.middle
       :right => shape.right
@@ -101,6 +106,18 @@ test "a bridge holds the torch, and isn't good until a good swing follows" {
 
   welder.swing(groove)
   expect welder.phase == :welding and welder.record.passes() == first_pass(405)
+}
+
+test "the good swing that ends a bridge is recorded, and only the next one steers" {
+  rightward = Shape { left: 11_550, middle: 12_250, right: 11_950 }
+  var welder = under_way()
+  center = welder.center
+  welder.swing(each(tack, lopsided))
+  welder.swing(rightward)
+  expect welder.center == center and welder.record.passes() == first_pass(180)
+
+  welder.swing(rightward)
+  expect welder.center == Slides { ..center, cross_um: center.cross_um + 200 }
 }
 
 test "one new step too many ends the weld, with no restart" {
@@ -154,7 +171,7 @@ test "a groove that's too deep steers and interrupts, even where an edge may be"
   var welder = under_way()
   welder.swings(each(0, 3), tack)
   center = welder.center
-  welder.swing(Shape { left: 11_500, middle: 12_500, right: 11_700 })
+  welder.swing(Shape { left: 11_500, middle: 12_401, right: 11_700 })
   expect welder.center != center and welder.record.passes() == first_pass(150, :groove_too_deep)
 }
 

@@ -446,7 +446,9 @@ fn Welder.end_swing(edit self, swing: Swing, position: Position) fails Fault {
     return @hold_line(extended(crossed, start, position, measured))
   }
 
-  @center = steering.steer(@center, profile, @settings)
+  // The good swing that ends a bridge may still have been partly on the fill.
+  ends_bridge = flaw is none and crossed is not none
+  if not ends_bridge { @center = steering.steer(@center, profile, @settings) }
   if flaw is some(found) { return @reject_swing(found, position) }
 
   @may_be_edge = true
