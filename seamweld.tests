@@ -426,3 +426,12 @@ test "a seam that starts off center on a tack is finished in two passes" {
   var rig = Rig.new(tank, bridging)
   rig.expect_complete(passes: 2)
 }
+
+const early_arc_out = [Mishap { after_steps: 30, trouble: :arc_out }]
+
+test "the last bridge may cross an early restart's good weld" {
+  set_time_limit(120s)
+  var rig = Rig.new(Tank { ..filling_tank, tacks: [tack(35_750)] }, bridging, early_arc_out)
+  rig.expect_complete(passes: 2)
+  expect rig.welder.record.covered?.from == 1
+}
