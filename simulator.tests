@@ -485,6 +485,15 @@ test "a seam that starts off center on a tack is finished" (seed: u64) {
   expect checked_weld(tank, settings: usual_bridging, seed: seed).outcome == :complete
 }
 
+test "a seam with a tack near its end is finished after an early restart" (seed: u64) {
+  set_time_limit(120s)
+  var rng = random.new(seed)
+  tacks = [Tack { first_step: 2100 + rng.below(150), length_steps: 172, fill_mm: 1.5 }]
+  tank = Tank { ..short_tank, start_step: rng.below(2400), tacks }
+  mishaps = [Mishap { after_steps: rng.below(120), trouble: :arc_out }]
+  expect checked_weld(tank, mishaps, usual_bridging, seed).outcome == :complete
+}
+
 // These two are why README.md's limit on a fill is below the plate.
 test "a tack that stands above the plate can go unwelded in its first steps" {
   tacks = [Tack { first_step: 1555, length_steps: 172, fill_mm: 2.75 }]
