@@ -5,6 +5,9 @@
   README.md limits a fill to 2.4 mm. Of 600 tanks with twelve tacks of 2.4 to 2.75 mm, 6 are still wrongly
   complete, each by the first 3 or 4 steps of a tack over 2.7 mm. Catching those would take a limit on
   something shorter than a swing, which would cost more restarts.
+- **Should an early restart's good weld be old even if it stops short of `covered`?** It's new today. So
+  a second early restart counts that bead along with any tack after it, and can end with `groove_lost`.
+  With a tack about level with the plate in the first 100 steps, 4 welds of 1,500 did so with no mishap.
 
 ## Rules that must always hold
 1. The arc never starts without confirmed gas flow, and never stays on without flow.
@@ -57,8 +60,9 @@
 - A bad swing, an interruption, a fault or a stop drops a bridge unrecorded. So a restart crosses the
   whole tack again. The bad swing steers as it would anywhere else.
 - A blind swing that leaves its bridge with more than `max_bridge_steps` new steps ends the weld with
-  `groove_lost` and no restart, even if it would have closed the seam. A step is new unless `covered`
-  holds it or the step one turn before it.
+  `groove_lost` and no restart, even if it would have closed the seam. A step is new unless it, or the
+  step one turn before it, lies in a pass's good interval that meets or overlaps `covered`. Good weld
+  behind `covered` doesn't move its start, or shorten how far the weld must run.
 - Each sector that holds part of a recorded bridge has `is_bridged` set for good, and takes in the range
   of the whole bridge's mean voltages. One that has no center yet takes the held one. A bridge that
   finished no step counts in the step that it ended in, as such a good swing does.

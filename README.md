@@ -93,8 +93,10 @@ it up.
   or unwelded steps can be recorded as good.
 - Bridging is off by default. A tack or a bead that fills the groove then ends the weld, with
   `out_of_restarts`. To cross them, make `max_bridge_steps` a few swings longer than both the longest
-  tack and `overlap_steps`.
+  tack and `overlap_steps`. Fills that touch count as one, so near the seam's start a tack can be too long
+  together with a restart's bead, if that isn't joined to the good weld.
 - A tack can't be told from flat plate, so the seam must wander little within a bridge and an overlap.
+  After an early restart, the seam's last bridge can cross two overlaps.
 - A tall tack that's shorter than two swings can still interrupt the weld.
 - Where the groove has fills, start the torch well centered, within 1 mm on the simulator. At a fill's
   edge, a torch that hasn't found the seam can look centered for one swing. That swing is then recorded,
@@ -143,7 +145,8 @@ These rules hold of a `Welder`, for all settings and all readings.
 - **Bridges.** A swing that the driver takes for blind never steers, and nor does the good swing that
   ends a bridge. It goes by the voltages, so any other swing that's partly on a fill can pass for good or
   bad, and steer. A bridge is recorded only if it ended in a good swing or closed the seam, and had at
-  most `max_bridge_steps` steps that `covered` didn't already hold, on that turn or the one before.
+  most `max_bridge_steps` new steps. A step isn't new if it, or the step one turn before it, lies in a
+  good interval that meets or overlaps `covered`.
 - **Restarts.** Once it's lit, an arc that's out or shorted for longer than `ride_through_ms` is switched
   off, and the weld then cools for a restart or fails. The purge before a restart doesn't begin until the
   tank is a whole overlap before the end of the good weld, or back at the first strike if none is good

@@ -435,3 +435,9 @@ test "the last bridge may cross an early restart's good weld" {
   rig.expect_complete(passes: 2)
   expect rig.welder.record.covered?.from == 1
 }
+
+test "an early restart doesn't excuse a tack that's too long" {
+  set_time_limit(120s)
+  report = weld_tank(Tank { ..filling_tank, tacks: [tack(35_600, 400)] }, bridging, early_arc_out)
+  expect report.outcome == :incomplete(:groove_lost)
+}

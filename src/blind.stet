@@ -53,7 +53,7 @@ fn traced_step(edit welder: Welder, reading: Reading) {
 
   _ = welder.step(reading)
   prove if swing is none { welder.center == before.center }
-  prove if swing is none { welder.record.covered == before.record.covered }
+  prove if swing is none { welder.record.joined == before.record.joined }
   prove if swing is none {
     every at: Int {
       if welder.record.is_good_at(at) { before.record.is_good_at(at) }

@@ -20,11 +20,11 @@ pub fn extended(so_far: Bridge?, start: Position, end: Position, measured: Secto
 }
 
 // How many of its steps aren't over the good weld, on the turn that laid it or on the next.
-pub fn Bridge.new_steps(self, covered: Interval?, steps_per_turn: Steps) -> Int {
-  claim result == count_new(@from, @to, covered, steps_per_turn)
+pub fn Bridge.new_steps(self, joined: Interval?, steps_per_turn: Steps) -> Int {
+  claim result == count_new(@from, @to, joined, steps_per_turn)
 
   all = @steps_within(@from, @to)
-  good = covered else return all
+  good = joined else return all
 
   // Once the good weld is longer than a turn, the two overlap.
   next_turn = @steps_within(max(good.from + steps_per_turn, good.to), good.to + steps_per_turn)
@@ -36,12 +36,12 @@ inline fn Bridge.steps_within(self, from: Int, to: Int) -> Int {
 }
 
 // The same, counted a step at a time.
-pub spec fn count_new(from: Int, to: Int, covered: Interval?, steps_per_turn: Int) -> Int {
+pub spec fn count_new(from: Int, to: Int, joined: Interval?, steps_per_turn: Int) -> Int {
   decreases max(to - from, 0)
 
   if to <= from { return 0 }
   step = to - 1
-  is_old = covered is some(good)
+  is_old = joined is some(good)
     and (good.from <= step < good.to or good.from <= step - steps_per_turn < good.to)
-  count_new(from, step, covered, steps_per_turn) + Int(not is_old)
+  count_new(from, step, joined, steps_per_turn) + Int(not is_old)
 }

@@ -1,6 +1,6 @@
 // Most of these feed a welder whole swings by hand.
 
-import ./outcome { Interruption }
+import ./outcome { Fault, Interruption }
 import ./record { Pass }
 import ./settings { Settings }
 import ./signals { Reading }
@@ -16,15 +16,15 @@ test "the new steps are those that a count of each finds" (
   ends: (Nearby, Nearby)?,
   turn: ShortTurn,
 ) {
-  covered = ends.map(((a, b)) => Interval { from: min(a, b), to: max(a, b) })
+  joined = ends.map(((a, b)) => Interval { from: min(a, b), to: max(a, b) })
   var count = 0
   for step in from..to {
-    is_old = covered is some(good) and [step, step - turn].any(at => good.from <= at < good.to)
+    is_old = joined is some(good) and [step, step - turn].any(at => good.from <= at < good.to)
     count += Int(not is_old)
   }
 
   measured = Sector { low_mv: 0, high_mv: 0, center: Slides {} }
-  expect Bridge { from, to, measured }.new_steps(covered, turn) == count
+  expect Bridge { from, to, measured }.new_steps(joined, turn) == count
 }
 
 const bridging = Settings { max_bridge_steps: 240 }
@@ -325,6 +325,51 @@ test "too many new steps end the weld, even on the swing that would close the se
   welder.swing(tack)
   welder.swing(tack, steps: 30)
   expect welder.fault == :groove_lost and welder.record.passes() == first_pass(1170)
+}
+
+// A welder whose first pass was good from 1 up to 30, and whose second has begun to swing from -90.
+fn restarted_early() -> Welder {
+  var welder = Welder.new(short_seam)
+  welder.light()
+  welder.swings(2, groove)
+  welder.lose_arc()
+  welder.light()
+  expect welder.position == -90
+  welder
+}
+
+// The good weld begins at -89, which is 1,111 a turn later.
+test "a turn later, an early restart's good weld isn't new" {
+  var welder = restarted_early()
+  welder.swings(71, groove)
+  extra_steps = each(0, 1)
+  welder.swing(groove, steps: 16 - extra_steps)
+  expect welder.position == 991 - extra_steps
+  while welder.phase == :welding { welder.swing(tack) }
+
+  expect welder.record.covered?.from == 1
+  if extra_steps == 0 {
+    expect welder.phase == :burning_back and welder.record.covered?.to == 1321
+  } else {
+    expect welder.fault == :groove_lost
+  }
+}
+
+test "an early restart's good weld is new unless it meets the stretch that's covered" {
+  var welder = restarted_early()
+  gap = each(0, 1)
+  welder.swings(5, groove)
+  welder.swing(groove, steps: 16 - gap)
+  welder.lose_arc()
+  welder.light()
+  expect welder.record.passes()[1].good == Interval { from: -89, to: 1 - gap }
+
+  // Of the steps from -90 up to 135, either 106 or 196 are new.
+  for _ in 0..15 {
+    if welder.phase == :welding { welder.swing(tack) }
+  }
+
+  expect welder.fault == if gap == 0 { none } else { Fault.groove_lost }
 }
 
 test "a bridge doesn't close the seam until it's past every crater" {

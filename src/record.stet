@@ -22,6 +22,8 @@ pub type Record {
   // The unbroken stretch of good weld onward from the first step that was recorded. An early
   // restart may add good weld behind it, which doesn't move its start.
   pub readonly covered: Interval? = none,
+  // The same stretch, along with any such weld that meets or overlaps it.
+  internal readonly joined: Interval? = none,
   // Sector i starts at 360 * i / sectors.size degrees. It's none if it has no good weld.
   pub readonly sectors: List<Sector?>,
   // The good swings in the step just past the latest pass's good interval. They only go into the
@@ -34,6 +36,23 @@ pub type Record {
       any at in 0..@pass_count { @slots[at].is_good_at(position) }
     }
   }
+  // No good weld lies beyond the stretch, and `joined` only differs from it at the start.
+  claim every at in 0..@pass_count {
+    if @slots[at].good is some(good) { @covered is some(covered) and good.to <= covered.to }
+  }
+  claim if @covered is some(covered) {
+    @joined is some(joined) and joined.from <= covered.from and joined.to == covered.to
+  }
+  // `joined` is exactly the good intervals that meet or overlap the stretch.
+  claim every position: Int {
+    (@joined is some(joined) and joined.from <= position < joined.to) == any at in 0..@pass_count {
+      @slots[at].is_good_at(position) and @slots[at].meets(@covered)
+    }
+  }
+
+spec fn Pass.meets(self, stretch: Interval?) -> Bool {
+  @good is some(good) and stretch is some(other) and good.from <= other.to and other.from <= good.to
+}
 
 spec fn Pass.is_good_at(self, position: Int) -> Bool {
   @good is some(good) and good.from <= position < good.to
@@ -166,6 +185,10 @@ internal fn Record.add_good_swing(
   if good.from > covered.to { return false }
   @slots[@pass_count - 1].good = good
   @covered = covered.extended_to(good.to)
+  if good.to >= covered.from {
+    joined = @joined else good
+    @joined = Interval { from: min(joined.from, good.from), to: max(joined.to, good.to) }
+  }
 
   if so_far is some(earlier) and end > earlier.to and @unfinished.take() is some(waiting) {
     merge(edit @sectors, @steps_per_turn, earlier.to, earlier.to + 1, waiting)

@@ -34,6 +34,19 @@ test "a swing that would leave a gap isn't added" {
   expect record.add_swing(11, 15) and record.covered == Interval { from: 8, to: 15 }
 }
 
+test "good weld behind the covered stretch is only joined if its own pass reaches that stretch" {
+  var record = begun()
+  _ = record.add_swing(7, 12)
+  record.begin_pass(1)
+  _ = record.add_swing(1, 7)
+  expect record.joined == Interval { from: 8, to: 12 }
+
+  record.begin_pass(4)
+  _ = record.add_swing(4, 8)
+  expect record.joined == Interval { from: 5, to: 12 }
+  expect record.covered == Interval { from: 8, to: 12 }
+}
+
 test "the seam closes after a whole turn and the overlap" {
   var record = begun()
   _ = record.add_swing(7, 19)

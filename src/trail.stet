@@ -46,9 +46,9 @@ pub spec fn Trail.after(self, swing: Swing?, end: Int, settings: Settings) -> Tr
 }
 
 // Whether the run of blind swings, if there is one, has few enough new steps.
-pub spec fn Trail.is_short(self, covered: Interval?, settings: Settings) -> Bool {
+pub spec fn Trail.is_short(self, joined: Interval?, settings: Settings) -> Bool {
   from = @blind_from else return true
-  count_new(from, @swing_start, covered, settings.steps_per_turn) <= settings.max_bridge_steps
+  count_new(from, @swing_start, joined, settings.steps_per_turn) <= settings.max_bridge_steps
 }
 
 pub spec fn Trail.spans(self, position: Int) -> Bool {

@@ -104,7 +104,7 @@ internal spec fn Welder.trail(self) -> Trail {
 }
 
 internal spec fn Welder.has_short_bridge(self) -> Bool {
-  @trail().is_short(@record.covered, @settings)
+  @trail().is_short(@record.joined, @settings)
 }
 
 // A blind swing doesn't steer, and nor does the good swing that ends a bridge. A step only becomes
@@ -121,9 +121,9 @@ internal spec fn Welder.kept_blind_rules(
   ends_bridge = trail.blind_from is not none and trail.is_good(swing, end, @settings)
   next = trail.after(swing, end, @settings)
   is_rejoined =
-    trail.is_good(swing, end, @settings) and trail.is_short(before.record.covered, @settings)
+    trail.is_good(swing, end, @settings) and trail.is_short(before.record.joined, @settings)
   is_closed = is_blind
-    and next.is_short(before.record.covered, @settings)
+    and next.is_short(before.record.joined, @settings)
     and @phase is :burning_back
     and @record.is_closed(@settings.overlap_steps)
 
@@ -468,7 +468,7 @@ fn Welder.hold_line(edit self, bridge: Bridge) fails Fault {
   if @would_leave_gap(bridge) { return @interrupt(:missed_overlap) }
 
   // A restart would be no use, since more bead would only fill more groove.
-  if bridge.new_steps(@record.covered, @settings.steps_per_turn) > @settings.max_bridge_steps {
+  if bridge.new_steps(@record.joined, @settings.steps_per_turn) > @settings.max_bridge_steps {
     fail :groove_lost
   }
 
