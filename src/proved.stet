@@ -173,7 +173,7 @@ pub fn craters_are_welded_over(settings: Settings, readings: [Reading]) -> Proof
     }
 
     was_arc_on = is_arc_on
-    is_arc_on = welder.step(reading).arc is not :off
+    is_arc_on = reaching_step(edit welder, reading).arc is not :off
     spec heated = if was_arc_on and welder.position is some(at) { heated + [at] } else { heated }
     spec earlier = if is_arc_on and not was_arc_on { heated.size } else { earlier }
   }
@@ -183,6 +183,30 @@ pub fn craters_are_welded_over(settings: Settings, readings: [Reading]) -> Proof
       or welder.record.covered is some(covered)
         and every at in 0..earlier { heated[at] < covered.to }
   )
+}
+
+// A step, with the facts about it that the loop above needs.
+fn reaching_step(edit welder: Welder, reading: Reading) -> Command {
+  spec before = old welder
+  claim welder.settings == before.settings and result.arc == welder.phase.arc
+  claim if before.phase.arc is :off and welder.phase.arc is not :off {
+    welder.furthest_crater == before.arc_reach
+  } else {
+    welder.furthest_crater == before.furthest_crater
+  }
+
+  claim if welder.phase is not :postflow | :finished {
+    before.phase is not :postflow | :finished
+      and welder.position is some(position)
+      and welder.arc_reach
+        == if before.phase.arc is :off {
+          before.arc_reach
+        } else {
+          max(before.arc_reach else position, position)
+        }
+  }
+
+  welder.step(reading)
 }
 
 // Whatever a new welder is given, a seam that it calls complete had its arc last switched off in a

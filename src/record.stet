@@ -42,6 +42,8 @@ pub type Record {
   }
   claim if @covered is some(covered) {
     @joined is some(joined) and joined.from <= covered.from and joined.to == covered.to
+  } else {
+    @joined is none
   }
   // `joined` is exactly the good intervals that meet or overlap the stretch.
   claim every position: Int {
