@@ -8,6 +8,8 @@
 - **Should an early restart's good weld be old even if it stops short of `covered`?** It's new today. So
   a second early restart counts that bead along with any tack after it, and can end with `groove_lost`.
   With a tack about level with the plate in the first 100 steps, 4 welds of 1,500 did so with no mishap.
+- **Should rates near 450 and 900 samples a second be refused?** There the simulator's ripple can pass for
+  a groove, as bug 1 in REVIEWS.md shows. They're accepted, and README.md says to use 1,000 or more.
 
 ## Rules that must always hold
 1. The arc never starts without confirmed gas flow, and never stays on without flow.

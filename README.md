@@ -74,11 +74,13 @@ it up.
   highest point.
 
 ## Limits
+The figures here are for the simulator, with the defaults for whatever isn't named.
+
 - A swing of fewer than 200 samples is refused, since noise could then pass for a groove. That suits
   the simulator's noise, and a noisier head needs more samples.
 - Keep `sample_hz` well above the frequency of the power source's ripple. Sampled at nearly its own
   frequency, the ripple can pass for a groove, however many samples a swing has. A rate under 400 is
-  refused, which suits the simulator's ripple of 300 Hz.
+  refused, but the simulator's ripple of 300 Hz also fools rates near 450 and 900, so use 1,000 or more.
 - The defaults suit a groove from 1 to 3.5 mm deep on the simulator. From about 4 mm, its swings are over
   `max_groove_mv`, and the weld ends with `out_of_restarts(groove_too_deep)`. Raising that setting can let
   unwelded steps be recorded, and so can a fill in such a groove, which makes it feel shallower.
@@ -98,9 +100,9 @@ it up.
 - A tack can't be told from flat plate, so the seam must wander little within a bridge and an overlap.
   After an early restart, the seam's last bridge can cross two overlaps.
 - A tall tack that's shorter than two swings can still interrupt the weld.
-- Where the groove has fills, start the torch well centered, within 1 mm on the simulator. At a fill's
-  edge, a torch that hasn't found the seam can look centered for one swing. That swing is then recorded,
-  and so is the whole bridge before it.
+- Where the groove has fills or is shallower than the default, start the torch well centered: within 1 mm,
+  or 0.5 mm if the weave is wider than the default. In a shallow groove, or at a fill's edge, a torch that
+  hasn't found the seam can look centered. That swing is then recorded, and so is any bridge before it.
 - The defaults suit a fill of up to 2.4 mm on the default tank, with `max_bridge_steps` up to 240. A
   shallower groove or a narrower weave holds the torch lower, and needs lower fills. A tack about level with
   the plate can cost a restart. Only a swing's mean is held to `max_fill_mv`, so a taller fill can go
@@ -180,12 +182,13 @@ The claims about one sample are in [src/welder.stet](src/welder.stet), and those
 [src/blind.stet](src/blind.stet), and the lift in [src/lift.stet](src/lift.stet).
 
 ## What's only tested
-- That a swing with good voltages really leaves a bead on the seam. Whole welds, with random tanks and
-  mishaps, are compared with the simulator's own account. With tacks and a bead that fills the groove,
-  the two only agree within the [limits](#limits).
+- That a swing with good voltages really leaves a bead on the seam. Whole welds, with random tanks,
+  grooves, weaves and mishaps, are compared with the simulator's own account. The two only agree within the
+  [limits](#limits).
 - That a blind swing only interrupts a pass whose bridge would leave a gap, that a short bridge is
   recorded as soon as it may be, and that a long one ends the weld with `groove_lost`.
 - That the torch follows the seam, by at most `max_correction_um` a swing.
+- Which settings are refused, and with which error.
 - That a weld with a short overlap is finished wherever it's interrupted, and that one which can't be
   finished ends with the right fault.
 - That with `lift_um` at 0, or in a weld with no interruption, the lift's settings change nothing else

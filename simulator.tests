@@ -318,8 +318,20 @@ fn any_tacked_tank(edit rng: random.Rng, max_fill_mm: F64, max_misalignment_mm: 
 
 test "within README.md's limits, only welded steps of a tacked tank are recorded" (seed: u64) {
   var rng = random.new(seed)
-  tank = any_tacked_tank(edit rng, max_fill_mm: 2.0, max_misalignment_mm: 1.0)
+  tank = any_tacked_tank(edit rng, max_fill_mm: 2.4, max_misalignment_mm: 1.0)
   _ = checked_weld(tank, any_mishaps(edit rng), bridging, seed)
+}
+
+// The weld is stopped, since a closing overlap would weld over a wrong step at the start.
+test "the same goes for a deeper groove and a wider weave, up to those limits" (seed: u64) {
+  var rng = random.new(seed)
+  tank = Tank {
+    ..any_tacked_tank(edit rng, max_fill_mm: 2.4, max_misalignment_mm: 0.5),
+    groove_depth_mm: 2.5 + rng.float(),
+  }
+
+  mishaps = any_mishaps(edit rng) + [Mishap { after_steps: 1150, trouble: :stop_button }]
+  _ = checked_weld(tank, mishaps, Settings { ..bridging, weave_um: 2000 + rng.below(501) }, seed)
 }
 
 // The steps that are recorded as good, though the torch was too far off the seam or too near it.
