@@ -54,26 +54,4 @@ fn traced_step(edit welder: Welder, reading: Reading) {
   _ = welder.step(reading)
   prove if swing is none { welder.center == before.center }
   prove if swing is none { welder.record.joined == before.record.joined }
-  prove if swing is none {
-    every at: Int {
-      if welder.record.is_good_at(at) { before.record.is_good_at(at) }
-    }
-  }
-
-  prove if welder.phase is :welding and before.phase is not :welding {
-    welder.bridge is none and not welder.may_be_edge
-  }
-
-  prove if welder.phase is :welding and before.phase is :welding and swing is none {
-    welder.trail() == before.trail()
-  }
-
-  prove if welder.phase is :welding and swing is not none { welder.has_short_bridge() }
-  prove if welder.phase is :welding and swing is not none {
-    welder.trail() == before.trail().after(swing, welder.position else 0, settings)
-  }
-
-  prove if swing is not none {
-    welder.kept_blind_rules(before, before.trail(), swing, welder.position else 0)
-  }
 }

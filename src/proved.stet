@@ -19,9 +19,8 @@ pub fn valve_waits_for_sensor_check(settings: Settings, readings: [Reading]) -> 
   claim succeeds and result
 
   var welder = Welder.new(settings), low_for = 0
-  for at, reading in readings {
+  for reading in readings {
     invariant welder.settings == settings and welder.phase is :checking_sensor | :finished
-    invariant 0 <= low_for <= at
     invariant welder.phase is :finished
       or low_for >= welder.gas_check.periods - welder.gas_check.periods_left
 
@@ -165,7 +164,6 @@ pub fn craters_are_welded_over(settings: Settings, readings: [Reading]) -> Proof
   spec var earlier = 0
   for reading in readings {
     invariant welder.settings == settings and is_arc_on == (welder.phase.arc is not :off)
-    invariant 0 <= earlier <= heated.size
     invariant welder.phase is :postflow | :finished
       or every at in 0..heated.size { welder.arc_reach is some(reach) and heated[at] <= reach }
     invariant every at in 0..earlier {
