@@ -1,16 +1,5 @@
 # Notes
 
-## Open questions
-- **Should a tall fill be caught in part of a swing?** Only a swing's mean is held to `max_fill_mv`, so
-  README.md limits a fill to 2.4 mm. Of 600 tanks with twelve tacks of 2.4 to 2.75 mm, 6 are still wrongly
-  complete, each by the first 3 or 4 steps of a tack over 2.7 mm. Catching those would take a limit on
-  something shorter than a swing, which would cost more restarts.
-- **Should an early restart's good weld be old even if it stops short of `covered`?** It's new today. So
-  a second early restart counts that bead along with any tack after it, and can end with `groove_lost`.
-  With a tack about level with the plate in the first 100 steps, 4 welds of 1,500 did so with no mishap.
-- **Should rates near 450 and 900 samples a second be refused?** There the simulator's ripple can pass for
-  a groove, as bug 1 in REVIEWS.md shows. They're accepted, and README.md says to use 1,000 or more.
-
 ## Rules that must always hold
 1. The arc never starts without confirmed gas flow, and never stays on without flow.
 2. Samples taken during ignition or a short circuit never steer the torch.

@@ -99,6 +99,8 @@ The figures here are for the simulator, with the defaults for whatever isn't nam
   together with a restart's bead, if that isn't joined to the good weld.
 - A tack can't be told from flat plate, so the seam must wander little within a bridge and an overlap.
   After an early restart, the seam's last bridge can cross two overlaps.
+- An early restart's good weld that stops short of `covered` is new. So a second early restart counts that
+  bead along with any tack after it, and can end with `groove_lost`.
 - A tall tack that's shorter than two swings can still interrupt the weld.
 - Where the groove has fills or is shallower than the default, start the torch well centered: within 1 mm,
   or 0.5 mm if the weave is wider than the default. In a shallow groove, or at a fill's edge, a torch that
