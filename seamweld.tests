@@ -441,3 +441,86 @@ test "an early restart doesn't excuse a tack that's too long" {
   report = weld_tank(Tank { ..filling_tank, tacks: [tack(35_600, 400)] }, bridging, early_arc_out)
   expect report.outcome == :incomplete(:groove_lost)
 }
+
+test "tacks within a swing of each other count as one" {
+  report = weld_tank(Tank { tacks: [tack(508), tack(692)] }, bridging)
+  expect report.outcome == :incomplete(:groove_lost)
+  expect report.record.covered == Interval { from: 1, to: 514 }
+}
+
+test "two close tacks are crossed with a longer bridge, or with more groove between them" {
+  set_time_limit(120s)
+  (max_bridge_steps, second) = each((400, 692), (240, 740))
+  var rig = Rig.new(Tank { tacks: [tack(508), tack(second)] }, Settings { max_bridge_steps })
+  rig.expect_complete(passes: 1)
+}
+
+test "a seam that rises beyond the slide's travel ends the weld in its first pass" {
+  report = weld_tank(Tank {}, Settings { height_travel_um: 2000 })
+  expect report.outcome == :incomplete(:out_of_travel) and report.record.passes().size == 1
+  expect report.record.covered == Interval { from: 1, to: 2101 }
+}
+
+test "a slide with just enough travel follows the seam" {
+  set_time_limit(120s)
+  var rig = Rig.new(Tank {}, Settings { height_travel_um: 3100 })
+  rig.expect_complete(passes: 1)
+}
+
+test "a tank that's too fast gets no good weld" {
+  report = weld_tank(Tank { steps_per_second: 70.0 })
+  expect report.outcome == :incomplete(:out_of_restarts(:tank_too_fast))
+  expect report.record.passes().all(pass => pass.good is none)
+}
+
+test "a fast tank is welded if the settings allow it" {
+  set_time_limit(120s)
+  var rig = Rig.new(Tank { steps_per_second: 70.0 }, Settings { max_steps_per_swing: 40 })
+  rig.expect_complete(passes: 1)
+}
+
+test "a groove of 1 mm is welded in one pass, and so is a weave of 1 mm" {
+  set_time_limit(120s)
+  (groove_depth_mm, weave_um) = each((1.0, 2000), (2.5, 1000))
+  var rig = Rig.new(Tank { groove_depth_mm }, Settings { weave_um })
+  rig.expect_complete(passes: 1)
+}
+
+test "a groove that's too shallow to feel gets no good weld, and nor does a weave that's too narrow" {
+  (groove_depth_mm, weave_um) = each((0.5, 2000), (2.5, 300))
+  report = weld_tank(Tank { groove_depth_mm }, Settings { weave_um })
+  expect report.outcome == :incomplete(:out_of_restarts(:no_groove))
+  expect report.record.passes().all(pass => pass.good is none)
+}
+
+fn arc_out_every_3000(count: Size) -> List<Mishap> {
+  List.filled_by(count, at => Mishap { after_steps: 3000 * (at + 1), trouble: :arc_out })
+}
+
+test "a seam may use every restart" {
+  set_time_limit(120s)
+  var rig = Rig.new(filling_tank, Settings { ..bridging, lift_um: 3000 }, arc_out_every_3000(8))
+  rig.run_to(:finished)
+  rig.expect_complete(passes: 9)
+}
+
+test "one interruption more than there are restarts ends the weld" {
+  set_time_limit(120s)
+  report = weld_tank(filling_tank, Settings { ..bridging, lift_um: 3000 }, arc_out_every_3000(9))
+  expect report.outcome == :incomplete(:out_of_restarts(:arc_out))
+  expect report.record.covered == Interval { from: 1, to: 26_998 }
+}
+
+test "an encoder with a step for each degree is enough" {
+  set_time_limit(120s)
+  coarse = Settings {
+    steps_per_turn: 360,
+    stall_ms: 6000,
+    min_steps_per_swing: 0,
+    overlap_steps: 2,
+  }
+
+  var rig = Rig.new(Tank { steps_per_turn: 360, steps_per_second: 0.286 }, coarse)
+  rig.expect_complete(passes: 1)
+  expect rig.welder.record.passes()[0].good == Interval { from: 1, to: 363 }
+}
