@@ -55,13 +55,13 @@ fn Welder.light(edit self) {
 // Gives the welder one swing, and checks that the weave, the wire and the tank go on to its end.
 fn Welder.swing(edit self, shape: Shape, steps: Int = 15) {
   start = @position else 0
-  samples = @filter.samples
+  samples = @pass.filter.samples
   for sample in 1..=samples {
     expect @phase == :welding
 
     // The median lags by a sample, so the voltage leads by one, and the swing measures as its
     // shape.
-    var ahead = copy @weave
+    var ahead = copy @pass.weave
     ahead.advance()
     in_zone = match ahead.zone() {
       :left => shape.left

@@ -76,9 +76,9 @@ spec fn is_burning(reading: Reading, settings: Settings) -> Bool {
 }
 
 fn swing_ended_by(welder: Welder, reading: Reading) -> Swing? {
-  var arc = copy welder.arc, filter = copy welder.filter
+  var arc = copy welder.pass.arc, filter = copy welder.pass.filter
   :steady(arc_mv) = arc.observe(reading.arc_mv, welder.settings) else return none
-  filter.add(welder.weave.zone(), arc_mv)
+  filter.add(welder.pass.weave.zone(), arc_mv)
 }
 
 // Whatever a new welder is given, each step that it records as good was welded, and so is every
@@ -115,9 +115,9 @@ pub fn good_steps_were_welded(
         and welder.position is some(latest)
         and samples[at - 1].position == latest
         and dark_for <= disturbed_for(welder)
-        and tally.lit >= welder.filter.trusted
-        and min(tally.dark, welder.filter.samples) <= welder.filter.skipped
-        and swing_start == welder.swing_start
+        and tally.lit >= welder.pass.filter.trusted
+        and min(tally.dark, welder.pass.filter.samples) <= welder.pass.filter.skipped
+        and swing_start == welder.pass.swing_start
     }
 
     spec swing = swing_ended_by(welder, reading)
@@ -153,7 +153,7 @@ spec fn is_counted(welder: Welder, position: Int) -> Bool {
 }
 
 spec fn disturbed_for(welder: Welder) -> Int {
-  welder.arc.ride_through.periods - welder.arc.ride_through.periods_left
+  welder.pass.arc.ride_through.periods - welder.pass.arc.ride_through.periods_left
 }
 
 spec fn has_gas_and_position(welder: Welder, before: Welder, reading: Reading) -> Bool {
@@ -163,7 +163,8 @@ spec fn has_gas_and_position(welder: Welder, before: Welder, reading: Reading) -
 }
 
 spec fn has_kept_pace(welder: Welder, before: Welder) -> Bool {
-  welder.position is some(position) and is_at_pace(position - before.swing_start, welder.settings)
+  welder.position is some(position)
+    and is_at_pace(position - before.pass.swing_start, welder.settings)
 }
 
 // A step, with the facts about it that the loop above needs.
@@ -183,23 +184,24 @@ fn explained_step(edit welder: Welder, reading: Reading) -> Command {
   // The filter is told of every sample, and starts afresh with each swing.
   claim if welder.phase is :welding {
     if before.phase is not :welding or swing is not none {
-      welder.filter.trusted == 0
+      welder.pass.filter.trusted == 0
     } else if is_burning(reading, settings) {
-      welder.filter.samples == before.filter.samples
-        and welder.filter.trusted <= before.filter.trusted + 1
-        and welder.filter.skipped >= before.filter.skipped
+      welder.pass.filter.samples == before.pass.filter.samples
+        and welder.pass.filter.trusted <= before.pass.filter.trusted + 1
+        and welder.pass.filter.skipped >= before.pass.filter.skipped
     } else {
-      welder.filter.samples == before.filter.samples
-        and welder.filter.trusted == before.filter.trusted
-        and welder.filter.skipped >= min(before.filter.skipped + 1, before.filter.samples)
+      welder.pass.filter.samples == before.pass.filter.samples
+        and welder.pass.filter.trusted == before.pass.filter.trusted
+        and welder.pass.filter.skipped
+          >= min(before.pass.filter.skipped + 1, before.pass.filter.samples)
     }
   }
 
   claim if welder.phase is :welding {
     if before.phase is :welding and swing is none {
-      welder.swing_start == before.swing_start
+      welder.pass.swing_start == before.pass.swing_start
     } else {
-      welder.position == welder.swing_start
+      welder.position == welder.pass.swing_start
     }
   }
 

@@ -83,7 +83,7 @@ pub fn recovery_is_ignored(
   _ = welder.step(shorted)
   for at, reading in later {
     invariant welder.phase is not :striking | :settling | :welding
-      or welder.arc.recovery.periods_left >= welder.arc.recovery.periods - at
+      or welder.pass.arc.recovery.periods_left >= welder.pass.arc.recovery.periods - at
 
     _ = welder.step(reading)
   }
@@ -117,7 +117,7 @@ pub fn untrusted_voltage_is_ignored(
   reading: Reading,
   other_mv: i32,
 ) -> ProofOnly<Bool> {
-  proved require welder.phase is not :welding or welder.arc.recovery.periods_left > 0
+  proved require welder.phase is not :welding or welder.pass.arc.recovery.periods_left > 0
   proved require is_burning(reading, welder.settings)
   proved require is_burning(Reading { ..reading, arc_mv: other_mv }, welder.settings)
   claim result
@@ -140,7 +140,7 @@ pub fn lost_arc_is_noticed(edit welder: Welder, readings: [Reading]) -> Bool {
 
   for at, reading in readings {
     invariant welder.settings == before.settings and welder.phase == before.phase
-    invariant welder.arc.ride_through.periods_left < readings.size - at
+    invariant welder.pass.arc.ride_through.periods_left < readings.size - at
 
     if welder.step(reading).arc is :off {
       return welder.phase is :cooling or welder.fault is not none
@@ -164,10 +164,12 @@ pub fn craters_are_welded_over(settings: Settings, readings: [Reading]) -> Proof
   spec var earlier = 0
   for reading in readings {
     invariant welder.settings == settings and is_arc_on == (welder.phase.arc is not :off)
-    invariant welder.phase is :postflow | :finished
-      or every at in 0..heated.size { welder.arc_reach is some(reach) and heated[at] <= reach }
+    invariant welder.phase is :postflow | :finished or every at in 0..heated.size {
+      welder.furthest_under_arc is some(reach) and heated[at] <= reach
+    }
+
     invariant every at in 0..earlier {
-      welder.furthest_crater is some(crater) and heated[at] <= crater
+      welder.pass.crater_to_cover is some(crater) and heated[at] <= crater
     }
 
     was_arc_on = is_arc_on
@@ -188,19 +190,19 @@ fn reaching_step(edit welder: Welder, reading: Reading) -> Command {
   spec before = old welder
   claim welder.settings == before.settings and result.arc == welder.phase.arc
   claim if before.phase.arc is :off and welder.phase.arc is not :off {
-    welder.furthest_crater == before.arc_reach
+    welder.pass.crater_to_cover == before.furthest_under_arc
   } else {
-    welder.furthest_crater == before.furthest_crater
+    welder.pass.crater_to_cover == before.pass.crater_to_cover
   }
 
   claim if welder.phase is not :postflow | :finished {
     before.phase is not :postflow | :finished
       and welder.position is some(position)
-      and welder.arc_reach
+      and welder.furthest_under_arc
         == if before.phase.arc is :off {
-          before.arc_reach
+          before.furthest_under_arc
         } else {
-          max(before.arc_reach else position, position)
+          max(before.furthest_under_arc else position, position)
         }
   }
 
@@ -220,7 +222,7 @@ pub fn weld_ends_on_steady_arc(settings: Settings, readings: [Reading]) -> Proof
   for reading in readings {
     invariant welder.settings == settings and burning_for >= 0
     invariant welder.phase.arc is :off
-      or burning_for >= welder.arc.recovery.periods - welder.arc.recovery.periods_left
+      or burning_for >= welder.pass.arc.recovery.periods - welder.pass.arc.recovery.periods_left
     invariant welder.phase is not :postflow | :finished or welder.fault is not none or ended_well
 
     spec burning_for = if is_burning(reading, settings) { burning_for + 1 } else { 0 }

@@ -38,8 +38,6 @@ pub type SwingFilter {
 
 pub fn SwingFilter.new(samples: SwingSamples) -> SwingFilter { SwingFilter { samples } }
 
-pub fn SwingFilter.restart(edit self) { self = SwingFilter.new(@samples) }
-
 pub spec fn SwingFilter.is_at_start(self) -> Bool {
   @trusted == 0 and @skipped == 0 and @voltages.is_empty()
 }

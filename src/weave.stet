@@ -15,8 +15,6 @@ pub fn Weave.new(samples: SwingSamples) -> Weave {
   Weave { angle: 0, angle_per_sample: u64.max_value() / u64(samples) + 1 }
 }
 
-pub fn Weave.restart(edit self) { @angle = 0 }
-
 pub spec fn Weave.is_at_start(self) -> Bool { @angle == 0 }
 
 pub spec fn Weave.has_length(self, samples: Int) -> Bool {

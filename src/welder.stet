@@ -2,20 +2,20 @@
 
 must not panic
 
-import ./arc_monitor { ArcMonitor, ArcState }
+import ./arc_monitor { ArcState }
 import ./bridge { Bridge, extended }
 import ./encoder { Position }
 import ./on_delay { OnDelay }
 import ./outcome { Fault, Interruption, Outcome }
+import ./pass_state { PassState }
 import ./phase { Phase }
 import ./record { Interval, Record }
 import ./sectors { Sector }
-import ./settings { Settings, SettingsError, SwingSamples }
+import ./settings { Settings, SettingsError }
 import ./signals { Command, Reading }
 import ./steering { Slides }
-import ./swing_filter { Swing, SwingFilter, fine_per_mv }
+import ./swing_filter { Swing, fine_per_mv }
 import ./trail { Trail }
-import ./weave { Weave }
 
 // The driver for one seam.
 pub type Welder {
@@ -24,36 +24,29 @@ pub type Welder {
   internal readonly phase_timer: OnDelay,
   internal readonly gas_check: OnDelay,
   internal readonly preflow: OnDelay,
-  internal readonly arc: ArcMonitor,
-  // Where the tank is, and the furthest that it has got since it was last set turning.
+  // Where the tank is.
   pub readonly position: Position? = none,
-  furthest: Position = 0,
-  // The furthest that the tank has been with the arc on, and the furthest in any earlier pass.
-  internal readonly arc_reach: Position? = none,
-  internal readonly furthest_crater: Position? = none,
+  // The latest step that the tank reached for the first time since it was set turning, in the
+  // direction that it was told to turn.
+  last_new_step: Position = 0,
+  // The furthest position at which the arc has been on, in any pass.
+  internal readonly furthest_under_arc: Position? = none,
   // The point that the torch weaves about. Steering is what moves it.
   pub readonly center: Slides = Slides {},
   // Whether the torch is held above that point after an interruption, and the time that it then
   // needs to come down. There's no time to wait until it has been lifted.
   internal readonly is_lifted: Bool = false,
   internal readonly lowering: OnDelay = OnDelay.new(0),
-  internal readonly weave: Weave,
-  internal readonly filter: SwingFilter,
-  internal readonly swing_start: Position = 0,
-  was_last_swing_slow: Bool = false,
-  // The blind swings just before this one, and whether this one may be over the edge of a fill.
-  // Like the rest of a swing's state, they only count until the pass ends.
-  internal readonly bridge: Bridge? = none,
-  internal readonly may_be_edge: Bool = false,
+  internal readonly pass: PassState,
   pub readonly record: Record,
   internal readonly fault: Fault? = none,
 }
   claim @settings.error() is none and @record.steps_per_turn == @settings.steps_per_turn
   claim @gas_check.periods == @settings.periods(@settings.gas_check_ms)
   claim @preflow.periods == @settings.periods(@settings.preflow_ms)
-  claim @arc.recovery.periods == @settings.periods(@settings.recovery_ms)
-  claim @arc.ride_through.periods == @settings.periods(@settings.ride_through_ms)
-  claim @weave.has_length(@settings.periods(@settings.swing_ms))
+  claim @pass.arc.recovery.periods == @settings.periods(@settings.recovery_ms)
+  claim @pass.arc.ride_through.periods == @settings.periods(@settings.ride_through_ms)
+  claim @pass.weave.has_length(@settings.periods(@settings.swing_ms))
   claim @center.leaves_room(@settings)
   claim @is_ready_for(@phase)
 
@@ -67,11 +60,11 @@ spec fn Welder.is_ready_for(self, phase: Phase) -> Bool {
     :cooling | :backing_up => has_struck and @record.has_room()
     :striking | :settling => has_struck
       and @record.latest_pass().good is none
-      and @filter.is_at_start()
-      and @weave.is_at_start()
-      and @bridge is none
-      and not @may_be_edge
-    :welding => has_struck and (@bridge is not some(bridge) or bridge.to == @swing_start)
+      and @pass.filter.is_at_start()
+      and @pass.weave.is_at_start()
+      and @pass.bridge is none
+      and not @pass.may_be_edge
+    :welding => has_struck and (@pass.bridge is not some(bridge) or bridge.to == @pass.swing_start)
     :burning_back => has_struck and @is_bead_done()
     :postflow | :finished => @fault is not none or @is_bead_done()
   }
@@ -91,16 +84,20 @@ internal spec fn Welder.has_backed_up(self) -> Bool {
 // The first position that the pass will have as good, if its current swing turns out well.
 internal spec fn Welder.bead_start(self) -> Int {
   if @record.passes().last()?.good is some(good) { return good.from }
-  min(@bridge?.from else @swing_start, @swing_start) + 1
+  min(@pass.bridge?.from else @pass.swing_start, @pass.swing_start) + 1
 }
 
 // Whether a position is in the bridge that's waiting to be recorded.
 internal spec fn Welder.is_bridging(self, position: Int) -> Bool {
-  @bridge is some(bridge) and bridge.from <= position < bridge.to
+  @pass.bridge is some(bridge) and bridge.from <= position < bridge.to
 }
 
 internal spec fn Welder.trail(self) -> Trail {
-  Trail { swing_start: @swing_start, allows_edge: @may_be_edge, blind_from: @bridge?.from }
+  Trail {
+    swing_start: @pass.swing_start,
+    allows_edge: @pass.may_be_edge,
+    blind_from: @pass.bridge?.from,
+  }
 }
 
 internal spec fn Welder.has_short_bridge(self) -> Bool {
@@ -151,7 +148,7 @@ internal spec fn Welder.kept_lift_rules(self, before: Welder) -> Bool {
 
 internal spec fn Welder.ignored_sample(self, before: Welder) -> Bool {
   @center == before.center
-    and (@filter.voltages == before.filter.voltages or @filter.voltages.is_empty())
+    and (@pass.filter.voltages == before.pass.filter.voltages or @pass.filter.voltages.is_empty())
 }
 
 pub fn Welder.new(settings: Settings) -> Welder fails SettingsError {
@@ -162,16 +159,13 @@ pub fn Welder.new(settings: Settings) -> Welder fails SettingsError {
 
   if settings.error() is some(error) { fail error }
 
-  swing_samples = SwingSamples(settings.periods(settings.swing_ms))
   Welder {
     settings,
     phase: :checking_sensor,
     phase_timer: OnDelay.new(Phase.checking_sensor.time_limit(settings)),
     gas_check: OnDelay.new(settings.periods(settings.gas_check_ms)),
     preflow: OnDelay.new(settings.periods(settings.preflow_ms)),
-    arc: ArcMonitor.new(settings),
-    weave: Weave.new(swing_samples),
-    filter: SwingFilter.new(swing_samples),
+    pass: PassState.new(settings, crater_to_cover: none),
     record: Record.new(settings),
   }
 }
@@ -220,7 +214,7 @@ pub fn Welder.step(edit self, reading: Reading) -> Command {
     @fault is not none
       or old @phase is :burning_back
         and @settings.short_mv < reading.arc_mv < @settings.open_mv
-        and old @arc.recovery.periods_left == 0
+        and old @pass.arc.recovery.periods_left == 0
   }
 
   // A sample from ignition or a short circuit neither moves the torch nor is kept for later.
@@ -289,7 +283,7 @@ pub fn Welder.step(edit self, reading: Reading) -> Command {
 
 fn Welder.slides(self) -> Slides {
   if @phase is :welding {
-    Slides { ..@center, cross_um: @center.cross_um + @weave.offset(@settings.weave_um) }
+    Slides { ..@center, cross_um: @center.cross_um + @pass.weave.offset(@settings.weave_um) }
   } else if @is_lifted {
     // Near the top of the slide, a lift takes what travel is left.
     height_um = min(@center.height_um + @settings.lift_um, @settings.height_travel_um)
@@ -306,7 +300,10 @@ fn Welder.work(edit self, reading: Reading, has_flow: Bool) fails Fault {
 
   position = encoder.locate(reading.encoder_step, @position, @settings)
   @position = position
-  if @phase.arc is not :off { @arc_reach = max(@arc_reach else position, position) }
+  if @phase.arc is not :off {
+    @furthest_under_arc = max(@furthest_under_arc else position, position)
+  }
+
   if @phase.turn is not :stop { @watch_for_stall(position) }
 
   is_gas_confirmed = @preflow.has_held(has_flow and @phase.gas_valve_open)
@@ -315,14 +312,19 @@ fn Welder.work(edit self, reading: Reading, has_flow: Bool) fails Fault {
   } else if not has_flow {
     @interrupt(:gas_lost)
   } else {
-    @burn(@arc.observe(reading.arc_mv, @settings), position)
+    @burn(@pass.arc.observe(reading.arc_mv, @settings), position)
   }
 }
 
 // Only a new step counts as movement, so a tank that rocks or runs the wrong way has stalled too.
 fn Welder.watch_for_stall(edit self, position: Position) fails Fault {
-  has_moved = if @phase.turn is :back { position < @furthest } else { position > @furthest }
-  if has_moved { @furthest = position }
+  has_moved = if @phase.turn is :back {
+    position < @last_new_step
+  } else {
+    position > @last_new_step
+  }
+
+  if has_moved { @last_new_step = position }
   if @phase_timer.has_held(not has_moved) { fail :tank_stalled }
 }
 
@@ -360,13 +362,7 @@ fn Welder.strike(edit self, position: Position) {
   @record.begin_pass(position)
   @phase = :striking
   @phase_timer = OnDelay.new(@phase.time_limit(@settings))
-  @arc = ArcMonitor.new(@settings)
-  @weave.restart()
-  @filter.restart()
-  @was_last_swing_slow = false
-  @bridge = none
-  @may_be_edge = false
-  @furthest_crater = @arc_reach
+  @pass = PassState.new(@settings, crater_to_cover: @furthest_under_arc)
 }
 
 // Runs the phases in which the power source is on.
@@ -380,26 +376,26 @@ fn Welder.burn(edit self, arc: ArcState, position: Position) fails Fault {
     (_, :lost(:open_circuit)) => @interrupt(:arc_out)
     (_, :lost(:short_circuit)) => @interrupt(:short_circuit)
     (:settling, :steady(_)) if is_time_up => {
-      @swing_start = position
+      @pass.swing_start = position
       @set_turning(:welding, position)
     }
-    (:welding, :steady(arc_mv)) => if @filter.add(@weave.zone(), arc_mv) is some(swing) {
+    (:welding, :steady(arc_mv)) => if @pass.filter.add(@pass.weave.zone(), arc_mv) is some(swing) {
       @end_swing(swing, position)
     }
-    (:welding, :disturbed) => @filter.skip()
+    (:welding, :disturbed) => @pass.filter.skip()
     (:burning_back, :steady(_)) if is_time_up => @enter(:postflow)
     else => {}
   }
 
-  if @phase is :welding { @weave.advance() }
+  if @phase is :welding { @pass.weave.advance() }
 }
 
 fn Welder.end_swing(edit self, swing: Swing, position: Position) fails Fault {
   proved require @phase is :welding
   spec is_sound = (steering.is_good_swing(swing, old @settings)
       or steering.is_at_fill_height(swing, old @settings))
-    and position - old @swing_start <= old @settings.max_steps_per_swing
-    and not (old @settings).is_too_slow(position - old @swing_start)
+    and position - old @pass.swing_start <= old @settings.max_steps_per_swing
+    and not (old @settings).is_too_slow(position - old @pass.swing_start)
 
   // Only a good or a blind swing adds to the record, and the bead starts afresh after a bad one, so
   // that no later swing can add its steps either.
@@ -423,12 +419,12 @@ fn Welder.end_swing(edit self, swing: Swing, position: Position) fails Fault {
 
   claim if not (old @record).is_interrupted() { @kept_lift_rules(old self) }
 
-  start = replace(edit @swing_start, position)
-  crossed = @bridge.take()
-  may_be_edge = replace(edit @may_be_edge, false)
+  start = replace(edit @pass.swing_start, position)
+  crossed = @pass.bridge.take()
+  may_be_edge = replace(edit @pass.may_be_edge, false)
   is_slow = @settings.is_too_slow(position - start)
-  if is_slow and @was_last_swing_slow { fail :tank_stalled }
-  @was_last_swing_slow = is_slow
+  if is_slow and @pass.was_last_swing_slow { fail :tank_stalled }
+  @pass.was_last_swing_slow = is_slow
 
   :measured(profile) = swing else return @reject_swing(:unsteady_arc, position)
   mean_mv = profile.mean() / fine_per_mv
@@ -442,7 +438,7 @@ fn Welder.end_swing(edit self, swing: Swing, position: Position) fails Fault {
   }
 
   if flaw is some(found) and steering.is_blind(found, profile, may_be_edge, @settings) {
-    @may_be_edge = found is :no_groove
+    @pass.may_be_edge = found is :no_groove
     return @hold_line(extended(crossed, start, position, measured))
   }
 
@@ -451,7 +447,7 @@ fn Welder.end_swing(edit self, swing: Swing, position: Position) fails Fault {
   if not ends_bridge { @center = steering.steer(@center, profile, @settings) }
   if flaw is some(found) { return @reject_swing(found, position) }
 
-  @may_be_edge = true
+  @pass.may_be_edge = true
   is_joined = crossed is not some(bridge) or @record_bridge(bridge)
   if not (is_joined and @record.add_good_swing(start, position, measured)) {
     @interrupt(:missed_overlap)
@@ -462,7 +458,7 @@ fn Welder.end_swing(edit self, swing: Swing, position: Position) fails Fault {
 
 // Takes the bridge that a blind swing has just begun or added to.
 fn Welder.hold_line(edit self, bridge: Bridge) fails Fault {
-  proved require @phase is :welding and bridge.to == @swing_start
+  proved require @phase is :welding and bridge.to == @pass.swing_start
 
   // This bridge could never be recorded, however far the torch went on.
   if @would_leave_gap(bridge) { return @interrupt(:missed_overlap) }
@@ -476,7 +472,7 @@ fn Welder.hold_line(edit self, bridge: Bridge) fails Fault {
   if @would_finish_bead(bridge) and @record_bridge(bridge) {
     @enter(:burning_back)
   } else {
-    @bridge = bridge
+    @pass.bridge = bridge
   }
 }
 
@@ -509,7 +505,7 @@ fn Welder.is_bead_done(self) -> Bool {
 
 // Whether this much good weld closes the seam, and runs over every earlier pass's crater.
 fn Welder.is_whole_bead(self, good: Interval) -> Bool {
-  if @furthest_crater is some(crater) and crater >= good.to { return false }
+  if @pass.crater_to_cover is some(crater) and crater >= good.to { return false }
   good.closes(@settings.steps_per_turn, @settings.overlap_steps)
 }
 
@@ -554,7 +550,7 @@ fn Welder.give_up(edit self, fault: Fault) {
 fn Welder.set_turning(edit self, phase: Phase, position: Position) {
   proved require @is_ready_for(phase)
 
-  @furthest = position
+  @last_new_step = position
   @enter(phase)
 }
 

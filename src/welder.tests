@@ -220,7 +220,7 @@ test "the voltages of ignition don't move the torch" {
   }
 
   for _ in 0..256 { _ = welder.step(burning) }
-  expect welder.filter.trusted == 0 and welder.center == Slides {}
+  expect welder.pass.filter.trusted == 0 and welder.center == Slides {}
 }
 
 test "a short circuit and its recovery don't move the torch" {
