@@ -5,8 +5,10 @@ must not panic
 import ./arc_monitor { ArcMonitor }
 import ./bridge { Bridge }
 import ./encoder { Position }
+import ./outcome { Fault }
 import ./settings { Settings, SwingSamples }
-import ./swing_filter { SwingFilter }
+import ./swing_filter { Swing, SwingFilter }
+import ./verdict { Verdict, judge }
 import ./weave { Weave }
 
 pub data PassState {
@@ -34,4 +36,16 @@ pub fn PassState.new(settings: Settings, crater_to_cover: Position?) -> PassStat
     filter: SwingFilter.new(swing_samples),
     crater_to_cover,
   }
+}
+
+// Judges the swing that has just ended, and keeps what the next one is judged by.
+pub fn PassState.judge_swing(edit self, swing: Swing, advance: Int, settings: Settings) -> Verdict
+    fails Fault {
+  is_slow = settings.is_too_slow(advance)
+  if is_slow and @was_last_swing_slow { fail :tank_stalled }
+  @was_last_swing_slow = is_slow
+
+  verdict = judge(swing, advance, @may_be_edge, settings)
+  @may_be_edge = verdict.may_precede_edge()
+  verdict
 }

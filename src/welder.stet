@@ -14,7 +14,7 @@ import ./sectors { Sector }
 import ./settings { Settings, SettingsError }
 import ./signals { Command, Reading }
 import ./steering { Slides }
-import ./swing_filter { Swing, fine_per_mv }
+import ./swing_filter { Profile, Swing, fine_per_mv }
 import ./trail { Trail }
 
 // The driver for one seam.
@@ -421,39 +421,58 @@ fn Welder.end_swing(edit self, swing: Swing, position: Position) fails Fault {
 
   start = replace(edit @pass.swing_start, position)
   crossed = @pass.bridge.take()
-  may_be_edge = replace(edit @pass.may_be_edge, false)
-  is_slow = @settings.is_too_slow(position - start)
-  if is_slow and @pass.was_last_swing_slow { fail :tank_stalled }
-  @pass.was_last_swing_slow = is_slow
-
-  :measured(profile) = swing else return @reject_swing(:unsteady_arc, position)
-  mean_mv = profile.mean() / fine_per_mv
-  measured = Sector { low_mv: mean_mv, high_mv: mean_mv, center: @center }
-  flaw: Interruption? = if position - start > @settings.max_steps_per_swing {
-    :tank_too_fast
-  } else if is_slow {
-    :tank_too_slow
-  } else {
-    steering.flaw(profile, @settings)
+  match @pass.judge_swing(swing, position - start, @settings) {
+    :good(profile) => @accept_swing(profile, crossed, start, position)
+    :on_fill(profile) | :on_edge(profile) =>
+      @hold_line(extended(crossed, start, position, @measure(profile)))
+    :bad(profile, flaw) => {
+      @steer(profile)
+      @reject_swing(flaw, position)
+    }
+    :unreadable => @reject_swing(:unsteady_arc, position)
   }
+}
 
-  if flaw is some(found) and steering.is_blind(found, profile, may_be_edge, @settings) {
-    @pass.may_be_edge = found is :no_groove
-    return @hold_line(extended(crossed, start, position, measured))
-  }
+// Records a good swing, along with the bridge that it ends if there is one.
+fn Welder.accept_swing(
+  edit self,
+  profile: Profile,
+  crossed: Bridge?,
+  start: Position,
+  end: Position,
+) fails Fault {
+  proved require @phase is :welding
 
-  // The good swing that ends a bridge may still have been partly on the fill.
-  ends_bridge = flaw is none and crossed is not none
-  if not ends_bridge { @center = steering.steer(@center, profile, @settings) }
-  if flaw is some(found) { return @reject_swing(found, position) }
+  // The record gets the center that the swing was welded about, so this comes before the steering.
+  measured = @measure(profile)
 
-  @pass.may_be_edge = true
-  is_joined = crossed is not some(bridge) or @record_bridge(bridge)
-  if not (is_joined and @record.add_good_swing(start, position, measured)) {
+  // The good swing that ends a bridge may still have been partly on the fill, so it doesn't steer.
+  if crossed is none { @steer(profile) }
+
+  is_recorded = (crossed is not some(bridge) or @record_bridge(bridge))
+    and @record.add_good_swing(start, end, measured)
+  if not is_recorded {
     @interrupt(:missed_overlap)
-  } else if @is_bead_done() and position >= @good_from() {
+  } else if @is_bead_done() and end >= @good_from() {
     @enter(:burning_back)
   }
+}
+
+// A pass may begin with some bad swings, while the torch finds the seam.
+fn Welder.reject_swing(edit self, flaw: Interruption, position: Position) {
+  proved require @phase is :welding
+
+  if @record.latest_pass().good is not none or position >= @good_from() { @interrupt(flaw) }
+}
+
+fn Welder.steer(edit self, profile: Profile) fails Fault {
+  @center = steering.steer(@center, profile, @settings)
+}
+
+// What the record's sectors keep of a swing.
+fn Welder.measure(self, profile: Profile) -> Sector {
+  mean_mv = profile.mean() / fine_per_mv
+  Sector { low_mv: mean_mv, high_mv: mean_mv, center: @center }
 }
 
 // Takes the bridge that a blind swing has just begun or added to.
@@ -507,13 +526,6 @@ fn Welder.is_bead_done(self) -> Bool {
 fn Welder.is_whole_bead(self, good: Interval) -> Bool {
   if @pass.crater_to_cover is some(crater) and crater >= good.to { return false }
   good.closes(@settings.steps_per_turn, @settings.overlap_steps)
-}
-
-// A pass may begin with some bad swings, while the torch finds the seam.
-fn Welder.reject_swing(edit self, flaw: Interruption, position: Position) {
-  proved require @phase is :welding
-
-  if @record.latest_pass().good is not none or position >= @good_from() { @interrupt(flaw) }
 }
 
 // Where the weld has to be good from: the end of what's good so far, or at first one overlap past
