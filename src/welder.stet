@@ -1,6 +1,9 @@
-// The sequencer, which turns each reading into a command.
+// The sequencer, which turns each reading into a command. This file takes a weld from phase to
+// phase, and its parts deal with the end of each swing, with bridges and with restarts.
 
 must not panic
+
+part proofs/welder_terms, welder/bridging, welder/restarts, welder/swings
 
 import ./arc_monitor { ArcState }
 import ./bridge { Bridge, extended }
@@ -49,107 +52,6 @@ pub type Welder {
   claim @pass.weave.has_length(@settings.periods(@settings.swing_ms))
   claim @center.leaves_room(@settings)
   claim @is_ready_for(@phase)
-
-spec fn Welder.is_ready_for(self, phase: Phase) -> Bool {
-  if @is_lifted and phase is not :cooling | :backing_up | :postflow | :finished { return false }
-
-  has_struck = @record.passes().size > 0
-  match phase {
-    :checking_sensor => not has_struck and @record.has_room() and @record.covered is none
-    :purging => @record.has_room()
-    :cooling | :backing_up => has_struck and @record.has_room()
-    :striking | :settling => has_struck
-      and @record.latest_pass().good is none
-      and @pass.filter.is_at_start()
-      and @pass.weave.is_at_start()
-      and @pass.bridge is none
-      and not @pass.may_be_edge
-    :welding => has_struck and (@pass.bridge is not some(bridge) or bridge.to == @pass.swing_start)
-    :burning_back => has_struck and @is_bead_done()
-    :postflow | :finished => @fault is not none or @is_bead_done()
-  }
-}
-
-// Whether the tank is a whole overlap before the end of the good weld. If none is good yet, it has
-// to be back at the first strike, where the spoiled bead begins.
-internal spec fn Welder.has_backed_up(self) -> Bool {
-  if @record.covered is some(covered) {
-    return @position is some(position) and position <= covered.to - @settings.overlap_steps
-  }
-
-  first = @record.passes().first() else return true
-  @position is some(position) and position <= first.struck_at
-}
-
-// The first position that the pass will have as good, if its current swing turns out well.
-internal spec fn Welder.bead_start(self) -> Int {
-  if @record.passes().last()?.good is some(good) { return good.from }
-  min(@pass.bridge?.from else @pass.swing_start, @pass.swing_start) + 1
-}
-
-// Whether a position is in the bridge that's waiting to be recorded.
-internal spec fn Welder.is_bridging(self, position: Int) -> Bool {
-  @pass.bridge is some(bridge) and bridge.from <= position < bridge.to
-}
-
-internal spec fn Welder.trail(self) -> Trail {
-  Trail {
-    swing_start: @pass.swing_start,
-    allows_edge: @pass.may_be_edge,
-    blind_from: @pass.bridge?.from,
-  }
-}
-
-internal spec fn Welder.has_short_bridge(self) -> Bool {
-  @trail().is_short(@record.joined, @settings)
-}
-
-// A blind swing doesn't steer, and nor does the good swing that ends a bridge. A step only becomes
-// good in a good swing, in the bridge just before one, or in a bridge that closes the seam, and
-// neither bridge may have too many new steps.
-internal spec fn Welder.kept_blind_rules(
-  self,
-  before: Welder,
-  trail: Trail,
-  swing: Swing?,
-  end: Int,
-) -> Bool {
-  is_blind = trail.is_blind(swing, end, @settings)
-  ends_bridge = trail.blind_from is not none and trail.is_good(swing, end, @settings)
-  next = trail.after(swing, end, @settings)
-  is_rejoined =
-    trail.is_good(swing, end, @settings) and trail.is_short(before.record.joined, @settings)
-  is_closed = is_blind
-    and next.is_short(before.record.joined, @settings)
-    and @phase is :burning_back
-    and @record.is_closed(@settings.overlap_steps)
-
-  (not (is_blind or ends_bridge) or @center == before.center) and every at: Int {
-    if @record.is_good_at(at) and not before.record.is_good_at(at) {
-      is_rejoined and (trail.spans(at) or trail.swing_start <= at < end)
-        or is_closed and next.spans(at)
-    }
-  }
-}
-
-// Of a sample taken with the arc on. An interruption, and nothing else, lifts the torch, which then
-// needs its whole time to come down.
-internal spec fn Welder.kept_lift_rules(self, before: Welder) -> Bool {
-  wait = if @is_lifted {
-    OnDelay.new(@settings.periods(@settings.lower_ms))
-  } else {
-    before.lowering
-  }
-
-  @is_lifted == (@record.is_interrupted() and @settings.lift_um > 0)
-    and @lowering == wait
-    and (@phase.arc is :off or not @record.is_interrupted())
-}
-
-internal spec fn Welder.ignored_sample(self, before: Welder) -> Bool {
-  @center == before.center
-    and (@pass.filter.voltages == before.pass.filter.voltages or @pass.filter.voltages.is_empty())
-}
 
 pub fn Welder.new(settings: Settings) -> Welder fails SettingsError {
   claim fails == (settings.error() is not none)
@@ -348,13 +250,6 @@ fn Welder.prepare(edit self, has_flow: Bool, is_gas_confirmed: Bool, position: P
   }
 }
 
-fn Welder.purge_again(edit self) {
-  proved require @phase is :cooling | :backing_up
-
-  @is_lifted = false
-  @enter(:purging)
-}
-
 fn Welder.strike(edit self, position: Position) {
   proved require @phase is :purging
 
@@ -388,170 +283,6 @@ fn Welder.burn(edit self, arc: ArcState, position: Position) fails Fault {
   }
 
   if @phase is :welding { @pass.weave.advance() }
-}
-
-fn Welder.end_swing(edit self, swing: Swing, position: Position) fails Fault {
-  proved require @phase is :welding
-  spec is_sound = (steering.is_good_swing(swing, old @settings)
-      or steering.is_at_fill_height(swing, old @settings))
-    and position - old @pass.swing_start <= old @settings.max_steps_per_swing
-    and not (old @settings).is_too_slow(position - old @pass.swing_start)
-
-  // Only a good or a blind swing adds to the record, and the bead starts afresh after a bad one, so
-  // that no later swing can add its steps either.
-  claim every at: Int {
-    if @record.is_good_at(at) and not (old @record).is_good_at(at) {
-      is_sound and (old self).bead_start() <= at and (at < position or (old self).is_bridging(at))
-    }
-  }
-
-  claim if succeeds and @phase is :welding {
-    position < @bead_start() or is_sound and @bead_start() >= (old self).bead_start()
-  }
-
-  claim if (old self).has_short_bridge() {
-    @kept_blind_rules(old self, (old self).trail(), swing, position)
-  }
-
-  claim if succeeds and @phase is :welding {
-    @trail() == (old self).trail().after(swing, position, @settings) and @has_short_bridge()
-  }
-
-  claim if not (old @record).is_interrupted() { @kept_lift_rules(old self) }
-
-  start = replace(edit @pass.swing_start, position)
-  crossed = @pass.bridge.take()
-  match @pass.judge_swing(swing, position - start, @settings) {
-    :good(profile) => @accept_swing(profile, crossed, start, position)
-    :on_fill(profile) | :on_edge(profile) =>
-      @hold_line(extended(crossed, start, position, @measure(profile)))
-    :bad(profile, flaw) => {
-      @steer(profile)
-      @reject_swing(flaw, position)
-    }
-    :unreadable => @reject_swing(:unsteady_arc, position)
-  }
-}
-
-// Records a good swing, along with the bridge that it ends if there is one.
-fn Welder.accept_swing(
-  edit self,
-  profile: Profile,
-  crossed: Bridge?,
-  start: Position,
-  end: Position,
-) fails Fault {
-  proved require @phase is :welding
-
-  // The record gets the center that the swing was welded about, so this comes before the steering.
-  measured = @measure(profile)
-
-  // The good swing that ends a bridge may still have been partly on the fill, so it doesn't steer.
-  if crossed is none { @steer(profile) }
-
-  is_recorded = (crossed is not some(bridge) or @record_bridge(bridge))
-    and @record.add_good_swing(start, end, measured)
-  if not is_recorded {
-    @interrupt(:missed_overlap)
-  } else if @is_bead_done() and end >= @good_from() {
-    @enter(:burning_back)
-  }
-}
-
-// A pass may begin with some bad swings, while the torch finds the seam.
-fn Welder.reject_swing(edit self, flaw: Interruption, position: Position) {
-  proved require @phase is :welding
-
-  if @record.latest_pass().good is not none or position >= @good_from() { @interrupt(flaw) }
-}
-
-fn Welder.steer(edit self, profile: Profile) fails Fault {
-  @center = steering.steer(@center, profile, @settings)
-}
-
-// What the record's sectors keep of a swing.
-fn Welder.measure(self, profile: Profile) -> Sector {
-  mean_mv = profile.mean() / fine_per_mv
-  Sector { low_mv: mean_mv, high_mv: mean_mv, center: @center }
-}
-
-// Takes the bridge that a blind swing has just begun or added to.
-fn Welder.hold_line(edit self, bridge: Bridge) fails Fault {
-  proved require @phase is :welding and bridge.to == @pass.swing_start
-
-  // This bridge could never be recorded, however far the torch went on.
-  if @would_leave_gap(bridge) { return @interrupt(:missed_overlap) }
-
-  // A restart would be no use, since more bead would only fill more groove.
-  if bridge.new_steps(@record.joined, @settings.steps_per_turn) > @settings.max_bridge_steps {
-    fail :groove_lost
-  }
-
-  // No good swing will come if the seam ends over its own bead.
-  if @would_finish_bead(bridge) and @record_bridge(bridge) {
-    @enter(:burning_back)
-  } else {
-    @pass.bridge = bridge
-  }
-}
-
-// A pass's good weld starts in the step after the one that its first recorded swing began in.
-fn Welder.would_leave_gap(self, bridge: Bridge) -> Bool {
-  proved require @phase is :welding
-
-  covered = @record.covered else return false
-  @record.latest_pass().good is none and bridge.from >= covered.to
-}
-
-// Whether the burnback could begin, if this bridge were joined to the good weld.
-fn Welder.would_finish_bead(self, bridge: Bridge) -> Bool {
-  covered = @record.covered else return false
-  bridge.from < bridge.to
-    and covered.to <= bridge.to
-    and @is_whole_bead(covered.extended_to(bridge.to))
-}
-
-// Returns false, and adds nothing, if the bridge would leave a gap behind it.
-fn Welder.record_bridge(edit self, bridge: Bridge) -> Bool {
-  proved require @phase is :welding
-
-  @record.add_good_swing(bridge.from, bridge.to, bridge.measured)
-}
-
-fn Welder.is_bead_done(self) -> Bool {
-  @record.covered is some(covered) and @is_whole_bead(covered)
-}
-
-// Whether this much good weld closes the seam, and runs over every earlier pass's crater.
-fn Welder.is_whole_bead(self, good: Interval) -> Bool {
-  if @pass.crater_to_cover is some(crater) and crater >= good.to { return false }
-  good.closes(@settings.steps_per_turn, @settings.overlap_steps)
-}
-
-// Where the weld has to be good from: the end of what's good so far, or at first one overlap past
-// the first strike.
-fn Welder.good_from(self) -> Int {
-  proved require @record.passes().size > 0
-
-  if @record.covered is some(covered) { return covered.to }
-  @record.passes()[0].struck_at + @settings.overlap_steps
-}
-
-fn Welder.restart_at(self) -> Int {
-  proved require @record.passes().size > 0
-
-  @good_from() - @settings.overlap_steps
-}
-
-fn Welder.interrupt(edit self, interruption: Interruption) {
-  proved require @phase.arc is not :off
-
-  @record.interrupt_pass(interruption)
-  if @record.has_room() { @enter(:cooling) } else { @give_up(:out_of_restarts(interruption)) }
-  if @settings.lift_um > 0 {
-    @is_lifted = true
-    @lowering = OnDelay.new(@settings.periods(@settings.lower_ms))
-  }
 }
 
 fn Welder.give_up(edit self, fault: Fault) {
