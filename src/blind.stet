@@ -53,5 +53,5 @@ fn traced_step(edit welder: Welder, reading: Reading) {
 
   _ = welder.step(reading)
   prove if swing is none { welder.center == before.center }
-  prove if swing is none { welder.record.joined == before.record.joined }
+  prove if swing is none { welder.record.joined_weld() == before.record.joined_weld() }
 }

@@ -22,8 +22,8 @@ pub type Record {
   // The unbroken stretch of good weld onward from the first step that was recorded. An early
   // restart may add good weld behind it, which doesn't move its start.
   pub readonly covered: Interval? = none,
-  // The same stretch, along with any such weld that meets or overlaps it.
-  internal readonly joined: Interval? = none,
+  // Where the earliest good interval that meets or overlaps that stretch begins.
+  joined_from: Position? = none,
   // Sector i starts at 360 * i / sectors.size degrees. It's none if it has no good weld.
   pub readonly sectors: List<Sector?>,
   // The good swings in the step just past the latest pass's good interval. They only go into the
@@ -36,20 +36,21 @@ pub type Record {
       any at in 0..@pass_count { @slots[at].is_good_at(position) }
     }
   }
-  // No good weld lies beyond the stretch, and `joined` only differs from it at the start.
+  // No good weld lies beyond the stretch.
   claim every at in 0..@pass_count {
     if @slots[at].good is some(good) { @covered is some(covered) and good.to <= covered.to }
   }
   claim if @covered is some(covered) {
-    @joined is some(joined) and joined.from <= covered.from and joined.to == covered.to
+    @joined_from is some(from) and from <= covered.from
   } else {
-    @joined is none
+    @joined_from is none
   }
-  // `joined` is exactly the good intervals that meet or overlap the stretch.
+  // From `joined_from` to the stretch's end lie exactly the good intervals that meet or overlap it.
   claim every position: Int {
-    (@joined is some(joined) and joined.from <= position < joined.to) == any at in 0..@pass_count {
-      @slots[at].is_good_at(position) and @slots[at].meets(@covered)
-    }
+    (@joined_from is some(from) and @covered is some(covered) and from <= position < covered.to)
+      == any at in 0..@pass_count {
+        @slots[at].is_good_at(position) and @slots[at].meets(@covered)
+      }
   }
 
 spec fn Pass.meets(self, stretch: Interval?) -> Bool {
@@ -103,6 +104,11 @@ fn Pass.covers(self, step: Int, steps_per_turn: Steps) -> Bool {
   }
 
   @good is some(good) and (step - good.from).floor_mod(steps_per_turn) < good.to - good.from
+}
+
+// The covered stretch, along with any good weld of an early restart that meets or overlaps it.
+internal fn Record.joined_weld(self) -> Interval? {
+  Interval { from: try @joined_from, to: (try @covered).to }
 }
 
 // Whether the good weld goes all the way around, and this far over its own start.
@@ -187,10 +193,7 @@ internal fn Record.add_good_swing(
   if good.from > covered.to { return false }
   @slots[@pass_count - 1].good = good
   @covered = covered.extended_to(good.to)
-  if good.to >= covered.from {
-    joined = @joined else good
-    @joined = Interval { from: min(joined.from, good.from), to: max(joined.to, good.to) }
-  }
+  if good.to >= covered.from { @joined_from = min(@joined_from else good.from, good.from) }
 
   if so_far is some(earlier) and end > earlier.to and @unfinished.take() is some(waiting) {
     merge(edit @sectors, @steps_per_turn, earlier.to, earlier.to + 1, waiting)

@@ -39,11 +39,11 @@ test "good weld behind the covered stretch is only joined if its own pass reache
   _ = record.add_swing(7, 12)
   record.begin_pass(1)
   _ = record.add_swing(1, 7)
-  expect record.joined == Interval { from: 8, to: 12 }
+  expect record.joined_weld() == Interval { from: 8, to: 12 }
 
   record.begin_pass(4)
   _ = record.add_swing(4, 8)
-  expect record.joined == Interval { from: 5, to: 12 }
+  expect record.joined_weld() == Interval { from: 5, to: 12 }
   expect record.covered == Interval { from: 8, to: 12 }
 }
 

@@ -54,7 +54,7 @@ internal spec fn Welder.trail(self) -> Trail {
 }
 
 internal spec fn Welder.has_short_bridge(self) -> Bool {
-  @trail().is_short(@record.joined, @settings)
+  @trail().is_short(@record.joined_weld(), @settings)
 }
 
 // A blind swing doesn't steer, and nor does the good swing that ends a bridge. A step only becomes
@@ -71,9 +71,9 @@ internal spec fn Welder.kept_blind_rules(
   ends_bridge = trail.blind_from is not none and trail.is_good(swing, end, @settings)
   next = trail.after(swing, end, @settings)
   is_rejoined =
-    trail.is_good(swing, end, @settings) and trail.is_short(before.record.joined, @settings)
+    trail.is_good(swing, end, @settings) and trail.is_short(before.record.joined_weld(), @settings)
   is_closed = is_blind
-    and next.is_short(before.record.joined, @settings)
+    and next.is_short(before.record.joined_weld(), @settings)
     and @phase is :burning_back
     and @record.is_closed(@settings.overlap_steps)
 

@@ -10,7 +10,8 @@ fn Welder.hold_line(edit self, bridge: Bridge) fails Fault {
   if @would_leave_gap(bridge) { return @interrupt(:missed_overlap) }
 
   // A restart would be no use, since more bead would only fill more groove.
-  if bridge.new_steps(@record.joined, @settings.steps_per_turn) > @settings.max_bridge_steps {
+  if bridge.new_steps(@record.joined_weld(), @settings.steps_per_turn)
+      > @settings.max_bridge_steps {
     fail :groove_lost
   }
 
