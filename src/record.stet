@@ -156,10 +156,21 @@ internal fn Record.interrupt_pass(edit self, interruption: Interruption) {
   @slots[@pass_count - 1].interruption = interruption
 }
 
-// Adds a good swing, which began in the step `start` and ended in `end`, to the latest pass. If
-// that would leave a gap behind it, this adds nothing and returns false. A whole bridge is added as
-// one swing.
-internal fn Record.add_good_swing(
+// Whether weld that began in the step `start` would leave a gap behind it, if it were added to the
+// latest pass.
+internal fn Record.would_leave_gap(self, start: Position) -> Bool {
+  require @pass_count > 0
+
+  if @latest_pass().good is some(good) { return start > good.to }
+  @covered is some(covered) and first_whole_step(start) > covered.to
+}
+
+// Only part of the step that a pass's good weld began in was welded by it.
+fn first_whole_step(start: Position) -> Int { start + 1 }
+
+// Adds a good swing or a whole bridge, which began in the step `start` and ended in `end`, to the
+// latest pass. If that would leave a gap behind it, this adds nothing and returns false.
+internal fn Record.add_good_weld(
   edit self,
   start: Position,
   end: Position,
@@ -167,7 +178,7 @@ internal fn Record.add_good_swing(
 ) -> Bool {
   require @pass_count > 0
 
-  // Nothing but the swing's own steps becomes good, and nothing stops being good.
+  // Nothing but its own steps becomes good, and nothing stops being good.
   claim @pass_count == old @pass_count and @is_interrupted() == (old self).is_interrupted()
   claim every at in 0..@pass_count {
     every position: Int {
@@ -184,23 +195,29 @@ internal fn Record.add_good_swing(
     return true
   }
 
-  // Only part of the step that a pass's first good swing began in was welded by it.
+  if @would_leave_gap(start) { return false }
+
   so_far = @latest_pass().good
-  if so_far is some(earlier) and start > earlier.to { return false }
-  good = (so_far else Interval { from: start + 1, to: end }).extended_to(end)
+  good = (so_far else Interval { from: first_whole_step(start), to: end }).extended_to(end)
+  @extend_pass(good)
+  if so_far is some(earlier) { @measure_unfinished(earlier.to, end) }
+  @measure_steps(max(start, good.from), end, measured)
+  true
+}
+
+// Gives the latest pass a longer good interval, and the covered stretch grows with it.
+fn Record.extend_pass(edit self, good: Interval) {
+  proved require @pass_count > 0
+  proved require if @latest_pass().good is some(so_far) {
+    good.from == so_far.from and good.to >= so_far.to
+  } else {
+    @covered is not some(covered) or good.from <= covered.to
+  }
 
   covered = @covered else good
-  if good.from > covered.to { return false }
   @slots[@pass_count - 1].good = good
   @covered = covered.extended_to(good.to)
   if good.to >= covered.from { @joined_from = min(@joined_from else good.from, good.from) }
-
-  if so_far is some(earlier) and end > earlier.to and @unfinished.take() is some(waiting) {
-    merge(edit @sectors, @steps_per_turn, earlier.to, earlier.to + 1, waiting)
-  }
-
-  merge(edit @sectors, @steps_per_turn, max(start, good.from), end, measured)
-  true
 }
 
 // A swing that finished no step, as most do with a coarse encoder, belongs to the one it ended in.
@@ -211,8 +228,17 @@ fn Record.measure_within(edit self, step: Position, measured: Sector) {
   if step == good.to {
     @unfinished = combined(@unfinished, measured)
   } else if good.from <= step < good.to {
-    merge(edit @sectors, @steps_per_turn, step, step + 1, measured)
+    @measure_steps(step, step + 1, measured)
   }
+}
+
+// Moves the swings that were waiting in `step` into the sectors, if the weld has ended beyond it.
+fn Record.measure_unfinished(edit self, step: Position, end: Position) {
+  if end > step and @unfinished.take() is some(waiting) { @measure_steps(step, step + 1, waiting) }
+}
+
+fn Record.measure_steps(edit self, from: Position, to: Position, measured: Sector) {
+  merge(edit @sectors, @steps_per_turn, from, to, measured)
 }
 
 internal fn Interval.extended_to(self, end: Position) -> Interval {

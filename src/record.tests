@@ -4,7 +4,7 @@ import ./steering { Slides }
 const ten_steps = Settings { steps_per_turn: 10, sector_count: 10, max_restarts: 60 }
 
 fn Record.add_swing(edit self, start: Position, end: Position) -> Bool {
-  @add_good_swing(start, end, Sector { low_mv: 0, high_mv: 0, center: Slides {} })
+  @add_good_weld(start, end, Sector { low_mv: 0, high_mv: 0, center: Slides {} })
 }
 
 fn Record.good_steps(self) -> List<Int> {
@@ -27,9 +27,11 @@ test "only whole steps are good, and they wrap past the encoder's zero" {
 test "a swing that would leave a gap isn't added" {
   var record = begun()
   _ = record.add_swing(7, 12)
+  expect record.would_leave_gap(13) and not record.would_leave_gap(12)
   expect not record.add_swing(13, 15)
 
   record.begin_pass(10)
+  expect record.would_leave_gap(12) and not record.would_leave_gap(11)
   expect not record.add_swing(12, 15) and record.good_steps() == [0, 1, 8, 9]
   expect record.add_swing(11, 15) and record.covered == Interval { from: 8, to: 15 }
 }
@@ -102,7 +104,7 @@ test "a sector sums up every good swing in its good steps" (seed: u32) {
       at += [-2, -1, 0, 0, 0, 1, 1, 3][rng.below(8)]
       arc_mv = rng.below(1000)
       swing = Sector { low_mv: arc_mv, high_mv: arc_mv, center: Slides {} }
-      expect record.add_good_swing(start, at, swing)
+      expect record.add_good_weld(start, at, swing)
       if record.latest_pass().good is none { continue }
       if at <= start { in_pass.push((at, swing)) }
       for position in start..at { in_pass.push((position, swing)) }

@@ -7,7 +7,7 @@ fn Welder.hold_line(edit self, bridge: Bridge) fails Fault {
   proved require @phase is :welding and bridge.to == @pass.swing_start
 
   // This bridge could never be recorded, however far the torch went on.
-  if @would_leave_gap(bridge) { return @interrupt(:missed_overlap) }
+  if @record.would_leave_gap(bridge.from) { return @interrupt(:missed_overlap) }
 
   // A restart would be no use, since more bead would only fill more groove.
   if bridge.new_steps(@record.joined_weld(), @settings.steps_per_turn)
@@ -23,14 +23,6 @@ fn Welder.hold_line(edit self, bridge: Bridge) fails Fault {
   }
 }
 
-// A pass's good weld starts in the step after the one that its first recorded swing began in.
-fn Welder.would_leave_gap(self, bridge: Bridge) -> Bool {
-  proved require @phase is :welding
-
-  covered = @record.covered else return false
-  @record.latest_pass().good is none and bridge.from >= covered.to
-}
-
 // Whether the burnback could begin, if this bridge were joined to the good weld.
 fn Welder.would_finish_bead(self, bridge: Bridge) -> Bool {
   covered = @record.covered else return false
@@ -43,5 +35,5 @@ fn Welder.would_finish_bead(self, bridge: Bridge) -> Bool {
 fn Welder.record_bridge(edit self, bridge: Bridge) -> Bool {
   proved require @phase is :welding
 
-  @record.add_good_swing(bridge.from, bridge.to, bridge.measured)
+  @record.add_good_weld(bridge.from, bridge.to, bridge.measured)
 }

@@ -62,7 +62,7 @@ fn Welder.accept_swing(
   if crossed is none { @steer(profile) }
 
   is_recorded = (crossed is not some(bridge) or @record_bridge(bridge))
-    and @record.add_good_swing(start, end, measured)
+    and @record.add_good_weld(start, end, measured)
   if not is_recorded {
     @interrupt(:missed_overlap)
   } else if @is_bead_done() and end >= @good_from() {
