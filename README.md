@@ -179,9 +179,8 @@ The proofs leave three things out:
   tested.
 - They don't say that a seam is ever finished. That's only tested too.
 
-The claims about one sample are in [src/welder.stet](src/welder.stet), and those about several in
-[src/proved.stet](src/proved.stet). Good weld is in [src/history.stet](src/history.stet), bridges in
-[src/blind.stet](src/blind.stet), and the lift in [src/lift.stet](src/lift.stet).
+The claims about one sample are in [src/welder.stet](src/welder.stet). Those about several are in
+[src/proofs](src/proofs), and [src/proved.stet](src/proved.stet) says how they work.
 
 ## What's only tested
 - That a swing with good voltages really leaves a bead on the seam. Whole welds, with random tanks,

@@ -12,13 +12,13 @@ import ./on_delay { OnDelay }
 import ./outcome { Fault, Interruption, Outcome }
 import ./pass_state { PassState }
 import ./phase { Phase }
+import ./proofs/bridge_model { Trail }
 import ./record { Interval, Record }
 import ./sectors { Sector }
 import ./settings { Settings, SettingsError }
 import ./signals { Command, Reading }
 import ./steering { Slides }
 import ./swing_filter { Profile, Swing, fine_per_mv }
-import ./trail { Trail }
 
 // The driver for one seam.
 pub type Welder {

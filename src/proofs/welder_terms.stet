@@ -45,6 +45,7 @@ internal spec fn Welder.is_bridging(self, position: Int) -> Bool {
   @pass.bridge is some(bridge) and bridge.from <= position < bridge.to
 }
 
+// The pass's state, as the model of bridges has it.
 internal spec fn Welder.trail(self) -> Trail {
   Trail {
     swing_start: @pass.swing_start,
@@ -99,6 +100,7 @@ internal spec fn Welder.kept_lift_rules(self, before: Welder) -> Bool {
     and (@phase.arc is :off or not @record.is_interrupted())
 }
 
+// Whether the samples since `before` have neither moved the torch nor been kept to steer it later.
 internal spec fn Welder.ignored_sample(self, before: Welder) -> Bool {
   @center == before.center
     and (@pass.filter.voltages == before.pass.filter.voltages or @pass.filter.voltages.is_empty())

@@ -21,7 +21,7 @@ pub fn arc_waits_for_the_torch(settings: Settings, readings: [Reading]) -> Proof
     invariant not welder.is_lifted or welder.lowering.periods_left == lowering_time
     invariant not was_ever_up or down_for + welder.lowering.periods_left >= lowering_time
 
-    command = lifting_step(edit welder, reading)
+    command = step_with_lift_facts(edit welder, reading)
     spec is_down = command.slides.height_um == welder.center.height_um
     spec has_waited = not was_ever_up or down_for * 1000 >= settings.lower_ms * settings.sample_hz
     spec has_held = has_held and (command.arc is :off or is_down and has_waited)
@@ -46,7 +46,7 @@ pub fn only_interruptions_lift(settings: Settings, readings: [Reading]) -> Proof
     invariant welder.is_lifted == (is_up and settings.lift_um > 0)
 
     spec was_arc_on = welder.phase.arc is not :off
-    command = lifting_step(edit welder, reading)
+    command = step_with_lift_facts(edit welder, reading)
     spec is_up =
       is_up and welder.phase is not :purging or was_arc_on and welder.record.is_interrupted()
     spec wanted = welder.center.height_um + if is_up { settings.lift_um } else { 0 }
@@ -80,7 +80,7 @@ pub fn strike_waits_no_longer(settings: Settings, readings: [Reading]) -> ProofO
       or welder.preflow.periods_left <= max(preflow_time - flowing_for, 0)
 
     spec before = welder.phase
-    _ = lifting_step(edit welder, reading)
+    _ = step_with_lift_facts(edit welder, reading)
     spec has_flow = before.gas_valve_open and reading.gas_ml_per_min >= settings.min_gas_ml_per_min
     spec goes_on = before is :purging and welder.phase is :purging
     spec flowing_for = if has_flow { flowing_for + 1 } else { 0 }
@@ -93,8 +93,9 @@ pub fn strike_waits_no_longer(settings: Settings, readings: [Reading]) -> ProofO
   proof_only(has_held)
 }
 
-// A step, with the facts about it that the loops above need.
-fn lifting_step(edit welder: Welder, reading: Reading) -> Command {
+// The laws above count samples. This shows how one sample changes the lift and the timers that a
+// strike waits for, so that the three loops share one search of all the ways to be interrupted.
+fn step_with_lift_facts(edit welder: Welder, reading: Reading) -> Command {
   spec before = old welder
   spec settings = before.settings
   spec has_flow =

@@ -1,11 +1,11 @@
 // The rules for blind swings and bridges, in terms of what the filter measured and where the tank
-// was. Only claims use this.
+// was. Only claims use this, so it never runs.
 
-import ./bridge { count_new }
-import ./record { Interval }
-import ./settings { Settings }
-import ./steering { is_at_fill_height, is_flat, is_good_swing, is_on_seam }
-import ./swing_filter { Swing }
+import ../bridge { count_new }
+import ../record { Interval }
+import ../settings { Settings }
+import ../steering { is_at_fill_height, is_flat, is_good_swing, is_on_seam }
+import ../swing_filter { Swing }
 
 // What the swings of a pass so far leave for the next one.
 pub spec data Trail {

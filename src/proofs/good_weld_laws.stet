@@ -71,16 +71,6 @@ spec fn Sample.is_sound(self, settings: Settings) -> Bool {
     and @dark_for <= settings.periods(settings.ride_through_ms)
 }
 
-spec fn is_burning(reading: Reading, settings: Settings) -> Bool {
-  settings.short_mv < reading.arc_mv < settings.open_mv
-}
-
-fn swing_ended_by(welder: Welder, reading: Reading) -> Swing? {
-  var arc = copy welder.pass.arc, filter = copy welder.pass.filter
-  :steady(arc_mv) = arc.observe(reading.arc_mv, welder.settings) else return none
-  filter.add(welder.pass.weave.zone(), arc_mv)
-}
-
 // Whatever a new welder is given, each step that it records as good was welded, and so is every
 // step of a seam that it calls complete.
 pub fn good_steps_were_welded(
@@ -122,7 +112,7 @@ pub fn good_steps_were_welded(
 
     spec swing = swing_ended_by(welder, reading)
     spec was_welding = welder.phase is :welding
-    command = explained_step(edit welder, reading)
+    command = step_with_weld_facts(edit welder, reading)
     spec dark_for = if is_burning(reading, settings) { 0 } else { dark_for + 1 }
     spec tally = tally.plus(is_burning(reading, settings))
     spec position = welder.position else 0
@@ -167,8 +157,10 @@ spec fn has_kept_pace(welder: Welder, before: Welder) -> Bool {
     and is_at_pace(position - before.pass.swing_start, welder.settings)
 }
 
-// A step, with the facts about it that the loop above needs.
-fn explained_step(edit welder: Welder, reading: Reading) -> Command {
+// The law above has to tie each good step to a run of earlier samples. This shows what one sample
+// can add to the record, and when a run goes on, so the loop has only the list of samples to
+// follow.
+fn step_with_weld_facts(edit welder: Welder, reading: Reading) -> Command {
   spec before = old welder
   spec settings = before.settings
   spec swing = swing_ended_by(before, reading)

@@ -19,7 +19,7 @@ pub fn blind_swings_keep_the_rules(settings: Settings, readings: [Reading]) -> P
 
     spec before = welder
     spec swing = if welder.phase is :welding { swing_ended_by(welder, reading) } else { none }
-    traced_step(edit welder, reading)
+    step_with_bridge_facts(edit welder, reading)
     spec end = welder.position else 0
     spec has_held = has_held and welder.kept_blind_rules(before, trail, swing, end)
     spec trail = if before.phase is :welding {
@@ -32,8 +32,9 @@ pub fn blind_swings_keep_the_rules(settings: Settings, readings: [Reading]) -> P
   proof_only(has_held)
 }
 
-// A step, with the facts about it that the loop above needs.
-fn traced_step(edit welder: Welder, reading: Reading) {
+// The law above keeps a Trail of its own. This shows that one sample changes the welder's state as
+// it does that model, so the loop needn't look at how a swing is judged or recorded.
+fn step_with_bridge_facts(edit welder: Welder, reading: Reading) {
   spec before = old welder
   spec settings = before.settings
   spec swing = if before.phase is :welding { swing_ended_by(before, reading) } else { none }
