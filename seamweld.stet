@@ -52,8 +52,8 @@ pub port Head {
 
 pub data Report { outcome: Outcome, record: Record }
 
-// Welds one seam, from opening the gas until the end of the postflow. To run the loop yourself, use
-// a Welder.
+// Welds one seam, from the check of the flow sensor until every output is off again. To run the
+// loop yourself, use a Welder.
 pub fn weld(settings: Settings) -> Report fails SettingsError uses Head {
   claim before Head.apply(command) {
     command.arc is :off

@@ -108,7 +108,8 @@ pub data Settings {
   sector_count: SectorCount = 360,
 }
 
-// Settings that are each in range, but that no sound weld could be finished with.
+// Why settings that are each in range are refused. Either they contradict each other, or they pass
+// a limit beyond which the record can't be trusted, though some of those could still weld a seam.
 pub table SettingsError | advice: Str {
   voltages_out_of_order | "target_mv must be between short_mv and open_mv"
   strike_too_brief      | "strike_timeout_ms must be longer than recovery_ms"
@@ -127,6 +128,8 @@ SettingsError is Shown {
   fn text(self) -> Text { @advice }
 }
 
+// The first reason to refuse these settings, if there is one. Callers see only that one, so the
+// order of the tests matters.
 pub fn Settings.error(self) -> SettingsError? {
   if not (@short_mv < @target_mv < @open_mv) { return :voltages_out_of_order }
   if @strike_timeout_ms <= @recovery_ms { return :strike_too_brief }
@@ -139,7 +142,8 @@ pub fn Settings.error(self) -> SettingsError? {
   if @min_groove_mv > @max_groove_mv { return :grooves_out_of_order }
   if @weave_um == 0 and @min_groove_mv > 0 { return :no_weave }
 
-  // Sampled at nearly its own frequency, the rectifier's ripple can pass for a groove.
+  // Sampled at nearly its own frequency, the rectifier's ripple can pass for a groove. This has to
+  // stay last, so that any other reason is given first, such as a swing with too few samples.
   if @sample_hz < min_sample_hz { return :sampling_too_slow }
   none
 }
