@@ -1,6 +1,7 @@
 // Whole welds on the simulated head, with the default settings and the full-size tank.
 
 import ./simulator { Mishap, SimulatedHead, Tack, Tank, Trouble }
+import ./test/support/trial { Trial }
 
 const flat_plate = Tank { groove_depth_mm: 0.0 }
 
@@ -162,8 +163,7 @@ test "a tacked tank is welded in one pass, with the torch held across each tack"
   }
 
   rig.run_to(:finished)
-  expect rig.welder.outcome() == :complete and rig.welder.record.passes().size == 1
-  for step in 0..36_000 { expect rig.head.is_welded(step) }
+  rig.expect_sound(passes: 1)
   expect [0, 10, 15, 16, 20].filter(sector => is_bridged(rig.welder.record, sector)) == [0, 15, 16]
 }
 
@@ -242,10 +242,15 @@ fn Rig.expect_strike_after(edit self, ms: Int) {
   expect ms * samples_per_ms <= @samples - start <= (ms + 1) * samples_per_ms
 }
 
-fn Rig.expect_complete(edit self, passes: Int) {
-  @hold_lift(0, until: :finished)
-  expect @welder.outcome() == :complete and @welder.record.passes().size == passes
-  for step in 0..36_000 { expect @head.is_welded(step) }
+// Runs to the end, and expects that no command from here on lifts the torch.
+fn Rig.finish_with_torch_down(edit self) { @hold_lift(0, until: :finished) }
+
+// Expects that the weld has ended with a sound seam, in this many passes.
+fn Rig.expect_sound(self, passes: Int) {
+  outcome = @welder.outcome() else panic("the weld should be over")
+  trial = Trial { report: Report { outcome, record: @welder.record }, head: @head }
+  expect outcome == :complete and @welder.record.passes().size == passes
+  expect trial.is_sound()
 }
 
 test "the torch is up from the lost arc until the tank has backed up, and the strike waits for it" {
@@ -265,7 +270,8 @@ test "the torch is up from the lost arc until the tank has backed up, and the st
 
   expect rig.command.slides == center
   rig.expect_strike_after(200)
-  rig.expect_complete(passes: 2)
+  rig.finish_with_torch_down()
+  rig.expect_sound(passes: 2)
 }
 
 test "a long wait for the torch delays only the second strike" {
@@ -278,7 +284,8 @@ test "a long wait for the torch delays only the second strike" {
 
   rig.lift_and_lower()
   rig.expect_strike_after(10_000)
-  rig.expect_complete(passes: 2)
+  rig.finish_with_torch_down()
+  rig.expect_sound(passes: 2)
 }
 
 test "with no lift, the time to lower the torch changes no command" {
@@ -291,7 +298,8 @@ test "with no lift, the time to lower the torch changes no command" {
     expect rig.command == usual.command and rig.lift_um() == 0
   }
 
-  rig.expect_complete(passes: 2)
+  rig.finish_with_torch_down()
+  rig.expect_sound(passes: 2)
 }
 
 test "a torch that's down before the gas is confirmed doesn't delay the strike" {
@@ -309,7 +317,7 @@ test "a weld whose gas doesn't return ends with the torch down" {
   set_time_limit(120s)
   var rig = Rig.new(Tank {}, lifting, at_9000(:gas_cut(60s)))
   rig.lift_and_lower()
-  rig.hold_lift(0, until: :finished)
+  rig.finish_with_torch_down()
   expect rig.welder.outcome() == :incomplete(:no_gas) and rig.lift_um() == 0
 }
 
@@ -326,7 +334,8 @@ test "a short circuit that leaves no restart has the torch up through the last c
 test "a short circuit that's ridden through lifts nothing" {
   set_time_limit(120s)
   var rig = Rig.new(Tank {}, Settings { ..lifting, max_restarts: 0 }, at_9000(:short_circuit(5ms)))
-  rig.expect_complete(passes: 1)
+  rig.finish_with_torch_down()
+  rig.expect_sound(passes: 1)
 }
 
 test "a stop while the tank backs up halts it at once, and leaves the torch up" {
@@ -345,7 +354,7 @@ test "a stop while the tank backs up halts it at once, and leaves the torch up" 
 test "a stop alone never lifts the torch" {
   set_time_limit(120s)
   var rig = Rig.new(Tank {}, lifting, at_9000(:stop_button))
-  rig.hold_lift(0, until: :finished)
+  rig.finish_with_torch_down()
   expect rig.welder.outcome() == :incomplete(:stop_requested) and rig.lift_um() == 0
 }
 
@@ -370,7 +379,8 @@ test "the torch lifts off a tack, and the restart crosses the whole tack again" 
   mishaps = [Mishap { after_steps: 1600, trouble: :arc_out }]
   var rig = Rig.new(tacked_tank, Settings { ..bridging, lift_um: 3000 }, mishaps)
   rig.lift_and_lower()
-  rig.expect_complete(passes: 2)
+  rig.finish_with_torch_down()
+  rig.expect_sound(passes: 2)
 }
 
 test "a deep groove gets no good weld" {
@@ -383,13 +393,15 @@ test "a deep groove gets no good weld" {
 test "a groove of 3.5 mm is welded in one pass" {
   set_time_limit(120s)
   var rig = Rig.new(Tank { groove_depth_mm: 3.5 })
-  rig.expect_complete(passes: 1)
+  rig.finish_with_torch_down()
+  rig.expect_sound(passes: 1)
 }
 
 test "a deeper groove is welded if the settings allow it" {
   set_time_limit(120s)
   var rig = Rig.new(Tank { groove_depth_mm: 6.0 }, Settings { max_groove_mv: 1300 })
-  rig.expect_complete(passes: 1)
+  rig.finish_with_torch_down()
+  rig.expect_sound(passes: 1)
 }
 
 test "a weave that can't weld is refused" {
@@ -401,7 +413,8 @@ test "the widest weave that the settings allow is welded in one pass" {
   set_time_limit(120s)
   settings = each(Settings { weave_um: 2500 }, Settings { weave_um: 3000, max_weave_um: 3000 })
   var rig = Rig.new(Tank {}, settings)
-  rig.expect_complete(passes: 1)
+  rig.finish_with_torch_down()
+  rig.expect_sound(passes: 1)
 }
 
 fn with_tall_tack(fill_mm: F64) -> Tank {
@@ -411,20 +424,23 @@ fn with_tall_tack(fill_mm: F64) -> Tank {
 test "a tack about level with the plate is welded, with a restart" {
   set_time_limit(120s)
   var rig = Rig.new(with_tall_tack(2.55), bridging)
-  rig.expect_complete(passes: 2)
+  rig.finish_with_torch_down()
+  rig.expect_sound(passes: 2)
 }
 
 test "a tack just below the plate is welded in one pass" {
   set_time_limit(120s)
   var rig = Rig.new(with_tall_tack(2.4), bridging)
-  rig.expect_complete(passes: 1)
+  rig.finish_with_torch_down()
+  rig.expect_sound(passes: 1)
 }
 
 test "a seam that starts off center on a tack is finished in two passes" {
   set_time_limit(120s)
   tank = Tank { misalignment_mm: 0.8, bead_fill_mm: 2.0, tacks: [tack(0, 120)] }
   var rig = Rig.new(tank, bridging)
-  rig.expect_complete(passes: 2)
+  rig.finish_with_torch_down()
+  rig.expect_sound(passes: 2)
 }
 
 const early_arc_out = [Mishap { after_steps: 30, trouble: :arc_out }]
@@ -432,7 +448,8 @@ const early_arc_out = [Mishap { after_steps: 30, trouble: :arc_out }]
 test "the last bridge may cross an early restart's good weld" {
   set_time_limit(120s)
   var rig = Rig.new(Tank { ..filling_tank, tacks: [tack(35_750)] }, bridging, early_arc_out)
-  rig.expect_complete(passes: 2)
+  rig.finish_with_torch_down()
+  rig.expect_sound(passes: 2)
   expect rig.welder.record.covered?.from == 1
 }
 
@@ -452,7 +469,8 @@ test "two close tacks are crossed with a longer bridge, or with more groove betw
   set_time_limit(120s)
   (max_bridge_steps, second) = each((400, 692), (240, 740))
   var rig = Rig.new(Tank { tacks: [tack(508), tack(second)] }, Settings { max_bridge_steps })
-  rig.expect_complete(passes: 1)
+  rig.finish_with_torch_down()
+  rig.expect_sound(passes: 1)
 }
 
 test "a seam that rises beyond the slide's travel ends the weld in its first pass" {
@@ -464,7 +482,8 @@ test "a seam that rises beyond the slide's travel ends the weld in its first pas
 test "a slide with just enough travel follows the seam" {
   set_time_limit(120s)
   var rig = Rig.new(Tank {}, Settings { height_travel_um: 3100 })
-  rig.expect_complete(passes: 1)
+  rig.finish_with_torch_down()
+  rig.expect_sound(passes: 1)
 }
 
 test "a tank that's too fast gets no good weld" {
@@ -476,14 +495,16 @@ test "a tank that's too fast gets no good weld" {
 test "a fast tank is welded if the settings allow it" {
   set_time_limit(120s)
   var rig = Rig.new(Tank { steps_per_second: 70.0 }, Settings { max_steps_per_swing: 40 })
-  rig.expect_complete(passes: 1)
+  rig.finish_with_torch_down()
+  rig.expect_sound(passes: 1)
 }
 
 test "a groove of 1 mm is welded in one pass, and so is a weave of 1 mm" {
   set_time_limit(120s)
   (groove_depth_mm, weave_um) = each((1.0, 2000), (2.5, 1000))
   var rig = Rig.new(Tank { groove_depth_mm }, Settings { weave_um })
-  rig.expect_complete(passes: 1)
+  rig.finish_with_torch_down()
+  rig.expect_sound(passes: 1)
 }
 
 test "a groove that's too shallow to feel gets no good weld, and nor does a weave that's too narrow" {
@@ -501,7 +522,7 @@ test "a seam may use every restart" {
   set_time_limit(120s)
   var rig = Rig.new(filling_tank, Settings { ..bridging, lift_um: 3000 }, arc_out_every_3000(8))
   rig.run_to(:finished)
-  rig.expect_complete(passes: 9)
+  rig.expect_sound(passes: 9)
 }
 
 test "one interruption more than there are restarts ends the weld" {
@@ -521,6 +542,7 @@ test "an encoder with a step for each degree is enough" {
   }
 
   var rig = Rig.new(Tank { steps_per_turn: 360, steps_per_second: 0.286 }, coarse)
-  rig.expect_complete(passes: 1)
+  rig.finish_with_torch_down()
+  rig.expect_sound(passes: 1)
   expect rig.welder.record.passes()[0].good == Interval { from: 1, to: 363 }
 }

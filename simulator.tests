@@ -3,6 +3,7 @@
 import sim
 import tasks
 import ./seamweld { Report, Settings, Welder }
+import ./test/support/trial { Trial }
 
 const small_tank = Tank {
   steps_per_turn: 1200,
@@ -25,23 +26,19 @@ const quick = Settings {
   max_restarts: 3,
 }
 
-// Welds a tank, and checks the record against what the simulator saw.
+// Welds a tank. However that ends, it expects that each good step was welded, that a complete seam
+// is sound, and that every output is left off.
 fn checked_weld(
   tank: Tank,
   mishaps: [Mishap] = [],
   settings: Settings = quick,
   seed: u64 = 0,
 ) -> Report {
-  var head = SimulatedHead.new(tank, settings.sample_hz, mishaps, seed)
-  report = with Head = edit head { seamweld.weld(settings) }
-
-  for step in 0..tank.steps_per_turn {
-    if report.outcome == :complete { expect report.record.is_good(step) }
-    if report.record.is_good(step) { expect head.is_welded(step) }
-  }
-
-  expect head.command == Command { slides: head.command.slides }
-  report
+  trial = Trial.run(tank, settings, mishaps, seed)
+  expect trial.wrongly_good_steps() == []
+  if trial.report.outcome == :complete { expect trial.is_sound() }
+  expect trial.head.command == Command { slides: trial.head.command.slides }
+  trial.report
 }
 
 fn at_150(trouble: Trouble) -> List<Mishap> { [Mishap { after_steps: 150, trouble }] }
@@ -334,34 +331,34 @@ test "the same goes for a deeper groove and a wider weave, up to those limits" (
   _ = checked_weld(tank, mishaps, Settings { ..bridging, weave_um: 2000 + rng.below(501) }, seed)
 }
 
-// The steps that are recorded as good, though the torch was too far off the seam or too near it.
-// This checks that each of those at least has a bead.
-fn misplaced_steps(tank: Tank, mishaps: [Mishap] = [], seed: u64 = 0) -> List<Int> {
-  var head = SimulatedHead.new(tank, bridging.sample_hz, mishaps, seed)
-  report = with Head = edit head { seamweld.weld(bridging) }
-  good = List.filled_by(1200, step => step).filter(step => report.record.is_good(step))
-  for step in good {
-    expect head.filled.any(bead => tank.is_within(step - tank.start_step, bead))
+// Beyond README.md's limits, a good step may have been welded too far off the seam or too near it.
+// This expects that each one at least has a bead.
+fn expect_bead_on_good_steps(trial: Trial) {
+  tank = trial.head.tank
+  for step in trial.good_steps() {
+    expect trial.head.filled.any(bead => tank.is_within(step - tank.start_step, bead))
   }
-
-  good.filter(step => not head.is_welded(step))
 }
 
 test "beyond those limits, each recorded step still has a bead" (seed: u64) {
   var rng = random.new(seed)
   tank = any_tacked_tank(edit rng, max_fill_mm: 3.0, max_misalignment_mm: 4.0)
-  _ = misplaced_steps(tank, any_mishaps(edit rng), seed)
+  expect_bead_on_good_steps(Trial.run(tank, bridging, any_mishaps(edit rng), seed))
 }
 
 // These two are why README.md has the limits.
 test "a fill's edge can make a torch that started off the seam look centered" {
   tacks = [Tack { first_step: 0, length_steps: 106, fill_mm: 1.5 }]
-  expect not misplaced_steps(Tank { ..gentle_tank, misalignment_mm: 2.0, tacks }).is_empty()
+  trial = Trial.run(Tank { ..gentle_tank, misalignment_mm: 2.0, tacks }, bridging)
+  expect not trial.wrongly_good_steps().is_empty()
+  expect_bead_on_good_steps(trial)
 }
 
 test "a tack that's too tall goes unnoticed in a small part of a swing" {
   tacks = [Tack { first_step: 569, length_steps: 6, fill_mm: 3.0 }]
-  expect misplaced_steps(Tank { ..gentle_tank, tacks }) == [569, 570, 571, 572, 573, 574]
+  trial = Trial.run(Tank { ..gentle_tank, tacks }, bridging)
+  expect trial.wrongly_good_steps() == [569, 570, 571, 572, 573, 574]
+  expect_bead_on_good_steps(trial)
 }
 
 test "a tacked seam is finished wherever it's interrupted, and every tack is marked" (seed: u64) {
@@ -509,7 +506,8 @@ test "a seam with a tack near its end is finished after an early restart" (seed:
 // These two are why README.md's limit on a fill is below the plate.
 test "a tack that stands above the plate can go unwelded in its first steps" {
   tacks = [Tack { first_step: 1555, length_steps: 172, fill_mm: 2.75 }]
-  expect wrongly_good_steps(Tank { ..short_tank, tacks }) == [1555, 1556, 1557, 1558]
+  trial = Trial.run(Tank { ..short_tank, tacks }, usual_bridging)
+  expect trial.wrongly_good_steps() == [1555, 1556, 1557, 1558]
 }
 
 test "a short tack level with the plate can go unwelded at the end of a long bridge" {
@@ -517,13 +515,6 @@ test "a short tack level with the plate can go unwelded at the end of a long bri
     Tack { first_step: 1060, length_steps: 200, fill_mm: 1.0 },
     Tack { first_step: 1257, length_steps: 3, fill_mm: 2.55 },
   ]
-  expect wrongly_good_steps(Tank { ..short_tank, tacks }) == [1257, 1258, 1259]
-}
-
-fn wrongly_good_steps(tank: Tank) -> List<Int> {
-  var head = SimulatedHead.new(tank, usual_bridging.sample_hz)
-  report = with Head = edit head { seamweld.weld(usual_bridging) }
-  List
-    .filled_by(tank.steps_per_turn, step => step)
-    .filter(step => report.record.is_good(step) and not head.is_welded(step))
+  trial = Trial.run(Tank { ..short_tank, tacks }, usual_bridging)
+  expect trial.wrongly_good_steps() == [1257, 1258, 1259]
 }

@@ -1,8 +1,9 @@
 // Welds a seam with the highest sample rate, the finest encoder and the largest record that the
 // settings allow, and then a tacked one with the longest bridge and the highest lift too.
 
-import seamweld { Head, Settings }
-import seamweld/simulator { Mishap, SimulatedHead, Tack, Tank }
+import seamweld { Settings }
+import seamweld/simulator { Mishap, Tack, Tank }
+import ./support/trial { Trial }
 
 const steps_per_turn = 1 << 30
 
@@ -52,10 +53,10 @@ fn main() -> u8 {
 
 fn is_finished_after_restart(tank: Tank, settings: Settings) -> Bool {
   mishaps = [Mishap { after_steps: steps_per_turn / 2, trouble: :arc_out }]
-  var head = SimulatedHead.new(tank, settings.sample_hz, mishaps)
-  report = with Head = edit head { seamweld.weld(settings) }
+  Trial { report, head } = Trial.run(tank, settings, mishaps)
   Console.print("{report.outcome} in {report.record.passes().size} passes")
 
+  // This tank has too many steps for Trial.is_sound, which looks at every one.
   for step in 0..steps_per_turn by 1009 {
     if not (report.record.is_good(step) and head.is_welded(step)) { return false }
   }
