@@ -1,51 +1,20 @@
 // Whole welds on the simulated head, with the default settings and the full-size tank.
 
-import ./simulator { Mishap, SimulatedHead, Tack, Tank, Trouble }
-import ./test/support/trial { Trial }
-
-const flat_plate = Tank { groove_depth_mm: 0.0 }
-
-fn weld_tank(tank: Tank, settings: Settings = Settings {}, mishaps: [Mishap] = []) -> Report {
-  with Head = SimulatedHead.new(tank, settings.sample_hz, mishaps) { weld(settings) }
-}
-
-// A weld that a test steps through itself, to time it or to interfere with it.
-type Rig { head: SimulatedHead, welder: Welder, command: Command = Command {}, samples: Int = 0 }
-
-fn Rig.new(tank: Tank, settings: Settings = Settings {}, mishaps: [Mishap] = []) -> Rig {
-  Rig { head: SimulatedHead.new(tank, settings.sample_hz, mishaps), welder: Welder.new(settings) }
-}
-
-fn Rig.step(edit self) { @step_with(reading => reading) }
-
-fn Rig.step_with(edit self, interfere: fn(Reading) -> Reading) {
-  with Head = edit @head {
-    @command = @welder.step(interfere(Head.sense()))
-    Head.apply(@command)
-  }
-
-  @samples += 1
-}
-
-// A sample on which the driver reads a short circuit, whatever the head's arc is doing.
-fn Rig.step_shorted(edit self) { @step_with(reading => Reading { ..reading, arc_mv: 1000 }) }
-
-fn Rig.run_to(edit self, phase: Phase) {
-  while @welder.phase != phase {
-    expect @welder.outcome() is none
-    @step()
-  }
+import ./simulator { Mishap, Tack, Tank }
+import ./tests/rig { Rig, checked_weld }
+import ./tests/tanks {
+  bridging, filling_tank, flat_plate, mishap_at, samples_per_ms, tack, tacked_tank,
 }
 
 test "with no mishap, the seam is complete in one pass" {
   set_time_limit(120s)
-  report = weld_tank(Tank {})
+  report = checked_weld(Tank {})
   expect report.outcome == :complete
   expect report.record.passes() == [Pass { struck_at: 0, good: Interval { from: 1, to: 36_121 } }]
 }
 
 test "a sample rate at which noise would pass for a groove is refused" {
-  expect weld_tank(flat_plate, Settings { sample_hz: 128 }) fails :swing_too_brief
+  expect checked_weld(flat_plate, Settings { sample_hz: 128 }) fails :swing_too_brief
 }
 
 // Noise is random, so no length of swing rules this out for every seed.
@@ -53,7 +22,7 @@ test "flat plate gets no good weld, at any length of swing that's accepted" {
   set_time_limit(120s)
   settings = Settings { sample_hz: 2 * each(1..=300), max_restarts: 2 }
   if settings.error() is none {
-    expect weld_tank(flat_plate, settings).record.covered is none
+    expect checked_weld(flat_plate, settings).record.covered is none
   }
 }
 
@@ -74,26 +43,26 @@ test "a crawling tank has stalled after two swings" {
 
 test "a tank at about half its usual speed is still fast enough" {
   set_time_limit(120s)
-  report = weld_tank(Tank { steps_per_second: 15.0 })
+  report = checked_weld(Tank { steps_per_second: 15.0 })
   expect report.outcome == :complete and report.record.passes().size == 1
 }
 
 test "with no least speed, a crawling tank is welded" {
   set_time_limit(120s)
-  report = weld_tank(Tank { steps_per_second: 10.0 }, Settings { min_steps_per_swing: 0 })
+  report = checked_weld(Tank { steps_per_second: 10.0 }, Settings { min_steps_per_swing: 0 })
   expect report.outcome == :complete and report.record.passes().size == 1
 }
 
 test "a tank that jams for good has stalled, and the arc isn't struck again" {
   set_time_limit(120s)
-  report = weld_tank(Tank {}, mishaps: [Mishap { after_steps: 9000, trouble: :jam }])
+  report = checked_weld(Tank {}, mishaps: mishap_at(9000, :jam))
   expect report.outcome == :incomplete(:tank_stalled) and report.record.passes().size == 1
 }
 
 test "a restart welds over a crater that's past the end of the overlap" {
   set_time_limit(120s)
-  mishaps = [Mishap { after_steps: 36_132, trouble: :arc_out }]
-  report = weld_tank(Tank { steps_per_second: 28.0 }, mishaps: mishaps)
+  mishaps = mishap_at(36_132, :arc_out)
+  report = checked_weld(Tank { steps_per_second: 28.0 }, mishaps: mishaps)
   expect report.outcome == :complete
 
   [first, second] = report.record.passes() else panic("there should be one restart")
@@ -101,8 +70,6 @@ test "a restart welds over a crater that's past the end of the overlap" {
   good = second.good else panic("the restart should be good")
   expect good.from <= 36_132 < good.to
 }
-
-const samples_per_ms = 5
 
 // A weld whose arc is shorted from 280 ms into its first burnback, until it's switched off.
 fn shorted_burnback(settings: Settings) -> Welder {
@@ -142,14 +109,6 @@ test "a burnback outlasts a brief short circuit, and ends on the first trusted s
   expect rig.welder.outcome() == :complete and rig.welder.record.passes().size == 1
 }
 
-const bridging = Settings { max_bridge_steps: 240 }
-const filling_tank = Tank { bead_fill_mm: 1.5 }
-const tacked_tank = Tank { ..filling_tank, tacks: List.filled_by(12, at => tack(1500 + 3000 * at)) }
-
-fn tack(first_step: Size, length_steps: Size = 172) -> Tack {
-  Tack { first_step, length_steps, fill_mm: 1.5 }
-}
-
 fn is_bridged(record: Record, sector: Int) -> Bool { record.sectors[sector]?.is_bridged == true }
 
 test "a tacked tank is welded in one pass, with the torch held across each tack" {
@@ -168,13 +127,13 @@ test "a tacked tank is welded in one pass, with the torch held across each tack"
 }
 
 test "with bridging off, the first tack uses up the restarts" {
-  report = weld_tank(tacked_tank)
+  report = checked_weld(tacked_tank)
   expect report.outcome is :incomplete(:out_of_restarts(_)) and not report.record.is_good(1550)
 }
 
 test "after the arc goes out on a tack, the restart crosses the whole tack again" {
   set_time_limit(120s)
-  report = weld_tank(tacked_tank, bridging, [Mishap { after_steps: 1600, trouble: :arc_out }])
+  report = checked_weld(tacked_tank, bridging, mishap_at(1600, :arc_out))
   expect report.outcome == :complete
 
   [first, second] = report.record.passes() else panic("there should be one restart")
@@ -182,7 +141,7 @@ test "after the arc goes out on a tack, the restart crosses the whole tack again
 }
 
 test "a stop on a tack leaves its bridge unrecorded" {
-  report = weld_tank(tacked_tank, bridging, [Mishap { after_steps: 1600, trouble: :stop_button }])
+  report = checked_weld(tacked_tank, bridging, mishap_at(1600, :stop_button))
   expect report.outcome == :incomplete(:stop_requested)
   expect not report.record.is_good(1550) and report.record.sectors[16] is none
 }
@@ -190,44 +149,31 @@ test "a stop on a tack leaves its bridge unrecorded" {
 test "a restart bridges the driver's own bead" {
   set_time_limit(120s)
   after_steps = each(9000, 36_060)
-  report = weld_tank(filling_tank, bridging, [Mishap { after_steps, trouble: :arc_out }])
+  report = checked_weld(filling_tank, bridging, mishap_at(after_steps, :arc_out))
   expect report.outcome == :complete and report.record.passes().size == 2
   expect is_bridged(report.record, 89) == (after_steps == 9000)
 }
 
 test "a weld may start on a tack" {
   set_time_limit(120s)
-  report = weld_tank(Tank { ..filling_tank, tacks: [tack(35_950)] }, bridging)
+  report = checked_weld(Tank { ..filling_tank, tacks: [tack(35_950)] }, bridging)
   expect report.outcome == :complete
   expect report.record.passes() is [only] and only.good?.from == 1
 }
 
 test "a tack that's too long ends the weld after one strike" {
-  report = weld_tank(Tank { ..filling_tank, tacks: [tack(1500, 400)] }, bridging)
+  report = checked_weld(Tank { ..filling_tank, tacks: [tack(1500, 400)] }, bridging)
   expect report.outcome == :incomplete(:groove_lost) and report.record.passes().size == 1
   for step in 1520..36_000 { expect not report.record.is_good(step) }
 }
 
 test "flat plate isn't bridged" {
-  report = weld_tank(Tank { ..flat_plate, bead_fill_mm: 1.5 }, bridging)
+  report = checked_weld(Tank { ..flat_plate, bead_fill_mm: 1.5 }, bridging)
   expect report.outcome == :incomplete(:groove_lost)
   expect report.record.passes() == [Pass { struck_at: 0 }]
 }
 
 const lifting = Settings { lift_um: 3000 }
-
-fn at_9000(trouble: Trouble) -> List<Mishap> { [Mishap { after_steps: 9000, trouble }] }
-
-// How far the latest command has the torch above the weave's center.
-fn Rig.lift_um(self) -> Int { @command.slides.height_um - @welder.center.height_um }
-
-// Runs to a phase, and checks that every command before it has the torch this far up.
-fn Rig.hold_lift(edit self, lift_um: Int, until: Phase) {
-  while @welder.phase != until {
-    expect @welder.outcome() is none and @lift_um() == lift_um
-    @step()
-  }
-}
 
 // Runs through the first interruption, up to the command that sends the torch back down.
 fn Rig.lift_and_lower(edit self) {
@@ -242,20 +188,9 @@ fn Rig.expect_strike_after(edit self, ms: Int) {
   expect ms * samples_per_ms <= @samples - start <= (ms + 1) * samples_per_ms
 }
 
-// Runs to the end, and expects that no command from here on lifts the torch.
-fn Rig.finish_with_torch_down(edit self) { @hold_lift(0, until: :finished) }
-
-// Expects that the weld has ended with a sound seam, in this many passes.
-fn Rig.expect_sound(self, passes: Int) {
-  outcome = @welder.outcome() else panic("the weld should be over")
-  trial = Trial { report: Report { outcome, record: @welder.record }, head: @head }
-  expect outcome == :complete and @welder.record.passes().size == passes
-  expect trial.is_sound()
-}
-
 test "the torch is up from the lost arc until the tank has backed up, and the strike waits for it" {
   set_time_limit(120s)
-  var rig = Rig.new(Tank {}, lifting, at_9000(:arc_out)), center = Slides {}
+  var rig = Rig.new(Tank {}, lifting, mishap_at(9000, :arc_out)), center = Slides {}
   while rig.welder.phase != :cooling {
     center = rig.welder.center
     rig.step()
@@ -276,7 +211,7 @@ test "the torch is up from the lost arc until the tank has backed up, and the st
 
 test "a long wait for the torch delays only the second strike" {
   set_time_limit(120s)
-  var rig = Rig.new(Tank {}, Settings { ..lifting, lower_ms: 10_000 }, at_9000(:arc_out))
+  var rig = Rig.new(Tank {}, Settings { ..lifting, lower_ms: 10_000 }, mishap_at(9000, :arc_out))
   var unlifted = Rig.new(Tank {})
   rig.run_to(:striking)
   unlifted.run_to(:striking)
@@ -290,8 +225,8 @@ test "a long wait for the torch delays only the second strike" {
 
 test "with no lift, the time to lower the torch changes no command" {
   set_time_limit(120s)
-  var rig = Rig.new(Tank {}, Settings { lower_ms: 10_000 }, at_9000(:arc_out))
-  var usual = Rig.new(Tank {}, mishaps: at_9000(:arc_out))
+  var rig = Rig.new(Tank {}, Settings { lower_ms: 10_000 }, mishap_at(9000, :arc_out))
+  var usual = Rig.new(Tank {}, mishaps: mishap_at(9000, :arc_out))
   while usual.welder.outcome() is none {
     rig.step()
     usual.step()
@@ -304,8 +239,8 @@ test "with no lift, the time to lower the torch changes no command" {
 
 test "a torch that's down before the gas is confirmed doesn't delay the strike" {
   set_time_limit(120s)
-  var rig = Rig.new(Tank {}, lifting, at_9000(:gas_cut(6s)))
-  var unlifted = Rig.new(Tank {}, mishaps: at_9000(:gas_cut(6s)))
+  var rig = Rig.new(Tank {}, lifting, mishap_at(9000, :gas_cut(6s)))
+  var unlifted = Rig.new(Tank {}, mishaps: mishap_at(9000, :gas_cut(6s)))
   rig.lift_and_lower()
   rig.hold_lift(0, until: :striking)
   unlifted.run_to(:cooling)
@@ -315,7 +250,7 @@ test "a torch that's down before the gas is confirmed doesn't delay the strike" 
 
 test "a weld whose gas doesn't return ends with the torch down" {
   set_time_limit(120s)
-  var rig = Rig.new(Tank {}, lifting, at_9000(:gas_cut(60s)))
+  var rig = Rig.new(Tank {}, lifting, mishap_at(9000, :gas_cut(60s)))
   rig.lift_and_lower()
   rig.finish_with_torch_down()
   expect rig.welder.outcome() == :incomplete(:no_gas) and rig.lift_um() == 0
@@ -324,7 +259,7 @@ test "a weld whose gas doesn't return ends with the torch down" {
 test "a short circuit that leaves no restart has the torch up through the last command" {
   set_time_limit(120s)
   settings = Settings { ..lifting, max_restarts: 0 }
-  var rig = Rig.new(Tank {}, settings, at_9000(:short_circuit(300ms)))
+  var rig = Rig.new(Tank {}, settings, mishap_at(9000, :short_circuit(300ms)))
   rig.hold_lift(0, until: :postflow)
   rig.hold_lift(3000, until: :finished)
   expect rig.welder.outcome() == :incomplete(:out_of_restarts(:short_circuit))
@@ -333,14 +268,15 @@ test "a short circuit that leaves no restart has the torch up through the last c
 
 test "a short circuit that's ridden through lifts nothing" {
   set_time_limit(120s)
-  var rig = Rig.new(Tank {}, Settings { ..lifting, max_restarts: 0 }, at_9000(:short_circuit(5ms)))
+  var rig =
+    Rig.new(Tank {}, Settings { ..lifting, max_restarts: 0 }, mishap_at(9000, :short_circuit(5ms)))
   rig.finish_with_torch_down()
   rig.expect_sound(passes: 1)
 }
 
 test "a stop while the tank backs up halts it at once, and leaves the torch up" {
   set_time_limit(120s)
-  var rig = Rig.new(Tank {}, lifting, at_9000(:arc_out))
+  var rig = Rig.new(Tank {}, lifting, mishap_at(9000, :arc_out))
   rig.run_to(:backing_up)
   for _ in 0..1000 * samples_per_ms { rig.step() }
   expect rig.command.turn == :back
@@ -353,7 +289,7 @@ test "a stop while the tank backs up halts it at once, and leaves the torch up" 
 
 test "a stop alone never lifts the torch" {
   set_time_limit(120s)
-  var rig = Rig.new(Tank {}, lifting, at_9000(:stop_button))
+  var rig = Rig.new(Tank {}, lifting, mishap_at(9000, :stop_button))
   rig.finish_with_torch_down()
   expect rig.welder.outcome() == :incomplete(:stop_requested) and rig.lift_um() == 0
 }
@@ -376,7 +312,7 @@ test "a failed strike lifts the torch for the cooling time, though the tank need
 
 test "the torch lifts off a tack, and the restart crosses the whole tack again" {
   set_time_limit(120s)
-  mishaps = [Mishap { after_steps: 1600, trouble: :arc_out }]
+  mishaps = mishap_at(1600, :arc_out)
   var rig = Rig.new(tacked_tank, Settings { ..bridging, lift_um: 3000 }, mishaps)
   rig.lift_and_lower()
   rig.finish_with_torch_down()
@@ -385,7 +321,7 @@ test "the torch lifts off a tack, and the restart crosses the whole tack again" 
 
 test "a deep groove gets no good weld" {
   set_time_limit(120s)
-  report = weld_tank(Tank { groove_depth_mm: each(4.5, 7.0) })
+  report = checked_weld(Tank { groove_depth_mm: each(4.5, 7.0) })
   expect report.outcome == :incomplete(:out_of_restarts(:groove_too_deep))
   expect report.record.passes().all(pass => pass.good is none)
 }
@@ -405,8 +341,8 @@ test "a deeper groove is welded if the settings allow it" {
 }
 
 test "a weave that can't weld is refused" {
-  expect weld_tank(Tank {}, Settings { weave_um: each(2501, 4000) }) fails :weave_too_wide
-  expect weld_tank(Tank {}, Settings { weave_um: 0 }) fails :no_weave
+  expect checked_weld(Tank {}, Settings { weave_um: each(2501, 4000) }) fails :weave_too_wide
+  expect checked_weld(Tank {}, Settings { weave_um: 0 }) fails :no_weave
 }
 
 test "the widest weave that the settings allow is welded in one pass" {
@@ -443,7 +379,7 @@ test "a seam that starts off center on a tack is finished in two passes" {
   rig.expect_sound(passes: 2)
 }
 
-const early_arc_out = [Mishap { after_steps: 30, trouble: :arc_out }]
+const early_arc_out = mishap_at(30, :arc_out)
 
 test "the last bridge may cross an early restart's good weld" {
   set_time_limit(120s)
@@ -455,12 +391,13 @@ test "the last bridge may cross an early restart's good weld" {
 
 test "an early restart doesn't excuse a tack that's too long" {
   set_time_limit(120s)
-  report = weld_tank(Tank { ..filling_tank, tacks: [tack(35_600, 400)] }, bridging, early_arc_out)
+  report =
+    checked_weld(Tank { ..filling_tank, tacks: [tack(35_600, 400)] }, bridging, early_arc_out)
   expect report.outcome == :incomplete(:groove_lost)
 }
 
 test "tacks within a swing of each other count as one" {
-  report = weld_tank(Tank { tacks: [tack(508), tack(692)] }, bridging)
+  report = checked_weld(Tank { tacks: [tack(508), tack(692)] }, bridging)
   expect report.outcome == :incomplete(:groove_lost)
   expect report.record.covered == Interval { from: 1, to: 514 }
 }
@@ -474,7 +411,7 @@ test "two close tacks are crossed with a longer bridge, or with more groove betw
 }
 
 test "a seam that rises beyond the slide's travel ends the weld in its first pass" {
-  report = weld_tank(Tank {}, Settings { height_travel_um: 2000 })
+  report = checked_weld(Tank {}, Settings { height_travel_um: 2000 })
   expect report.outcome == :incomplete(:out_of_travel) and report.record.passes().size == 1
   expect report.record.covered == Interval { from: 1, to: 2101 }
 }
@@ -487,7 +424,7 @@ test "a slide with just enough travel follows the seam" {
 }
 
 test "a tank that's too fast gets no good weld" {
-  report = weld_tank(Tank { steps_per_second: 70.0 })
+  report = checked_weld(Tank { steps_per_second: 70.0 })
   expect report.outcome == :incomplete(:out_of_restarts(:tank_too_fast))
   expect report.record.passes().all(pass => pass.good is none)
 }
@@ -509,7 +446,7 @@ test "a groove of 1 mm is welded in one pass, and so is a weave of 1 mm" {
 
 test "a groove that's too shallow to feel gets no good weld, and nor does a weave that's too narrow" {
   (groove_depth_mm, weave_um) = each((0.5, 2000), (2.5, 300))
-  report = weld_tank(Tank { groove_depth_mm }, Settings { weave_um })
+  report = checked_weld(Tank { groove_depth_mm }, Settings { weave_um })
   expect report.outcome == :incomplete(:out_of_restarts(:no_groove))
   expect report.record.passes().all(pass => pass.good is none)
 }
@@ -527,7 +464,7 @@ test "a seam may use every restart" {
 
 test "one interruption more than there are restarts ends the weld" {
   set_time_limit(120s)
-  report = weld_tank(filling_tank, Settings { ..bridging, lift_um: 3000 }, arc_out_every_3000(9))
+  report = checked_weld(filling_tank, Settings { ..bridging, lift_um: 3000 }, arc_out_every_3000(9))
   expect report.outcome == :incomplete(:out_of_restarts(:arc_out))
   expect report.record.covered == Interval { from: 1, to: 26_998 }
 }

@@ -4,47 +4,22 @@ import sim
 import tasks
 import ./seamweld { Report, Settings, Welder }
 import ./test/support/trial { Trial }
-
-const small_tank = Tank {
-  steps_per_turn: 1200,
-  steps_per_second: 80.0,
-  wander_mm: 1.5,
-  ovality_mm: 0.8,
+import ./tests/rig { checked_weld }
+import ./tests/tanks {
+  any_mishaps, any_tacked_tank, gentle_tank, mishap_at, quick, quick_bridging, short_bridging,
+  short_tank, small_tank,
 }
 
-const quick = Settings {
-  sample_hz: 2000,
-  steps_per_turn: 1200,
-  overlap_steps: 60,
-  swing_ms: 250,
-  preflow_ms: 100,
-  postflow_ms: 100,
-  gas_timeout_ms: 1000,
-  settle_ms: 150,
-  burnback_ms: 50,
-  cooling_ms: 100,
-  max_restarts: 3,
-}
+// These two let the driver's tests see what only the simulator knows.
+pub fn last_command(head: SimulatedHead) -> Command { head.command }
 
-// Welds a tank. However that ends, it expects that each good step was welded, that a complete seam
-// is sound, and that every output is left off.
-fn checked_weld(
-  tank: Tank,
-  mishaps: [Mishap] = [],
-  settings: Settings = quick,
-  seed: u64 = 0,
-) -> Report {
-  trial = Trial.run(tank, settings, mishaps, seed)
-  expect trial.wrongly_good_steps() == []
-  if trial.report.outcome == :complete { expect trial.is_sound() }
-  expect trial.head.command == Command { slides: trial.head.command.slides }
-  trial.report
+// Whether the step has any bead at all, even one that's off the seam.
+pub fn has_bead(head: SimulatedHead, step: Int) -> Bool {
+  head.filled.any(bead => head.tank.is_within(step - head.tank.start_step, bead))
 }
-
-fn at_150(trouble: Trouble) -> List<Mishap> { [Mishap { after_steps: 150, trouble }] }
 
 test "a wandering seam is welded in one pass, from any angle" {
-  report = checked_weld(Tank { ..small_tank, start_step: each(0, 123, 1199) })
+  report = checked_weld(Tank { ..small_tank, start_step: each(0, 123, 1199) }, quick)
   expect report.outcome == :complete and report.record.passes().size == 1
 }
 
@@ -53,7 +28,7 @@ test "a wandering seam is welded in one pass, from any angle" {
 // ends reads as another half. That makes 0.48 mm.
 test "the record traces the seam by angle" {
   tank = Tank { ..small_tank, start_step: 700 }
-  for degree, slot in checked_weld(tank).record.sectors {
+  for degree, slot in checked_weld(tank, quick).record.sectors {
     sector = slot else panic("a complete seam has every sector")
     (cross_mm, height_mm) = tank.seam_mm((F64(degree) + 0.5) * 1200.0 / 360.0)
     expect (F64(sector.center.cross_um) / 1000.0 - cross_mm).abs() < 0.5
@@ -63,18 +38,19 @@ test "the record traces the seam by angle" {
 }
 
 test "a torch that doesn't steer loses the same seam" {
-  report = checked_weld(small_tank, settings: Settings { ..quick, max_correction_um: 0 })
+  report = checked_weld(small_tank, Settings { ..quick, max_correction_um: 0 })
   expect report.outcome is :incomplete(:out_of_restarts(_))
 }
 
 test "a torch that starts off center finds the seam before anything is recorded" {
-  report = checked_weld(Tank { ..small_tank, wander_mm: 0.0, misalignment_mm: each(-1.5, 1.5) })
+  report =
+    checked_weld(Tank { ..small_tank, wander_mm: 0.0, misalignment_mm: each(-1.5, 1.5) }, quick)
   expect report.outcome == :complete
   expect report.record.covered is some(covered) and covered.from > 20
 }
 
 test "a brief short circuit doesn't interrupt the weld" {
-  report = checked_weld(small_tank, at_150(:short_circuit(10ms)))
+  report = checked_weld(small_tank, quick, mishap_at(150, :short_circuit(10ms)))
   expect report.outcome == :complete and report.record.passes().size == 1
 }
 
@@ -82,7 +58,7 @@ test "a brief short circuit doesn't interrupt the weld" {
 test "a short circuit as long as a swing is welded again, even if it's ridden through" {
   mishaps = [Mishap { after_steps: each(150..170), trouble: :short_circuit(250ms) }]
   settings = Settings { ..quick, ride_through_ms: 300, max_steps_per_swing: 50 }
-  report = checked_weld(small_tank, mishaps, settings)
+  report = checked_weld(small_tank, settings, mishaps)
   expect report.outcome == :complete
   expect report.record.passes().map(pass => pass.interruption) == [:unsteady_arc, none]
 }
@@ -94,7 +70,7 @@ test "an interrupted weld is overlapped and finished" {
     (:gas_cut(500ms), :gas_lost),
   ]
   (trouble, interruption) = cases[each(0..3)]
-  report = checked_weld(small_tank, at_150(trouble))
+  report = checked_weld(small_tank, quick, mishap_at(150, trouble))
   expect report.outcome == :complete
 
   [first, second] = report.record.passes() else panic("there should be one restart")
@@ -103,22 +79,25 @@ test "an interrupted weld is overlapped and finished" {
 }
 
 test "a weld that can't go on says why" {
-  expect checked_weld(small_tank, at_150(:jam)).outcome == :incomplete(:tank_stalled)
-  expect checked_weld(small_tank, at_150(:gas_cut(1h))).outcome == :incomplete(:no_gas)
-  expect checked_weld(small_tank, at_150(:stop_button)).outcome == :incomplete(:stop_requested)
+  expect checked_weld(small_tank, quick, mishap_at(150, :jam)).outcome == :incomplete(:tank_stalled)
+  expect checked_weld(small_tank, quick, mishap_at(150, :gas_cut(1h))).outcome
+    == :incomplete(:no_gas)
+  expect checked_weld(small_tank, quick, mishap_at(150, :stop_button)).outcome
+    == :incomplete(:stop_requested)
 
   cramped = Settings { ..quick, cross_travel_um: 3000 }
-  expect checked_weld(small_tank, settings: cramped).outcome == :incomplete(:out_of_travel)
+  expect checked_weld(small_tank, cramped).outcome == :incomplete(:out_of_travel)
 }
 
 test "a bead on flat plate isn't a seam" {
-  report = checked_weld(Tank { ..small_tank, groove_depth_mm: 0.0, ovality_mm: 0.0 })
+  report = checked_weld(Tank { ..small_tank, groove_depth_mm: 0.0, ovality_mm: 0.0 }, quick)
   expect report.outcome == :incomplete(:out_of_restarts(:no_groove))
   expect report.record.covered is none
 }
 
 test "the simulator's own account ends where the arc went out" {
-  var head = SimulatedHead.new(Tank { ..small_tank, start_step: 1100 }, 2000, at_150(:arc_out))
+  var head =
+    SimulatedHead.new(Tank { ..small_tank, start_step: 1100 }, 2000, mishap_at(150, :arc_out))
   _ = with Head = edit head { seamweld.weld(Settings { ..quick, max_restarts: 0 }) }
   expect [1101, 1199, 0, 49].all(step => head.is_welded(step))
   expect not [1100, 53, 600].any(step => head.is_welded(step))
@@ -201,7 +180,7 @@ test "a bead fills only the steps that the tank has left with the arc lit and wi
 test "with bridging off, a tack or a bead that fills the groove ends the weld" {
   tacks = [Tack { first_step: 150, length_steps: 80, fill_mm: 1.5 }]
   tank = each(Tank { ..small_tank, tacks }, Tank { ..small_tank, bead_fill_mm: 1.5 })
-  expect checked_weld(tank).outcome is :incomplete(:out_of_restarts(_))
+  expect checked_weld(tank, quick).outcome is :incomplete(:out_of_restarts(_))
 }
 
 test "the simulator refuses an arc without gas" {
@@ -209,17 +188,6 @@ test "the simulator refuses an arc without gas" {
   expect tasks.isolated(() => {
     with Head = SimulatedHead.new(small_tank, 2000) { Head.apply(Command { arc: :igniting }) }
   }) fails tasks.StopReport { .. }
-}
-
-fn any_mishaps(edit rng: random.Rng) -> List<Mishap> {
-  var mishaps = List<Mishap>()
-  for _ in 0..rng.below(6) {
-    time = Duration.from_ms(rng.below(1 << rng.below(11)))
-    troubles: [Trouble] = [:arc_out, :short_circuit(time), :short_circuit(time), :gas_cut(time)]
-    mishaps.push(Mishap { after_steps: rng.below(1300), trouble: troubles[rng.below(4)] })
-  }
-
-  mishaps
 }
 
 test "whatever goes wrong, only welded steps are recorded" (seed: u64) {
@@ -233,7 +201,7 @@ test "whatever goes wrong, only welded steps are recorded" (seed: u64) {
     misalignment_mm: 8.0 * (rng.float() - 0.5),
   }
 
-  _ = checked_weld(tank, mishaps, seed: seed)
+  _ = checked_weld(tank, quick, mishaps, seed)
 }
 
 test "however deep the groove, only welded steps are recorded" (seed: u64) {
@@ -244,7 +212,7 @@ test "however deep the groove, only welded steps are recorded" (seed: u64) {
     misalignment_mm: 2.0 * (rng.float() - 0.5),
   }
 
-  _ = checked_weld(tank, any_mishaps(edit rng), seed: seed)
+  _ = checked_weld(tank, quick, any_mishaps(edit rng), seed)
 }
 
 test "with any weave that's accepted, only welded steps are recorded" (seed: u64) {
@@ -252,7 +220,7 @@ test "with any weave that's accepted, only welded steps are recorded" (seed: u64
   settings = Settings { ..quick, weave_um: rng.below(6000) }
   tank = Tank { ..small_tank, groove_depth_mm: 1.0 + 2.5 * rng.float() }
   if settings.error() is none {
-    _ = checked_weld(tank, any_mishaps(edit rng), settings, seed)
+    _ = checked_weld(tank, settings, any_mishaps(edit rng), seed)
   }
 }
 
@@ -261,7 +229,7 @@ test "with any weave that's accepted, only welded steps are recorded" (seed: u64
 test "however the torch is lifted and lowered, only welded steps are recorded" (seed: u64) {
   var rng = random.new(seed)
   settings = Settings { ..quick, lift_um: rng.below(30_000), lower_ms: rng.below(500) }
-  _ = checked_weld(small_tank, any_mishaps(edit rng), settings, seed)
+  _ = checked_weld(small_tank, settings, any_mishaps(edit rng), seed)
 }
 
 // The tests above would pass a driver that gave up at every mishap.
@@ -279,7 +247,7 @@ test "a seam is finished wherever it's interrupted, so long as there are restart
 
   // The burnback outlasts the tank's coasting, so that no mishap falls in the postflow.
   settings = Settings { ..quick, burnback_ms: 1000, lift_um: each(0, 3000) }
-  report = checked_weld(Tank { ..small_tank, start_step: rng.below(1200) }, mishaps, settings, seed)
+  report = checked_weld(Tank { ..small_tank, start_step: rng.below(1200) }, settings, mishaps, seed)
   expect report.outcome == :complete
 }
 
@@ -288,35 +256,15 @@ test "a gas cut that only shows after the burnback leaves a covered seam incompl
     Mishap { after_steps: 72, trouble: :arc_out },
     Mishap { after_steps: 1275, trouble: :gas_cut(300ms) },
   ]
-  report = checked_weld(Tank { ..small_tank, start_step: 673 }, mishaps, seed: 7)
+  report = checked_weld(Tank { ..small_tank, start_step: 673 }, quick, mishaps, seed: 7)
   expect report.outcome == :incomplete(:postflow_lost)
   for step in 0..1200 { expect report.record.is_good(step) }
-}
-
-// A bridge is a tenth of this tank, so its seam has to wander less than the others'.
-const bridging = Settings { ..quick, max_bridge_steps: 120, overlap_steps: 40 }
-const gentle_tank = Tank { ..small_tank, wander_mm: 0.4, ovality_mm: 0.2 }
-
-fn any_tacked_tank(edit rng: random.Rng, max_fill_mm: F64, max_misalignment_mm: F64) -> Tank {
-  var tacks = List<Tack>()
-  for _ in 0..rng.below(5) {
-    fill_mm = max_fill_mm * rng.float()
-    tacks.push(Tack { first_step: rng.below(1200), length_steps: rng.below(140), fill_mm })
-  }
-
-  Tank {
-    ..gentle_tank,
-    start_step: rng.below(1200),
-    misalignment_mm: 2.0 * max_misalignment_mm * (rng.float() - 0.5),
-    tacks,
-    bead_fill_mm: max_fill_mm * rng.float(),
-  }
 }
 
 test "within README.md's limits, only welded steps of a tacked tank are recorded" (seed: u64) {
   var rng = random.new(seed)
   tank = any_tacked_tank(edit rng, max_fill_mm: 2.4, max_misalignment_mm: 1.0)
-  _ = checked_weld(tank, any_mishaps(edit rng), bridging, seed)
+  _ = checked_weld(tank, quick_bridging, any_mishaps(edit rng), seed)
 }
 
 // The weld is stopped, since a closing overlap would weld over a wrong step at the start.
@@ -328,37 +276,34 @@ test "the same goes for a deeper groove and a wider weave, up to those limits" (
   }
 
   mishaps = any_mishaps(edit rng) + [Mishap { after_steps: 1150, trouble: :stop_button }]
-  _ = checked_weld(tank, mishaps, Settings { ..bridging, weave_um: 2000 + rng.below(501) }, seed)
-}
-
-// Beyond README.md's limits, a good step may have been welded too far off the seam or too near it.
-// This expects that each one at least has a bead.
-fn expect_bead_on_good_steps(trial: Trial) {
-  tank = trial.head.tank
-  for step in trial.good_steps() {
-    expect trial.head.filled.any(bead => tank.is_within(step - tank.start_step, bead))
-  }
+  _ = checked_weld(
+    tank,
+    Settings { ..quick_bridging, weave_um: 2000 + rng.below(501) },
+    mishaps,
+    seed,
+  )
 }
 
 test "beyond those limits, each recorded step still has a bead" (seed: u64) {
   var rng = random.new(seed)
   tank = any_tacked_tank(edit rng, max_fill_mm: 3.0, max_misalignment_mm: 4.0)
-  expect_bead_on_good_steps(Trial.run(tank, bridging, any_mishaps(edit rng), seed))
+  trial = Trial.run(tank, quick_bridging, any_mishaps(edit rng), seed)
+  expect trial.good_steps().all(step => has_bead(trial.head, step))
 }
 
 // These two are why README.md has the limits.
 test "a fill's edge can make a torch that started off the seam look centered" {
   tacks = [Tack { first_step: 0, length_steps: 106, fill_mm: 1.5 }]
-  trial = Trial.run(Tank { ..gentle_tank, misalignment_mm: 2.0, tacks }, bridging)
+  trial = Trial.run(Tank { ..gentle_tank, misalignment_mm: 2.0, tacks }, quick_bridging)
   expect not trial.wrongly_good_steps().is_empty()
-  expect_bead_on_good_steps(trial)
+  expect trial.good_steps().all(step => has_bead(trial.head, step))
 }
 
 test "a tack that's too tall goes unnoticed in a small part of a swing" {
   tacks = [Tack { first_step: 569, length_steps: 6, fill_mm: 3.0 }]
-  trial = Trial.run(Tank { ..gentle_tank, tacks }, bridging)
+  trial = Trial.run(Tank { ..gentle_tank, tacks }, quick_bridging)
   expect trial.wrongly_good_steps() == [569, 570, 571, 572, 573, 574]
-  expect_bead_on_good_steps(trial)
+  expect trial.good_steps().all(step => has_bead(trial.head, step))
 }
 
 test "a tacked seam is finished wherever it's interrupted, and every tack is marked" (seed: u64) {
@@ -379,8 +324,8 @@ test "a tacked seam is finished wherever it's interrupted, and every tack is mar
   mishaps = [Mishap { after_steps: places[rng.below(4)], trouble: troubles[rng.below(3)] }]
 
   tank = Tank { ..gentle_tank, start_step: rng.below(1200), tacks, bead_fill_mm: 1.5 }
-  settings = Settings { ..bridging, burnback_ms: 1000, sector_count: 1200 }
-  report = checked_weld(tank, mishaps, settings, seed)
+  settings = Settings { ..quick_bridging, burnback_ms: 1000, sector_count: 1200 }
+  report = checked_weld(tank, settings, mishaps, seed)
   expect report.outcome == :complete
   for tack in tacks {
     middle = (tank.start_step + tack.first_step + tack.length_steps / 2) % 1200
@@ -392,10 +337,10 @@ test "the lift's settings change no command until the torch is lifted" (seed: u6
   set_time_limit(120s)
   var rng = random.new(seed)
   lift_um = rng.below(2) * rng.below(30_000)
-  var welder = Welder.new(Settings { ..bridging, lift_um, lower_ms: rng.below(10_000) })
-  var plain = Welder.new(bridging)
+  var welder = Welder.new(Settings { ..quick_bridging, lift_um, lower_ms: rng.below(10_000) })
+  var plain = Welder.new(quick_bridging)
   tank = any_tacked_tank(edit rng, max_fill_mm: 2.0, max_misalignment_mm: 1.0)
-  with Head = SimulatedHead.new(tank, bridging.sample_hz, any_mishaps(edit rng), seed) {
+  with Head = SimulatedHead.new(tank, quick_bridging.sample_hz, any_mishaps(edit rng), seed) {
     while plain.outcome() is none {
       reading = Head.sense()
       command = plain.step(reading)
@@ -443,16 +388,6 @@ test "with bridging off, the commands are those that were recorded for these wel
   ]
 }
 
-// A fifteenth of the default tank, at its speed, and with a seam that slopes as steeply.
-const short_tank = Tank {
-  steps_per_turn: 2400,
-  wander_mm: 0.27,
-  ovality_mm: 0.2,
-  bead_fill_mm: 1.5,
-}
-
-const usual_bridging = Settings { sample_hz: 1000, steps_per_turn: 2400, max_bridge_steps: 240 }
-
 // The seam rises toward the torch at the first and the third tack, and falls away at the others.
 fn weld_level_tacks(seed: u64) -> Report {
   var rng = random.new(seed)
@@ -462,7 +397,7 @@ fn weld_level_tacks(seed: u64) -> Report {
     fill_mm: 2.4 + 0.25 * rng.float(),
   })
 
-  checked_weld(Tank { ..short_tank, tacks }, settings: usual_bridging, seed: seed)
+  checked_weld(Tank { ..short_tank, tacks }, short_bridging, seed: seed)
 }
 
 test "long tacks about level with the plate are welded all along" (seed: u64) {
@@ -491,7 +426,7 @@ test "a seam that starts off center on a tack is finished" (seed: u64) {
     bead_fill_mm: 1.9 + 0.2 * rng.float(),
   }
 
-  expect checked_weld(tank, settings: usual_bridging, seed: seed).outcome == :complete
+  expect checked_weld(tank, short_bridging, seed: seed).outcome == :complete
 }
 
 test "a seam with a tack near its end is finished after an early restart" (seed: u64) {
@@ -500,13 +435,13 @@ test "a seam with a tack near its end is finished after an early restart" (seed:
   tacks = [Tack { first_step: 2100 + rng.below(150), length_steps: 172, fill_mm: 1.5 }]
   tank = Tank { ..short_tank, start_step: rng.below(2400), tacks }
   mishaps = [Mishap { after_steps: rng.below(120), trouble: :arc_out }]
-  expect checked_weld(tank, mishaps, usual_bridging, seed).outcome == :complete
+  expect checked_weld(tank, short_bridging, mishaps, seed).outcome == :complete
 }
 
 // These two are why README.md's limit on a fill is below the plate.
 test "a tack that stands above the plate can go unwelded in its first steps" {
   tacks = [Tack { first_step: 1555, length_steps: 172, fill_mm: 2.75 }]
-  trial = Trial.run(Tank { ..short_tank, tacks }, usual_bridging)
+  trial = Trial.run(Tank { ..short_tank, tacks }, short_bridging)
   expect trial.wrongly_good_steps() == [1555, 1556, 1557, 1558]
 }
 
@@ -515,6 +450,6 @@ test "a short tack level with the plate can go unwelded at the end of a long bri
     Tack { first_step: 1060, length_steps: 200, fill_mm: 1.0 },
     Tack { first_step: 1257, length_steps: 3, fill_mm: 2.55 },
   ]
-  trial = Trial.run(Tank { ..short_tank, tacks }, usual_bridging)
+  trial = Trial.run(Tank { ..short_tank, tacks }, short_bridging)
   expect trial.wrongly_good_steps() == [1257, 1258, 1259]
 }
