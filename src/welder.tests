@@ -1,7 +1,8 @@
-// These feed the driver readings by hand, at one sample for each millisecond.
+// These feed the driver readings by hand. The tests of its parts share the helpers here.
 
 import ./record { Interval, Pass }
 
+// One sample is a millisecond.
 const quick = Settings {
   sample_hz: 1000,
   steps_per_turn: 100,
@@ -244,15 +245,17 @@ fn Welder.weld_to(edit self, end: Int, has_groove: Bool = true) {
   while @phase == :welding and travel < 32 * end {
     travel += 1
     arc_mv = if has_groove { in_groove(command, 0) } else { 12_000 }
-    command =
-      @step(Reading { ..burning, arc_mv, encoder_step: i32(travel.floor_div(32).floor_mod(100)) })
+    command = @step(@at(travel.floor_div(32), Reading { ..burning, arc_mv }))
   }
 }
 
-// A reading with the tank where it last was.
-fn Welder.in_place(self, reading: Reading) -> Reading {
-  Reading { ..reading, encoder_step: i32((@position else 0).floor_mod(100)) }
+// A reading with the tank at this position.
+fn Welder.at(self, position: Int, reading: Reading) -> Reading {
+  Reading { ..reading, encoder_step: i32(position.floor_mod(@settings.steps_per_turn)) }
 }
+
+// A reading with the tank where it last was.
+fn Welder.in_place(self, reading: Reading) -> Reading { @at(@position else 0, reading) }
 
 test "after a turn and the overlap, the wire stops, then the arc, and then the gas" {
   var welder = welder_in(:welding)
@@ -427,9 +430,9 @@ test "one slow swing is welded again, and the seam is finished" {
   welder.weld_to(40)
   welder.swing_by(6)
   welder.back_up()
-  welder.relight()
+  welder.run_to(:welding)
   welder.weld_to(200)
-  while welder.outcome() is none { _ = welder.hold(welder.in_place(burning)) }
+  welder.run_to(:finished)
   expect welder.outcome() == :complete
   expect welder.record.passes() == [
     Pass { struck_at: 0, good: Interval { from: 1, to: 40 }, interruption: :tank_too_slow },
@@ -460,7 +463,7 @@ test "slow swings with a restart between them aren't a stall" {
   welder.weld_to(40)
   welder.swing_by(6)
   welder.back_up()
-  welder.relight()
+  welder.run_to(:welding)
   welder.swing_by(6)
   expect welder.phase == :welding
 }
@@ -485,24 +488,28 @@ test "a flawed swing that uses up the whole overlap interrupts the pass" {
   expect welder.record.passes() == [Pass { struck_at: 0, interruption: :no_groove }]
 }
 
-// Lets the pool cool, and then turns the tank back a step at a time for as long as it's told to.
-fn Welder.back_up(edit self) {
-  expect @phase == :cooling and @hold(@in_place(flowing)) == 13
-  while @phase == :backing_up {
-    _ = @step(Reading { ..flowing, encoder_step: i32(((@position else 0) - 1).floor_mod(100)) })
+// Runs up to a phase, and expects no fault on the way. The gas follows the valve and the arc burns.
+// The tank backs up a step for each sample when it's told to, and otherwise stands still.
+fn Welder.run_to(edit self, phase: Phase) {
+  while @phase != phase {
+    expect @fault is none and @phase != :finished
+    position = (@position else 0) - Int(@phase == :backing_up)
+    _ = @step(@at(position, if @phase.gas_valve_open { burning } else { dry }))
   }
 }
 
-fn Welder.relight(edit self) {
-  while @phase != :welding { _ = @hold(@in_place(burning)) }
+// Expects the pool to cool for the quick settings' time, and then lets the tank back up.
+fn Welder.back_up(edit self) {
+  expect @phase == :cooling and @hold(@in_place(flowing)) == 13
+  @run_to(:purging)
 }
 
 test "after the arc goes out, the tank backs up to overlap the good weld" {
   var welder = welder_in(:welding)
   welder.weld_to(45)
-  _ = welder.hold(welder.in_place(blown_out))
+  _ = welder.put_out()
   welder.back_up()
-  welder.relight()
+  welder.run_to(:welding)
   welder.weld_to(200)
   expect welder.phase == :burning_back
   expect welder.record.passes() == [
@@ -514,9 +521,9 @@ test "after the arc goes out, the tank backs up to overlap the good weld" {
 test "with no good weld yet, the tank backs up to the first strike" {
   var welder = welder_in(:welding)
   welder.weld_to(each(1, 7, 19), has_groove: false)
-  _ = welder.hold(welder.in_place(blown_out))
+  _ = welder.put_out()
   welder.back_up()
-  welder.relight()
+  welder.run_to(:welding)
   expect welder.record.passes()
     == [Pass { struck_at: 0, interruption: :arc_out }, Pass { struck_at: 0 }]
 }
@@ -524,9 +531,9 @@ test "with no good weld yet, the tank backs up to the first strike" {
 test "a restart begins a new swing from the center, wherever the last one broke off" {
   var welder = welder_in(:welding)
   welder.weld_to(each(40..48))
-  _ = welder.hold(welder.in_place(blown_out))
+  _ = welder.put_out()
   welder.back_up()
-  welder.relight()
+  welder.run_to(:welding)
 
   // The sample that ended the settling was the swing's first.
   center = welder.center
@@ -539,9 +546,9 @@ test "a restart begins a new swing from the center, wherever the last one broke 
 test "the tank backs up past the encoder's zero" {
   var welder = welder_in(:welding)
   welder.weld_to(10)
-  _ = welder.hold(welder.in_place(blown_out))
+  _ = welder.put_out()
   welder.back_up()
-  welder.relight()
+  welder.run_to(:welding)
   expect welder.record.latest_pass().struck_at == -12
 }
 
@@ -584,14 +591,14 @@ test "a tank that won't back up has stalled" {
 test "a tank that creeps forward before the strike leaves no gap" {
   var welder = welder_in(:welding)
   welder.weld_to(45)
-  _ = welder.hold(welder.in_place(blown_out))
+  _ = welder.put_out()
   welder.back_up()
   for step in 21..=40 {
     reading = if step < 34 { blown_out } else { burning }
     _ = welder.step(Reading { ..reading, encoder_step: i32(step) })
   }
 
-  welder.relight()
+  welder.run_to(:welding)
   welder.weld_to(200)
   expect welder.record.latest_pass() == Pass { struck_at: 21, interruption: :missed_overlap }
   expect welder.record.covered == Interval { from: 1, to: 40 }
@@ -619,7 +626,7 @@ test "an arc that's lost during the burnback is restarted, and finishes the seam
   expect welder.hold(welder.in_place(reading)) == samples
   expect welder.record.latest_pass().interruption == interruption
   welder.back_up()
-  welder.relight()
+  welder.run_to(:welding)
   welder.weld_to(200)
   expect welder.phase == :burning_back and welder.position == 132
 }
@@ -635,9 +642,9 @@ fn restarted_after_crater(coasted: Int, rolled_back: Int = 0) -> Welder {
     _ = welder.step(Reading { ..burning, encoder_step: i32(step) })
   }
 
-  _ = welder.hold(welder.in_place(blown_out))
+  _ = welder.put_out()
   welder.back_up()
-  welder.relight()
+  welder.run_to(:welding)
   welder
 }
 
@@ -652,9 +659,9 @@ test "the burnback waits for the swing that finishes the crater's step, and no l
 test "a crater is remembered through a later pass that stops short of it" {
   var welder = restarted_after_crater(12)
   welder.weld_to(118)
-  _ = welder.hold(welder.in_place(blown_out))
+  _ = welder.put_out()
   welder.back_up()
-  welder.relight()
+  welder.run_to(:welding)
   welder.weld_to(200)
   expect welder.phase == :burning_back and welder.record.covered?.to == 148
 }
@@ -671,7 +678,8 @@ test "a tank that coasts on once the arc is off leaves no crater there" {
     _ = welder.step(Reading { ..flowing, encoder_step: i32(step) })
   }
 
-  welder.relight()
+  expect welder.phase == :purging
+  welder.run_to(:welding)
   welder.weld_to(200)
   expect welder.phase == :burning_back and welder.record.covered?.to == 132
 }
@@ -689,8 +697,9 @@ fn Slides.raised(self, lift_um: Int = 3000) -> Slides {
   Slides { ..self, height_um: @height_um + lift_um }
 }
 
-// Repeats a reading until the arc is switched off, and returns the command that did that.
-fn Welder.put_out(edit self, reading: Reading) -> Command {
+// Repeats a reading until the arc is switched off, and returns the command that did that. It
+// expects the torch to stay down until then.
+fn Welder.put_out(edit self, reading: Reading = blown_out) -> Command {
   loop {
     command = @step(@in_place(reading))
     if command.arc == :off { return command }
@@ -729,7 +738,7 @@ test "the torch stays up while the weld cools and the tank backs up, until the p
 test "a failed strike lifts the torch to the end, if it leaves no restart" {
   var welder = welder_in(:striking, Settings { ..lifting, max_restarts: 0 })
   slides = Slides { height_um: 3000 }
-  expect welder.put_out(blown_out).slides == slides
+  expect welder.put_out().slides == slides
   while welder.outcome() is none { expect welder.step(flowing).slides == slides }
   expect welder.outcome() == :incomplete(:out_of_restarts(:no_ignition))
 }
@@ -755,14 +764,14 @@ test "a lift stops at the end of the slide's travel" {
 
   expect welder.put_out(flowing).slides.height_um == if lift_um == 4999 { 5399 } else { 5400 }
   welder.back_up()
-  welder.relight()
+  welder.run_to(:welding)
   expect welder.step(welder.in_place(burning)).slides.height_um == 400
 }
 
 // A welder that has just sent the torch down, with the gas still confirmed. Its purge has 40 ms.
 fn lowering(lower_ms: Int, settings: Settings = lifting) -> Welder {
   var welder = welder_in(:striking, Settings { ..settings, lower_ms })
-  _ = welder.put_out(blown_out)
+  _ = welder.put_out()
   expect welder.hold(flowing) == 13 and welder.phase == :purging
   welder
 }
@@ -772,7 +781,7 @@ test "after each lift, the strike waits for the torch, even for longer than the 
   var welder = lowering(lower_ms)
   expect welder.hold(flowing) == lower_ms + 1 and welder.phase == :striking
 
-  _ = welder.put_out(blown_out)
+  _ = welder.put_out()
   _ = welder.hold(flowing)
   expect welder.hold(flowing) == lower_ms + 1 and welder.phase == :striking
 }
