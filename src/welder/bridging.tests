@@ -58,6 +58,21 @@ fn first_pass(to: Position, interruption: Interruption? = none) -> List<Pass> {
   [Pass { struck_at: 0, good: Interval { from: 1, to }, interruption }]
 }
 
+// Lets the tank creep to this position between backing up and the first swing.
+fn Welder.creep_to(edit self, end: Int) {
+  @run_to(:settling)
+  for position in (@position else 0)..=end { _ = @step(@at(position, burning)) }
+  @run_to(:welding)
+}
+
+fn Welder.bridged_sectors(self) -> List<Int> {
+  List
+    .filled_by(@record.sectors.size, at => at)
+    .filter(at => @record.sectors[at]?.is_bridged == true)
+}
+
+// Crossing a fill
+
 test "a bridge holds the torch, and isn't good until a good swing follows" {
   var welder = under_way()
   center = welder.center
@@ -100,6 +115,24 @@ test "each bridge has the whole limit" {
   expect welder.record.passes() == first_pass(660)
 }
 
+test "a bridge ends where its latest swing did, if the tank rolls back" {
+  var welder = under_way(Settings { ..bridging, min_steps_per_swing: 0 })
+  welder.swing(tack)
+  welder.swing(tack, steps: -10)
+  welder.swing(groove, steps: -2)
+  expect welder.record.passes() == first_pass(155)
+}
+
+// Which swings are blind
+
+test "a flat swing is only blind within the limits of its mean" {
+  var within = under_way(), beyond = under_way()
+  within.swing(flat(each(10_100, 12_800)))
+  expect within.phase == :welding and within.record.passes() == first_pass(150)
+  beyond.swing(flat(each(10_099, 12_801)))
+  expect beyond.record.passes() == first_pass(150, :no_groove)
+}
+
 test "a swing at the wrong pace isn't blind, and drops the bridge" {
   cases: [(Int, Interruption)] = [(6, :tank_too_slow), (31, :tank_too_fast)]
   (steps, interruption) = cases[each(0..2)]
@@ -117,6 +150,12 @@ test "one swing on an edge doesn't steer, and is recorded with the good one afte
   expect welder.center == center and welder.record.passes() == first_pass(150)
   welder.swing(groove)
   expect welder.record.passes() == first_pass(180)
+}
+
+test "a tack may have an edge at each end" {
+  var welder = under_way()
+  for shape in [lopsided, tack, shallow, groove] { welder.swing(shape) }
+  expect welder.record.passes() == first_pass(210)
 }
 
 test "a second swing like an edge steers, and interrupts the pass" {
@@ -137,19 +176,7 @@ test "a groove that's too deep steers and interrupts, even where an edge may be"
   expect welder.center != center and welder.record.passes() == first_pass(150, :groove_too_deep)
 }
 
-test "a tack may have an edge at each end" {
-  var welder = under_way()
-  for shape in [lopsided, tack, shallow, groove] { welder.swing(shape) }
-  expect welder.record.passes() == first_pass(210)
-}
-
-test "a flat swing is only blind within the limits of its mean" {
-  var within = under_way(), beyond = under_way()
-  within.swing(flat(each(10_100, 12_800)))
-  expect within.phase == :welding and within.record.passes() == first_pass(150)
-  beyond.swing(flat(each(10_099, 12_801)))
-  expect beyond.record.passes() == first_pass(150, :no_groove)
-}
+// The start of a pass
 
 test "a pass may begin with a bridge that's longer than its overlap" {
   var welder = Welder.new(bridging)
@@ -192,13 +219,6 @@ test "a restart's steps over the good weld aren't new, and those of a dropped br
   expect welder.fault == :groove_lost and welder.record.covered == Interval { from: 1, to: 150 }
 }
 
-// Lets the tank creep to this position between backing up and the first swing.
-fn Welder.creep_to(edit self, end: Int) {
-  @run_to(:settling)
-  for position in (@position else 0)..=end { _ = @step(@at(position, burning)) }
-  @run_to(:welding)
-}
-
 // A welder whose first pass was good up to 301, and whose second is about to swing from `start`.
 fn restarted_from(start: Int, settings: Settings = bridging) -> Welder {
   var welder = under_way(Settings { ..settings, lift_um: each(0, 3000) })
@@ -207,6 +227,15 @@ fn restarted_from(start: Int, settings: Settings = bridging) -> Welder {
   _ = welder.put_out()
   welder.creep_to(start)
   welder
+}
+
+test "a restart's bridge may begin in the last step of the good weld" {
+  var welder = restarted_from(300)
+  welder.swing(tack)
+  expect welder.phase == :welding and welder.record.covered?.to == 301
+  welder.swing(groove)
+  expect welder.record.covered == Interval { from: 1, to: 330 }
+  expect welder.record.passes()[1] == Pass { struck_at: 181, good: Interval { from: 301, to: 330 } }
 }
 
 test "a bridge that would leave a gap is interrupted at its first swing, which doesn't steer" {
@@ -222,28 +251,13 @@ test "a bridge that would leave a gap is interrupted at its first swing, which d
   expect welder.position == 181
 }
 
-test "a restart's bridge may begin in the last step of the good weld" {
-  var welder = restarted_from(300)
-  welder.swing(tack)
-  expect welder.phase == :welding and welder.record.covered?.to == 301
-  welder.swing(groove)
-  expect welder.record.covered == Interval { from: 1, to: 330 }
-  expect welder.record.passes()[1] == Pass { struck_at: 181, good: Interval { from: 301, to: 330 } }
-}
-
 test "a swing that would leave a gap is restarted, even if it has too many new steps" {
   var welder = restarted_from(301, Settings { ..bridging, max_bridge_steps: 14 })
   welder.swing(tack)
   expect welder.phase == :cooling and welder.record.latest_pass().interruption == :missed_overlap
 }
 
-test "a bridge ends where its latest swing did, if the tank rolls back" {
-  var welder = under_way(Settings { ..bridging, min_steps_per_swing: 0 })
-  welder.swing(tack)
-  welder.swing(tack, steps: -10)
-  welder.swing(groove, steps: -2)
-  expect welder.record.passes() == first_pass(155)
-}
+// Closing the seam
 
 // The seam is closed once the good weld reaches 1,321.
 const short_seam = Settings { sample_hz: 400, steps_per_turn: 1200, max_bridge_steps: 120 }
@@ -281,6 +295,33 @@ test "too many new steps end the weld, even on the swing that would close the se
   welder.swing(tack, steps: 30)
   expect welder.fault == :groove_lost and welder.record.passes() == first_pass(1170)
 }
+
+test "a bridge doesn't close the seam until it's past every crater" {
+  var welder = welded_to(1200)
+  welder.swings(8, tack)
+  for position in 1320..=1335 {
+    _ = welder.step(welder.at(position, Reading { ..burning, arc_mv: 11_250 }))
+  }
+
+  _ = welder.put_out()
+  welder.run_to(:welding)
+  welder.swings(17, tack)
+  expect welder.position == 1335 and welder.record.covered?.to == 1200
+  welder.swing(tack)
+  expect welder.phase == :burning_back
+  expect welder.record.passes()[1].good == Interval { from: 1081, to: 1350 }
+}
+
+test "a bridge that would leave a gap doesn't close the seam" {
+  // The tank needs longer than usual to creep so far.
+  var welder = welded_to(1200, Settings { ..short_seam, settle_ms: 1000 })
+  _ = welder.put_out()
+  welder.creep_to(each(1200, 1320))
+  welder.swing(tack)
+  expect welder.phase == :cooling and welder.record.covered?.to == 1200
+}
+
+// Early restarts
 
 // A welder whose first pass was good from 1 up to 30, and whose second has begun to swing from -90.
 fn restarted_early() -> Welder {
@@ -327,36 +368,7 @@ test "an early restart's good weld is new unless it meets the stretch that's cov
   expect welder.fault == if gap == 0 { none } else { Fault.groove_lost }
 }
 
-test "a bridge doesn't close the seam until it's past every crater" {
-  var welder = welded_to(1200)
-  welder.swings(8, tack)
-  for position in 1320..=1335 {
-    _ = welder.step(welder.at(position, Reading { ..burning, arc_mv: 11_250 }))
-  }
-
-  _ = welder.put_out()
-  welder.run_to(:welding)
-  welder.swings(17, tack)
-  expect welder.position == 1335 and welder.record.covered?.to == 1200
-  welder.swing(tack)
-  expect welder.phase == :burning_back
-  expect welder.record.passes()[1].good == Interval { from: 1081, to: 1350 }
-}
-
-test "a bridge that would leave a gap doesn't close the seam" {
-  // The tank needs longer than usual to creep so far.
-  var welder = welded_to(1200, Settings { ..short_seam, settle_ms: 1000 })
-  _ = welder.put_out()
-  welder.creep_to(each(1200, 1320))
-  welder.swing(tack)
-  expect welder.phase == :cooling and welder.record.covered?.to == 1200
-}
-
-fn Welder.bridged_sectors(self) -> List<Int> {
-  List
-    .filled_by(@record.sectors.size, at => at)
-    .filter(at => @record.sectors[at]?.is_bridged == true)
-}
+// The sectors
 
 // Each sector is 100 steps, and the bridge is from 165 up to 300.
 test "each sector of a recorded bridge is marked, and has the whole bridge's range" {
