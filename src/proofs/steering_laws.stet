@@ -29,6 +29,7 @@ pub fn recovery_is_ignored(
 
   _ = welder.step(shorted)
   for at, reading in later {
+    invariant welder.ignored_sample(before)
     invariant welder.phase is not :striking | :settling | :welding
       or welder.pass.arc.recovery.periods_left >= welder.pass.arc.recovery.periods - at
 
