@@ -1,20 +1,46 @@
 # seamweld
-A driver for a welding head that stands beside a turning tank. It sequences the gas, the arc, the
-filler wire and two slides, and follows a wandering seam by the arc's own voltage. If the arc goes
-out, it can lift the torch clear, and it backs the tank up and overlaps the bead. It returns a weld
-record by tank angle.
+This package drives a welding head that stands beside a turning tank, and welds one seam all the way
+around it. A tank is never perfectly round, so the driver feels for the joint by the arc's own voltage,
+and steers the torch to follow it. It also switches the gas, the arc and the filler wire, and starts
+again if the arc goes out. At the end it returns a record of what was welded, by tank angle.
 
-The torch swings across the groove, and a longer arc has a higher voltage. So after each swing, the
-mean voltage corrects the height, and the difference between the two ends corrects the sideways
-position. The driver uses only integers, and has no clock but the samples that it's given.
+The driver uses only integers, and has no clock but the readings that it's given. It comes with a
+simulated TIG head with cold wire, and the default settings suit that simulator. A real head needs its
+own thresholds and gains. The driver has never run one, and doesn't replace a hardware interlock.
 
-Where a tack or its own bead has filled the groove, the torch is blind. With `max_bridge_steps` set, it
-holds its line there. That bridge is recorded once the groove is felt again, or when it closes the seam.
-One that has too many steps beyond the good weld ends the weld with `groove_lost`.
+## How a weld goes
+The two edges of the joint form a **groove**. An encoder counts the tank's turn in **steps**, and two
+**slides** move the torch sideways and up and down. Each reading of the sensors is one **sample**.
+
+A weld begins with a check that the flow sensor reads low while the gas valve is shut. Next comes the
+**purge**, in which the valve opens and the driver waits until gas has flowed for the whole **preflow**
+time. It then **strikes** the arc, lets it settle, and starts the wire and the tank.
+
+As it welds, the torch **weaves** from side to side about a center. One trip to the right, to the left
+and back is a **swing**. A longer arc has a higher voltage, so after each swing the mean voltage corrects
+the center's height, and the difference between the two ends corrects it sideways. A swing is **good** if
+the arc was steady, the tank kept its pace, and the torch was centered in a groove at the right height.
+The metal that the torch lays down is the **bead**, and the steps that the driver vouches for are the
+**good weld**.
+
+A **pass** lasts from one strike until the arc is switched off. If the arc doesn't light or is lost, the
+gas fails or the swings go bad, the pass ends in an **interruption**. That can leave a **crater**, which
+is the unfinished end of a bead. In a **restart**, the weld cools, the tank backs up, and the next pass
+welds over the end of the last one. The distance that it backs up is the **overlap**.
+
+A **tack** is a short weld that holds the joint together beforehand. A tack or the driver's own bead is a
+**fill** if it hides the groove, and a swing over it is **blind**. A run of blind swings, in which the
+torch holds its line, is a **bridge**.
+
+Once the good weld runs an overlap past its own start, and over every crater, the wire and the tank stop.
+The arc stays on for a moment, which is the **burnback**, and the gas flows on for the **postflow**. The
+seam is then complete. A **fault**, such as a stalled tank or one interruption too many, ends the weld
+early and leaves the seam incomplete.
 
 ## Welding a seam
-Add the package with `stet add PATH/TO/THIS/FOLDER shop/seamweld`. This welds a simulated tank, which
-has twelve tacks and a bead that fills its groove:
+Add the package to your project with `stet add PATH/TO/THIS/FOLDER shop/seamweld`. The program below
+welds a simulated tank that has twelve tacks, and loses its arc a quarter of the way around. Save it as
+src/main.stet, and run it with `stet run src/main.stet`.
 
 ```stet
 import shop/seamweld { Head, Settings }
@@ -38,90 +64,124 @@ fn main() {
 }
 ```
 
-It prints `complete in 2 passes`. For a head of your own, provide the port `Head`, whose `sense`
-returns each `Reading` and whose `apply` takes each `Command`. Or keep the loop yourself: make a
-`Welder.new(settings)`, and pass each reading to `welder.step`, which returns the command. Do that
-`sample_hz` times a second until `welder.outcome()` has a value, and then read `welder.record`.
+It prints `complete in 2 passes`. [src/settings.stet](src/settings.stet) explains each setting, and
+[src/outcome.stet](src/outcome.stet) lists the faults and the interruptions.
 
-Start the torch over the groove at about the right height, since the slides are measured from there.
-To stop early, set `stop_requested` in a reading. [src/settings.stet](src/settings.stet) explains
-each setting, and [src/outcome.stet](src/outcome.stet) lists what can go wrong. The defaults fit the
-simulator. The driver has never run a real head, and doesn't replace a hardware interlock.
+### Using your own head
+Provide the port `Head`, whose `sense` returns each `Reading` and whose `apply` takes each `Command`, and
+call `weld` as the example does. To keep the loop yourself, make a `Welder.new(settings)`, and pass each
+reading to `welder.step`, which returns the command. Do that `sample_hz` times a second until
+`welder.outcome()` has a value, and then read `welder.record`.
 
-| In the record | What it has |
-|-|-|
-| `passes()` | For each strike: where it was, its good interval, and what interrupted it |
-| `is_good(step)` | Whether an encoder step lies in a good interval |
-| `covered` | The unbroken stretch of good weld onward from the first step that was recorded |
-| `sectors` | For each degree (by default): the range of mean voltage, where the torch was, and `is_bridged` if it was blind |
-| `millidegrees(position)` | The tank's angle at a position, which is a step that counts on past a whole turn |
+Start the torch over the groove at about the right height, since the slides are measured from there. To
+stop early, set `stop_requested` in a reading. An incomplete weld can't be resumed, and a new `Welder`
+starts a new record.
 
-## Lifting the torch
-A tungsten that has dipped into the pool freezes there, unless it's lifted. The lift is off by default.
-To turn it on, say how far to raise the torch, and how long it needs to come back down:
+### Reading the record
+A **position** is a step that counts on past a whole turn. A pass's **good interval** is the range of
+positions that it has as good weld.
+
+- `passes()` lists the passes, each with where it was struck, its good interval and what interrupted it.
+- `is_good(step)` says whether an encoder step lies in a good interval.
+- `covered` is the unbroken stretch of good weld onward from the first step that was recorded.
+- `sectors` cuts the turn into equal parts, of one degree by default. Each has its range of mean voltage
+  and where the torch was, and `is_bridged` is set if it holds part of a recorded bridge.
+- `millidegrees(position)` gives the tank's angle at a position.
+
+### Crossing tacks
+Bridging is off by default, so a fill ends the weld with `out_of_restarts`. To turn it on, set
+`max_bridge_steps`, as the example does. A bridge is recorded as good weld once a good swing follows it,
+or when it closes the seam.
+
+A step of a bridge is **new** unless it, or the step one turn before it, lies in a good interval that
+meets or overlaps `covered`. A bridge with more than `max_bridge_steps` new steps ends the weld with
+`groove_lost`.
+
+### Lifting the torch
+An electrode that has dipped into the molten metal freezes there, unless it's lifted. The lift is off by
+default. To turn it on, say how far to raise the torch, and how long it needs to come back down:
 
     Settings { lift_um: 3000, lower_ms: 200 }
 
 Every interruption then raises the height slide by `lift_um` from the weave's center, in the command that
-switches the arc off. That includes a failed strike, but not a stop or a fault. The torch stays up while
-the weld cools and the tank backs up, and is sent down as the next purge begins. The strike waits for
-`lower_ms` from then, side by side with its wait for the gas. A weld that ends with the torch up leaves
-it up.
-
-- The driver can't sense the slide, so make `lower_ms` long enough for it to come down and settle. The
-  simulator's takes 50 ms for 3 mm.
-- A lift stops at `height_travel_um`. To get all of it, leave `lift_um` of travel above the seam's
-  highest point.
+switches the arc off. That includes a failed strike and an interruption that leaves no restart, but not a
+stop or any other fault. The torch stays up while the weld cools and the tank backs up, and is sent down
+as the next purge begins. The strike waits for `lower_ms` from then, side by side with its wait for the
+gas. A weld that ends with the torch up leaves it up.
 
 ## Limits
-The figures here are for the simulator, with the defaults for whatever isn't named.
+The driver judges a weld by its sensors alone, so its record can only be trusted within these limits. The
+figures are for the simulator, with the defaults for whatever isn't named.
 
-- A swing of fewer than 200 samples is refused, since noise could then pass for a groove. That suits
-  the simulator's noise, and a noisier head needs more samples.
-- Keep `sample_hz` well above the frequency of the power source's ripple. Sampled at nearly its own
-  frequency, the ripple can pass for a groove, however many samples a swing has. A rate under 400 is
-  refused, but the simulator's ripple of 300 Hz also fools rates near 450 and 900, so use 1,000 or more.
-- The defaults suit a groove from 1 to 3.5 mm deep on the simulator. From about 4 mm, its swings are over
-  `max_groove_mv`, and the weld ends with `out_of_restarts(groove_too_deep)`. Raising that setting can let
-  unwelded steps be recorded, and so can a fill in such a groove, which makes it feel shallower.
-- The defaults suit a weave from 1 to 2.5 mm in the simulator's default groove. The driver can't sense how
-  wide the joint is, so it refuses a weave over `max_weave_um`. Raising that setting can let unwelded steps
-  be recorded. A weave of 0 is refused too, but one that's just too narrow to feel the groove uses up the
-  restarts.
-- The flow sensor is checked once, before the valve first opens. One that sticks later goes unnoticed.
+### Choosing a sample rate and a swing
+- Use a `sample_hz` of 1,000 or more, and keep it well above the frequency of the power source's ripple.
+  At some rates the ripple can pass for a groove, however many samples a swing has. A rate under 400 is
+  refused. Rates near 450 and 900 are accepted, though the simulator's ripple of 300 Hz fools them too.
+- A swing of fewer than 200 samples is refused, since noise could then pass for a groove. A head that's
+  noisier than the simulator needs more samples.
+- Near 200 samples a swing, about one weld of flat plate in 15,000 still gets some good weld. At 448 or
+  452 samples a second, it's about one in 24. With bridging on, the bridge before such a swing is
+  recorded too.
+- With a very short swing, such as 20 ms, ripple can pass for a groove at a high sample rate too.
+
+### Setting up the arc
+- `target_mv` must suit the head. One that doesn't can give a complete seam with unwelded steps.
+- `settle_ms` must outlast the ignition, which takes 100 ms on the simulator. Otherwise the ignition's
+  voltage steers the torch.
+- `ride_through_ms` is how long the weld carries on through a short circuit or a dropout. It must be
+  shorter than the time that the metal takes to freeze. A longer one is accepted, but unwelded steps can
+  then be recorded as good.
+
+### Matching the groove and the weave
+- The defaults suit a groove from 1 to 3.5 mm deep. From about 4 mm, its swings are over `max_groove_mv`,
+  and the weld ends with `out_of_restarts(groove_too_deep)`. Raising that setting can let unwelded steps be
+  recorded, and so can a fill in such a groove, which makes it feel shallower.
+- The defaults suit a weave from 1 to 2.5 mm to each side. The driver can't sense how wide the joint is, so
+  it refuses a weave over `max_weave_um`. Raising that setting can let unwelded steps be recorded. A weave
+  of 0 is refused too, but one that's just too narrow to feel the groove uses up the restarts.
+
+### Placing the torch
+- Where the groove has fills or is shallower than the default, start the torch within 1 mm of the seam, or
+  0.5 mm if the weave is wider than the default. In a shallow groove, or at a fill's edge, a torch that
+  hasn't found the seam can look centered. That swing is then recorded, and so is any bridge before it.
+- Zero the slides again before you make a new `Welder`. It sends them to 0 in its first command, so it can
+  otherwise strike into the tank.
+
+### Preparing for tacks and other fills
+- Make `max_bridge_steps` a few swings longer than both the longest tack and `overlap_steps`. Fills that
+  touch count as one, and so can tacks within a swing of each other.
+- A tack can't be told from flat plate, so the seam must wander little within a bridge and an overlap.
+- The defaults suit a fill of up to 2.4 mm, with `max_bridge_steps` up to 240. A shallower groove or a
+  narrower weave holds the torch lower, and needs lower fills. A tack about level with the plate can cost
+  a restart.
+- Only a swing's mean is held to `max_fill_mv`. So a taller fill can go unnoticed in part of a swing, and
+  be recorded as good though the arc was too short. Raising `max_fill_mv` can let unwelded steps be
+  recorded too.
+- A tall tack that's shorter than two swings can interrupt the weld, and can use up every restart.
+- An early restart is one that backs up to before the start of `covered`. If its good weld stops short of
+  `covered`, those steps are new. A later bridge then counts that bead along with any tack after it, and
+  can end with `groove_lost`. After an early restart, the seam's last bridge can also cross two overlaps.
+
+### Setting up restarts and the lift
 - The torch doesn't retrace the seam as the tank backs up, so the seam must wander little within one
   overlap. On the default tank, an overlap of 3,000 steps can run the tank into the torch.
-- A long `ride_through_ms` is accepted. It must be shorter than the time that the pool takes to freeze,
-  or unwelded steps can be recorded as good.
-- Bridging is off by default. A tack or a bead that fills the groove then ends the weld, with
-  `out_of_restarts`. To cross them, make `max_bridge_steps` a few swings longer than both the longest
-  tack and `overlap_steps`. Fills that touch count as one, so near the seam's start a tack can be too long
-  together with a restart's bead, if that isn't joined to the good weld.
-- A tack can't be told from flat plate, so the seam must wander little within a bridge and an overlap.
-  After an early restart, the seam's last bridge can cross two overlaps.
-- An early restart's good weld that stops short of `covered` is new. So a second early restart counts that
-  bead along with any tack after it, and can end with `groove_lost`.
-- A tall tack that's shorter than two swings can still interrupt the weld.
-- Where the groove has fills or is shallower than the default, start the torch well centered: within 1 mm,
-  or 0.5 mm if the weave is wider than the default. In a shallow groove, or at a fill's edge, a torch that
-  hasn't found the seam can look centered. That swing is then recorded, and so is any bridge before it.
-- The defaults suit a fill of up to 2.4 mm on the default tank, with `max_bridge_steps` up to 240. A
-  shallower groove or a narrower weave holds the torch lower, and needs lower fills. A tack about level with
-  the plate can cost a restart. Only a swing's mean is held to `max_fill_mv`, so a taller fill can go
-  unnoticed in part of a swing, and be recorded as good though the arc was too short. Raising `max_fill_mv`
-  can let unwelded steps be recorded too.
+- The driver can't sense the height slide, so make `lower_ms` long enough for it to come down and settle.
+  The simulator's takes 50 ms for 3 mm.
+- A lift stops at `height_travel_um`, and nothing in the record says that it fell short. To get all of it,
+  leave `lift_um` of travel above the seam's highest point.
+- Gas that's cut during the wait for the torch has only a purge's time to return and be confirmed, which
+  is `gas_timeout_ms` plus `preflow_ms`. So with a long `lower_ms`, a cut that would have cost only a
+  restart can end the weld with `no_gas`.
 
-## The demo and the benchmark
-    stet build demo/main.stet -o tmp/demo && tmp/demo
-    stet build bench/main.stet -o tmp/bench && tmp/bench
-
-The demo welds a tacked tank one meter across, whose bead fills the groove, through a short circuit, a
-lost arc and a gas cut, with a lift of 3 mm, and prints its record. The benchmark replays a 21-minute
-weld at 20,000 samples a second, and needs about 400 MB. On one x86-64 core, the driver took under 20 ns
-a sample.
+### Trusting the sensors
+- The flow sensor is checked once, before the valve first opens. One that sticks later goes unnoticed.
+- With bridging on, a voltage reading that has frozen passes for a bridge, even if the arc has gone out.
+- A tank that keeps turning through the burnback goes unnoticed.
+- With a coarse encoder, a bridge's last sector can lack `is_bridged`, since a bridge leaves out the step
+  that it ends in.
 
 ## What's proved
-These rules hold of a `Welder`, for all settings and all readings.
+`stet prove` shows that these rules hold of a `Welder`, for all settings and all readings.
 
 - **Gas.** The valve stays shut and the arc off until the flow has read low for all of `gas_check_ms`
   without a break. The arc is only on or igniting while the valve is open and the latest reading shows
@@ -149,8 +209,7 @@ These rules hold of a `Welder`, for all settings and all readings.
 - **Bridges.** A swing that the driver takes for blind never steers, and nor does the good swing that
   ends a bridge. It goes by the voltages, so any other swing that's partly on a fill can pass for good or
   bad, and steer. A bridge is recorded only if it ended in a good swing or closed the seam, and had at
-  most `max_bridge_steps` new steps. A step isn't new if it, or the step one turn before it, lies in a
-  good interval that meets or overlaps `covered`.
+  most `max_bridge_steps` new steps.
 - **Restarts.** Once it's lit, an arc that's out or shorted for longer than `ride_through_ms` is switched
   off, and the weld then cools for a restart or fails. The purge before a restart doesn't begin until the
   tank is a whole overlap before the end of the good weld, or back at the first strike if none is good
@@ -165,7 +224,7 @@ These rules hold of a `Welder`, for all settings and all readings.
   had been burning without a break for at least `recovery_ms`.
 - **Outputs.** No command sends a slide past its travel, or the torch more than `max_weave_um` to either
   side of the weave's center. Wire only feeds with the arc on, and the tank only backs up with it off.
-- `Welder.step` never panics, allocates or loops forever.
+- **Crashes.** `Welder.step` never panics, allocates or loops forever.
 
 Less is proved of `weld`, which runs a `Welder` on a `Head`. It answers each reading with a command. No
 command has the arc on when the reading shows too little gas, ignores a stop or passes a slide's travel,
@@ -179,30 +238,46 @@ The proofs leave three things out:
   tested.
 - They don't say that a seam is ever finished. That's only tested too.
 
-The claims about one sample are in [src/welder.stet](src/welder.stet). Those about several are in
-[src/proofs](src/proofs), and [src/proved.stet](src/proved.stet) says how they work.
-
 ## What's only tested
-- That a swing with good voltages really leaves a bead on the seam. Whole welds, with random tanks,
-  grooves, weaves and mishaps, are compared with the simulator's own account. The two only agree within the
+These are checked on examples and on random welds, so they could fail on an input that wasn't tried.
+
+- A swing with good voltages really leaves a bead on the seam. Whole welds, with random tanks, grooves,
+  weaves and mishaps, are compared with the simulator's own account. The two only agree within the
   [limits](#limits).
-- That a blind swing only interrupts a pass whose bridge would leave a gap, that a short bridge is
-  recorded as soon as it may be, and that a long one ends the weld with `groove_lost`.
-- That the torch follows the seam, by at most `max_correction_um` a swing.
-- Which settings are refused, and with which error.
-- That a weld with a short overlap is finished wherever it's interrupted, and that one which can't be
-  finished ends with the right fault.
-- That with `lift_um` at 0, or in a weld with no interruption, the lift's settings change nothing else
-  in any command. Random welds are run side by side, with and without them.
-- That the wait for the torch never causes `no_gas`.
-- That two slow swings in a row end the weld.
-- That noise doesn't pass for a groove. It's random, and near 200 samples a swing it still does in
-  about one simulated weld of flat plate in 15,000. With bridging on, such a swing has the bridge
-  before it recorded too.
-- That the burnback begins as soon as the craters are covered, and lasts for `burnback_ms`.
-- That the bead runs a whole overlap over its own start, and that the tank stands still while it cools.
-- That a tank which creeps forward between backing up and the strike is backed up again, at its first
-  good or blind swing, if it would leave a gap.
-- The filter (against a plain version in floats), that it drops lone spikes and needs half of each end
-  of a swing, the weave's shape and the sectors, with their marks for bridges.
-- That a flow sensor which works passes its check, and the timeouts.
+- The torch follows the seam, and moves by at most `max_correction_um` a swing. The weave has the right
+  shape.
+- The filter, which reduces a swing's samples to its voltages, agrees with a plain version in floats. It
+  drops lone spikes, and needs half of each end of a swing.
+- Noise doesn't pass for a groove, apart from the rare cases in the limits.
+- A blind swing only interrupts a pass whose bridge would leave a gap. A short bridge is recorded as soon
+  as it may be, and a long one ends the weld with `groove_lost`.
+- A weld with a short overlap is finished wherever it's interrupted, and one that can't be finished ends
+  with the right fault. Two slow swings in a row end the weld.
+- The tank stands still while the weld cools. If it creeps forward between backing up and the strike, and
+  would leave a gap, it's backed up again at its first good or blind swing.
+- With `lift_um` at 0, or in a weld with no interruption, the lift's settings change no command. Random
+  welds are run side by side, with and without them.
+- While the gas stays confirmed, the wait for the torch doesn't cause `no_gas`, however long it is.
+- The bead runs a whole overlap over its own start. The burnback begins as soon as the craters are covered
+  too, and lasts for `burnback_ms`.
+- The sectors have the right voltages and centers, and the right marks for bridges.
+- A flow sensor that works passes its check, and each timeout lasts as long as it should.
+- The right settings are refused, each with the right error.
+
+## The demo and the benchmark
+    stet build demo/main.stet -o tmp/demo && tmp/demo
+    stet build bench/main.stet -o tmp/bench && tmp/bench
+
+The demo welds a tacked tank one meter across, and prints its record. On the way it meets a short circuit,
+a lost arc and a gas cut. The benchmark replays a 21-minute weld at 20,000 samples a second, and needs
+about 400 MB. On one x86-64 core, the driver has taken from 15 to 35 ns a sample.
+
+## Where the code is
+- [seamweld.stet](seamweld.stet) and [simulator.stet](simulator.stet) are what other programs import.
+- [src/welder.stet](src/welder.stet) takes a weld from phase to phase, and its parts in
+  [src/welder](src/welder) deal with swings, bridges and restarts. The claims about one sample are on
+  `Welder.step`.
+- [src/proofs](src/proofs) has the claims about several samples, and no weld ever runs it.
+  [src/proved.stet](src/proved.stet) says how they work.
+- A module's tests are beside it. [tests](tests) has whole welds on the simulator, by topic, and
+  [test](test) has the scripts that `stet test --scripts` runs.
