@@ -5,6 +5,7 @@ must not panic
 
 part proofs/welder_terms, welder/bridging, welder/restarts, welder/swings
 
+import hint
 import ./arc_monitor { ArcState }
 import ./bridge { Bridge, extended }
 import ./encoder { Position }
@@ -252,6 +253,9 @@ fn Welder.prepare(edit self, has_flow: Bool, is_gas_confirmed: Bool, position: P
 
 fn Welder.strike(edit self, position: Position) {
   proved require @phase is :purging
+
+  // Inlined, this would have Welder.step save more registers on every sample.
+  hint.no_inline()
 
   // This can't use `enter`, since the record and the phase have to change together.
   @record.begin_pass(position)
