@@ -108,6 +108,12 @@ fn Pass.covers(self, step: Int, steps_per_turn: Steps) -> Bool {
 
 // The covered stretch, along with any good weld of an early restart that meets or overlaps it.
 internal fn Record.joined_weld(self) -> Interval? {
+  claim every position: Int {
+    (result is some(joined) and joined.from <= position < joined.to) == any at in 0..@pass_count {
+      @slots[at].is_good_at(position) and @slots[at].meets(@covered)
+    }
+  }
+
   Interval { from: try @joined_from, to: (try @covered).to }
 }
 
