@@ -17,7 +17,7 @@ pub data PassState {
   filter: SwingFilter,
   // The furthest position at which any earlier pass had its arc on. The burnback waits until the
   // good weld includes it.
-  crater_to_cover: Position?,
+  crater_to_cover: Position? = none,
   // Where the current swing began. It's first set when the tank starts to turn.
   swing_start: Position = 0,
   was_last_swing_slow: Bool = false,
@@ -26,7 +26,7 @@ pub data PassState {
   may_be_edge: Bool = false,
 }
 
-pub fn PassState.new(settings: Settings, crater_to_cover: Position?) -> PassState {
+pub fn PassState.new(settings: Settings) -> PassState {
   proved require settings.error() is none
 
   swing_samples = SwingSamples(settings.periods(settings.swing_ms))
@@ -34,7 +34,6 @@ pub fn PassState.new(settings: Settings, crater_to_cover: Position?) -> PassStat
     arc: ArcMonitor.new(settings),
     weave: Weave.new(swing_samples),
     filter: SwingFilter.new(swing_samples),
-    crater_to_cover,
   }
 }
 

@@ -5,7 +5,6 @@ must not panic
 
 part proofs/welder_terms, welder/bridging, welder/restarts, welder/swings
 
-import hint
 import ./arc_monitor { ArcState }
 import ./bridge { Bridge, extended }
 import ./encoder { Position }
@@ -68,7 +67,7 @@ pub fn Welder.new(settings: Settings) -> Welder fails SettingsError {
     phase_timer: OnDelay.new(Phase.checking_sensor.time_limit(settings)),
     gas_check: OnDelay.new(settings.periods(settings.gas_check_ms)),
     preflow: OnDelay.new(settings.periods(settings.preflow_ms)),
-    pass: PassState.new(settings, crater_to_cover: none),
+    pass: PassState.new(settings),
     record: Record.new(settings),
   }
 }
@@ -254,14 +253,14 @@ fn Welder.prepare(edit self, has_flow: Bool, is_gas_confirmed: Bool, position: P
 fn Welder.strike(edit self, position: Position) {
   proved require @phase is :purging
 
-  // Inlined, this would have Welder.step save more registers on every sample.
-  hint.no_inline()
-
   // This can't use `enter`, since the record and the phase have to change together.
   @record.begin_pass(position)
   @phase = :striking
   @phase_timer = OnDelay.new(@phase.time_limit(@settings))
-  @pass = PassState.new(@settings, crater_to_cover: @furthest_under_arc)
+  @pass = PassState.new(@settings)
+
+  // If PassState.new set this too, Welder.step would save two more registers on every sample.
+  @pass.crater_to_cover = @furthest_under_arc
 }
 
 // Runs the phases in which the power source is on.
